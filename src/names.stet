@@ -1,0 +1,80 @@
+// What a file's name says about it: its project, its version and the platforms that it runs on.
+import ./versions { Version }
+
+// An interpreter, its binary interface and a system, such as cp313-cp313-win_amd64.
+pub data Platform { python: Text, abi: Text, system: Text }
+
+pub Platform is Shown {
+  fn text(self) -> Text { "{@python}-{@abi}-{@system}" }
+}
+
+pub type Kind = build(List<Platform>) | source
+pub data FileName { project: Text, version: Version, kind: Kind }
+
+// Returns the one spelling that an index uses for a project, or none if it can't be a project's.
+pub fn project(text: Str) -> Text? {
+  if not is_made_of(text, "-_.") or text.trim_chars(separators) != text { return none }
+  text.lower_ascii().split_in(separators).filter(word => not word.is_empty()).join("-")
+}
+
+const separators = ascii_set("-_.")
+
+// Reads the name of exactly one platform.
+pub fn platform(text: Str) -> Platform? {
+  [python, abi, system] = text.split('-').list() else return none
+  [only] = try platforms(python, abi, system) else return none
+  only
+}
+
+// Reads the name of a wheel or of a source bundle.
+pub fn parse(name: Str) -> FileName? {
+  if not is_made_of(name, "-_.!") { return none }
+  if name.strip_suffix(".whl") is some(stem) { return parse_wheel(stem) }
+
+  stem = try (name.strip_suffix(".tar.gz") else name.strip_suffix(".zip"))
+  (before, version) = stem.cut_last('-')
+  FileName { project: try project(before), version: try versions.parse(try version), kind: :source }
+}
+
+fn parse_wheel(stem: Str) -> FileName? {
+  var parts = stem.split('-').list()
+
+  // A build number may follow the version. It doesn't change where the wheel runs.
+  if parts.size == 6 and parts[2].get(0) is some('0'..='9') { _ = parts.remove(2) }
+  [name, version, pythons, abis, systems] = parts else return none
+  FileName {
+    project: try project(name),
+    version: try versions.parse(version),
+    kind: :build(try platforms(pythons, abis, systems)),
+  }
+}
+
+// Each part may list several choices with dots between them, and stands for every combination.
+fn platforms(pythons: Str, abis: Str, systems: Str) -> List<Platform>? {
+  var found = List<Platform>()
+  for python in pythons.lower_ascii().split('.') {
+    for abi in abis.lower_ascii().split('.') {
+      for system in systems.lower_ascii().split('.') {
+        if not [python, abi, system].all(part => is_made_of(part, "_")) { return none }
+        found.push_unique(Platform { python, abi, system: modern_name(system) })
+      }
+    }
+  }
+
+  found
+}
+
+// Three Linux systems have an older name too (PEP 600), which mustn't hide a second build of one.
+fn modern_name(system: Str) -> Text {
+  (family, some(processor)) = system.cut('_') else return system
+  match family {
+    "manylinux1" => "manylinux_2_5_{processor}"
+    "manylinux2010" => "manylinux_2_12_{processor}"
+    "manylinux2014" => "manylinux_2_17_{processor}"
+    else => system
+  }
+}
+
+fn is_made_of(text: Str, punctuation: Str) -> Bool {
+  text.size > 0 and text.bytes.all(c => c.is_letter() or c.is_digit() or punctuation.bytes.has(c))
+}
