@@ -1,0 +1,110 @@
+// A release that's fit to upload. Only `assemble` makes one, and every upload needs one.
+import ./names { FileName, Platform }
+import ./versions { Version }
+
+// Which release is meant. `spelling` is the version as its author wrote it.
+pub data Target { project: Text, version: Version, spelling: Text }
+
+pub Target is Shown {
+  fn text(self) -> Text { "{@project} {@spelling}" }
+}
+
+// A file on this machine. `sha256` is in lower-case hex.
+pub data File { name: Text, says: FileName, size: Size, sha256: Text }
+
+pub fn File.is_source(self) -> Bool { @says.kind is :source }
+
+pub fn File.runs_on(self, platform: Platform) -> Bool {
+  @says.kind is :build(platforms) and platforms.has(platform)
+}
+
+pub fn File.belongs_to(self, target: Target) -> Bool {
+  @says.project == target.project and @says.version == target.version
+}
+
+pub type Release {
+  pub readonly target: Target,
+  pub readonly promised: List<Platform>,
+  pub readonly files: List<File>,
+}
+  claim is_fit(@target, @promised, @files)
+
+pub spec fn is_fit(target: Target, promised: [Platform], files: [File]) -> Bool {
+  promised.size > 0
+    and (every platform in promised { files.count(file => file.runs_on(platform)) == 1 })
+    and files.count(file => file.is_source()) == 1
+    and every file in files {
+      file.belongs_to(target)
+        and (file.is_source() or any platform in promised { file.runs_on(platform) })
+    }
+}
+
+pub type Problem =
+  | nothing_promised
+  | no_build(Platform)
+  | several_builds(Platform, List<Text>)
+  | no_source
+  | several_sources(List<Text>)
+  | other_release(Text)
+  | not_promised(Text)
+
+pub Problem is Shown {
+  fn text(self) -> Text {
+    match self {
+      :nothing_promised => "no platform is promised"
+      :no_build(platform) => "{platform} has no build"
+      :several_builds(platform, files) => "{platform} has several builds: {files.join(", ")}"
+      :no_source => "there's no source bundle"
+      :several_sources(files) => "there are several source bundles: {files.join(", ")}"
+      :other_release(file) => "{file} is of another project or version"
+      :not_promised(file) => "{file} isn't for any promised platform"
+    }
+  }
+}
+
+pub data Unfit { problems: List<Problem> }
+
+// Fails with every problem at once, since each round of builds can take hours.
+pub fn assemble(
+  take target: Target,
+  take promised: List<Platform>,
+  take files: List<File>,
+) -> Release {
+  claim succeeds == is_fit(target, promised, files)
+  claim if succeeds {
+    result.target == target and result.promised == promised and result.files == files
+  }
+
+  var problems = List<Problem>()
+  if promised.is_empty() { problems.push(:nothing_promised) }
+  problems.append(promised.filter_map(platform => coverage_problem(platform, files)))
+  if source_problem(files) is some(problem) { problems.push(problem) }
+  problems.append(files.filter_map(file => file_problem(file, target, promised)))
+  if not problems.is_empty() { fail Unfit { problems } }
+
+  Release { target, promised, files }
+}
+
+fn coverage_problem(platform: Platform, files: [File]) -> Problem? {
+  match files.count(file => file.runs_on(platform)) {
+    0 => :no_build(platform)
+    1 => none
+    else => :several_builds(platform, names_of(files.filter(file => file.runs_on(platform))))
+  }
+}
+
+fn source_problem(files: [File]) -> Problem? {
+  match files.count(file => file.is_source()) {
+    0 => :no_source
+    1 => none
+    else => :several_sources(names_of(files.filter(file => file.is_source())))
+  }
+}
+
+fn file_problem(file: File, target: Target, promised: [Platform]) -> Problem? {
+  if not file.belongs_to(target) { return :other_release(file.name) }
+  if file.is_source() or promised.any(platform => file.runs_on(platform)) { return none }
+  :not_promised(file.name)
+}
+
+fn names_of(files: [File]) -> List<Text> { files.map(file => file.name) }

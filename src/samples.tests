@@ -1,0 +1,26 @@
+// Values that the tests of several modules share.
+import ./names
+import ./releases { File, Release, Target }
+import ./versions { Version }
+
+pub const linux = "numlib-2.1.0-cp313-cp313-manylinux_2_28_x86_64.whl"
+pub const windows = "numlib-2.1.0-cp313-cp313-win_amd64.whl"
+pub const source = "numlib-2.1.0.tar.gz"
+pub const promised: List<Text> = ["cp313-cp313-manylinux_2_28_x86_64", "cp313-cp313-win_amd64"]
+
+pub fn version(text: Str) -> Version { versions.parse(text) else panic("not a version") }
+
+pub fn target(spelling: Str) -> Target {
+  Target { project: "numlib", version: version(spelling), spelling }
+}
+
+pub fn file(name: Str) -> File {
+  says = names.parse(name) else panic("not a release's file")
+  File { name, says, size: 1, sha256: "hash of {name}" }
+}
+
+// Assembles numlib 2.1.0.
+pub fn assemble(platforms: [Text], files: [Str]) -> Release {
+  parsed = platforms.map(text => names.platform(text) else panic("not a platform"))
+  releases.assemble(target("2.1.0"), parsed, files.map(name => file(name)))
+}
