@@ -24,3 +24,10 @@ pub fn assemble(platforms: [Text], files: [Str]) -> Release {
   parsed = platforms.map(text => names.platform(text) else panic("not a platform"))
   releases.assemble(target("2.1.0"), parsed, files.map(name => file(name)))
 }
+
+// Returns bytes that pass for a file of this name. Files of another `edition` have other bytes.
+pub fn contents(name: Str, edition: Str = "first") -> List<u8> {
+  text = "{name}, {edition} edition"
+  if name.ends_with(".tar.gz") { return concat([[0x1f, 0x8b], text]) }
+  concat([text, "PK", [5, 6], List.filled(18, u8(0))])
+}

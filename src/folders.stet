@@ -1,0 +1,85 @@
+// Reads the folder that a release is made from: release.json, and the files in dist/.
+import codec
+import io
+import json { Json }
+import sha256 { Sha256 }
+import ./names
+import ./releases { File, Release, Target }
+import ./stops { Stop }
+import ./versions
+
+pub data Folder { path: Path, release: Release }
+
+data Manifest is Json { project: Text, version: Text, platforms: List<Text> }
+
+pub fn read(path: Path) -> Folder fails Stop {
+  read_parts(path) catch e {
+    fail match e {
+      Stop(stop) => stop
+      io.Error(problem) => not_ready("{problem}")
+      json.Error(problem) => not_ready("release.json: {problem}")
+      releases.Unfit(unfit) => Stop {
+        outcome: :not_ready,
+        reasons: unfit.problems.map(problem => "{problem}"),
+      }
+    }
+  }
+}
+
+fn not_ready(reason: Str) -> Stop { Stop(:not_ready, reason) }
+
+fn read_parts(path: Path) -> Folder {
+  manifest = json.decode_strict<Manifest>(io.read("{path}/release.json"))
+  project = names.project(manifest.project)
+    else fail not_ready("release.json: {manifest.project} isn't a project's name")
+  version = versions.parse(manifest.version)
+    else fail not_ready("release.json: {manifest.version} isn't a public version")
+  promised = manifest.platforms.map(text => {
+    names.platform(text)
+      else fail not_ready("release.json: {text} isn't a platform, such as cp313-cp313-win_amd64")
+  })
+
+  // Build tools and desktops leave hidden files, such as .gitignore.
+  visible = io.list_names("{path}/dist").filter(name => not name.starts_with("."))
+  files = visible.map(name => read_file("{path}/dist/{name}", name))
+  target = Target { project, version, spelling: manifest.version }
+  Folder { path, release: releases.assemble(target, promised, files) }
+}
+
+fn read_file(path: Path, name: Str) -> File {
+  says = names.parse(name) else fail not_ready("{name} isn't named like a wheel or a source bundle")
+  opened = io.open(path)
+  is_archive = if name.ends_with(".tar.gz") {
+    starts_like_gzip(opened)
+  } else {
+    ends_like_zip(opened)
+  }
+
+  if not is_archive { fail not_ready("{name} isn't an archive, or is cut short") }
+
+  File { name, says, size: opened.size(), sha256: hash(opened) }
+}
+
+fn hash(file: io.File) -> Text {
+  var hasher = Sha256.new()
+  file.read_with(chunk => hasher.add(chunk))
+  codec.hex(hasher.digest())
+}
+
+fn starts_like_gzip(file: io.File) -> Bool { file.read_exact(0, 2) is some([0x1f, 0x8b]) }
+
+// A zip ends with a record of 22 bytes and then a comment, so a broken download shows there.
+fn ends_like_zip(file: io.File) -> Bool {
+  record_size = 22
+  size = file.size()
+  tail_size = min(size, record_size + 0xffff)
+  tail = file.read_exact(size - tail_size, tail_size) else return false
+  for at in 0..tail.size {
+    is_record = tail.be32(at) == 0x504b0506
+    if is_record and tail.le16(at + 20) is some(comment_size) {
+      if at + record_size + comment_size == tail.size { return true }
+    }
+  }
+
+  false
+}
