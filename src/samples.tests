@@ -1,6 +1,7 @@
 // Values that the tests of several modules share.
 import ./names
 import ./releases { File, Release, Target }
+import ./verdicts { Listed }
 import ./versions { Version }
 
 pub const linux = "numlib-2.1.0-cp313-cp313-manylinux_2_28_x86_64.whl"
@@ -17,6 +18,13 @@ pub fn target(spelling: Str) -> Target {
 pub fn file(name: Str) -> File {
   says = names.parse(name) else panic("not a release's file")
   File { name, says, size: 1, sha256: "hash of {name}" }
+}
+
+// How the index lists `file(name)`.
+pub fn listed(name: Str) -> Listed {
+  ours = file(name)
+  is_source = ours.is_source()
+  Listed { name, version: ours.says.version, is_source, sha256: ours.sha256, is_withdrawn: false }
 }
 
 // Assembles numlib 2.1.0.

@@ -1,0 +1,89 @@
+// Decides whether a release can be finished. The index's listing is the only record of what's been
+// uploaded, so anyone with the same files can carry on after a failure.
+import ./releases { File, Release }
+import ./versions { Version }
+
+// A file that the index lists. `sha256` is in lower-case hex, if the index gives it.
+pub data Listed { name: Text, version: Version, is_source: Bool, sha256: Text?, is_withdrawn: Bool }
+
+pub type Verdict =
+  | finished
+  | can_finish(missing: List<File>)
+  | unverified(List<Listed>)     // these have no hash to compare
+  | must_withdraw(List<Listed>)  // these aren't ours, and can never be replaced
+  | withdrawn
+
+// ## The rules
+
+pub spec fn is_done(file: File, release: Release, listing: [Listed]) -> Bool {
+  any listed in listing {
+    listed.version == release.target.version
+      and listed.name == file.name
+      and listed.sha256 == file.sha256
+  }
+}
+
+// All that the index has of this version is ours, byte for byte, and none of it is withdrawn.
+pub spec fn is_sound(release: Release, listing: [Listed]) -> Bool {
+  every listed in listing {
+    if listed.version == release.target.version {
+      not listed.is_withdrawn
+        and any file in release.files { file.name == listed.name and listed.sha256 == file.sha256 }
+    }
+  }
+}
+
+pub spec fn is_finished(release: Release, listing: [Listed]) -> Bool {
+  is_sound(release, listing) and every file in release.files { is_done(file, release, listing) }
+}
+
+// The index has a file of this version that can't be any of ours.
+pub spec fn is_spoiled(release: Release, listing: [Listed]) -> Bool {
+  any listed in listing {
+    listed.version == release.target.version and every file in release.files {
+      file.name != listed.name or (listed.sha256 is some(hash) and hash != file.sha256)
+    }
+  }
+}
+
+// ## The decision
+
+pub fn decide(release: Release, listing: [Listed]) -> Verdict {
+  claim (result is :withdrawn) == is_withdrawn(release.target.version, listing)
+  claim if result is not :withdrawn {
+    (result is :must_withdraw(_)) == is_spoiled(release, listing)
+  }
+
+  claim (result is :finished) == is_finished(release, listing)
+  claim (result is :finished | :can_finish(_)) == is_sound(release, listing)
+  claim if result is :can_finish(missing) {
+    (every file in missing {
+      release.files.has(file) and not is_done(file, release, listing)
+    }) and every file in release.files { is_done(file, release, listing) or missing.has(file) }
+  }
+
+  if is_withdrawn(release.target.version, listing) { return :withdrawn }
+
+  present = listing.filter(listed => listed.version == release.target.version)
+  foreign = present.filter(listed => not release.files.any(file => listed.may_be(file)))
+  if not foreign.is_empty() { return :must_withdraw(foreign) }
+
+  unhashed = present.filter(listed => listed.sha256 is none)
+  if not unhashed.is_empty() { return :unverified(unhashed) }
+
+  missing = release.files.filter(file => not present.any(listed => listed.matches(file)))
+  if missing.is_empty() { :finished } else { :can_finish(missing) }
+}
+
+// An index marks each file, and one marked file is enough to distrust the release.
+pub fn is_withdrawn(version: Version, listing: [Listed]) -> Bool {
+  claim result == any listed in listing { listed.version == version and listed.is_withdrawn }
+
+  listing.any(listed => listed.version == version and listed.is_withdrawn)
+}
+
+fn Listed.matches(self, file: File) -> Bool { @name == file.name and @sha256 == file.sha256 }
+
+fn Listed.may_be(self, file: File) -> Bool {
+  @name == file.name and (@sha256 is none or @sha256 == file.sha256)
+}

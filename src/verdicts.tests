@@ -1,0 +1,33 @@
+import ./samples { file, linux, listed, promised, source, windows }
+
+fn verdict(listing: [Listed]) -> Verdict {
+  decide(samples.assemble(promised, [linux, windows, source]), listing)
+}
+
+expect verdict([]) == :can_finish([file(linux), file(windows), file(source)])
+expect verdict([listed(windows)]) == :can_finish([file(linux), file(source)])
+expect verdict([listed(source), listed(linux), listed(windows)]) == :finished
+
+test "other versions don't matter" {
+  other = Listed { ..listed("numlib-2.1.0rc1.tar.gz"), sha256: none, is_withdrawn: true }
+  expect verdict([other]) == verdict([])
+}
+
+test "the right name with other bytes can never be finished" {
+  rebuilt = Listed { ..listed(windows), sha256: "another hash" }
+  expect verdict([listed(linux), rebuilt, listed(source)]) == :must_withdraw([rebuilt])
+}
+
+test "a file that the folder doesn't have spoils the release, however its version is spelled" {
+  stranger = listed(each("numlib-2.1.tar.gz", "numlib-2.1.0-1-cp313-cp313-win_amd64.whl"))
+  expect verdict([stranger]) == :must_withdraw([stranger])
+}
+
+test "a file with no hash is neither done nor a reason to withdraw" {
+  unhashed = Listed { ..listed(windows), sha256: none }
+  expect verdict([listed(linux), unhashed, listed(source)]) == :unverified([unhashed])
+}
+
+test "one withdrawn file withdraws the release" {
+  expect verdict([listed(linux), Listed { ..listed(windows), is_withdrawn: true }]) == :withdrawn
+}
