@@ -2,6 +2,8 @@
 import cli
 import io
 import ./folders
+import ./index { Index }
+import ./publishing
 import ./stops { Stop }
 
 // Publishes a release to a package index, and updates its documentation to match.
@@ -9,13 +11,24 @@ data Options { command: Command }
 Options is cli.Cli { command as "COMMAND" }
 
 type Command =
-  | check(folder: cli.File)  // check the folder, without calling any server
+  | check(folder: cli.File)   // check the folder, without calling any server
+  | status(folder: cli.File)  // say whether the release can be finished, and change nothing
+
+fn connect() -> Index {
+  index.from_env() catch e { fail Stop(:bad_setting, "{e}") }
+}
 
 fn run(command: Command) {
   match command {
     :check(folder) => {
       release = folders.read(folder.path()).release
       Console.print("{release.target} is ready, with {release.files.size} files.")
+    }
+    :status(folder) => {
+      packages = connect()
+      release = folders.read(folder.path()).release
+      publishing.status(release, packages)
+      Console.print("{release.target} is published.")
     }
   }
 }

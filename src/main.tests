@@ -1,9 +1,14 @@
-// These tests run the real main on a simulated machine.
+// These tests run the real main on a simulated machine, against fake servers.
 import json
-import server/scenarios { CommandResult, remove_file, run_command, write_file }
+import server/scenarios {
+  Behavior, CommandResult, Peers, peer_address, remove_file, run_command, set_peer,
+  set_peer_behavior, write_file,
+}
+import ./fake_servers { Servers }
 import ./samples { linux, promised, source, windows }
 
 with scenarios
+with Peers = Servers {}
 
 // Writes the folder for one version of numlib.
 fn write_folder(folder: Str, version: Str, edition: Str = "first") {
@@ -17,7 +22,8 @@ fn write_folder(folder: Str, version: Str, edition: Str = "first") {
 
 // Each scene begins with numlib 2.1.0 in the folder `new`.
 fn scene(story: fn()) {
-  scenarios.run(main, autostart: false, () => {
+  settings: [Str] = ["INDEX_URL={peer_address("index")}/simple"]
+  scenarios.run(main, autostart: false, settings: settings, () => {
     write_folder("new", "2.1.0")
     story()
   })
@@ -73,4 +79,69 @@ test "a mistake in release.json is named" {
     expect_stop("check new", 1, reason)
     expect_stop("check nowhere", 1, "no such file")
   })
+}
+
+// ## Asking how a release stands
+
+test "status says what's left, until nothing is" {
+  scene(() => {
+    for name in [linux, windows, source] {
+      expect_stop("status new", 3, "{name} isn't on the index yet")
+      Peers.preload(name)
+    }
+
+    expect run_command("status new") == CommandResult { stdout: "numlib 2.1.0 is published.\n" }
+  })
+}
+
+test "status says why a release must be withdrawn" {
+  scene(() => {
+    Peers.preload(linux, "rebuilt")
+    Peers.preload("numlib-2.1.zip")
+    expect run_command("status new") == CommandResult {
+      exit_code: 4,
+      stderr: "release: the index has {linux} with other bytes\n"
+        + "release: the index has numlib-2.1.zip, which isn't in the folder\n"
+        + "These files can't finish the release. Withdraw it, and use a new version.\n",
+    }
+  })
+}
+
+test "an index that's down or garbled decides nothing" {
+  scene(() => {
+    Peers.preload(linux)  // The project has to exist, or its page is a 404.
+    set_peer_behavior(
+      "index",
+      each(
+        Behavior { response: :status(503) },
+        Behavior { response: :status(403) },
+        Behavior { body: "<html>" },
+        Behavior { body: `{}` },
+      ),
+    )
+    expect_stop("status new", 6, "can't read the index")
+  })
+}
+
+test "the listing is read in each form that an index may give it" {
+  scene(() => {
+    Peers.preload(linux)  // The project has to exist, or its page is a 404.
+    hash = fake_servers.hash(samples.contents(source)).upper_ascii()
+    (fields, exit_code) = each(
+      (`"hashes": {"sha256": "HASH"}`, 3),
+      (`"hashes": {"sha256": "HASH"}, "yanked": null`, 3),
+      (`"hashes": {"sha256": "HASH"}, "yanked": "wrong sums"`, 5),
+      (`"hashes": {"sha256": "HASH"}, "yanked": true`, 5),
+      (`"hashes": {"md5": "00"}`, 6),
+      (`"hashes": {"sha256": ""}`, 6),
+    )
+    ancient = `{"filename": "numlib-0.1.win32.exe", "hashes": {}}`
+    ours = "\{\"filename\": \"{source}\", {fields.replace("HASH", hash)}\}"
+    set_peer_behavior("index", Behavior { body: "\{\"files\": [{ancient}, {ours}]\}" })
+    expect run_command("status new").exit_code == exit_code
+  })
+}
+
+test "a missing setting is named" {
+  scenarios.run(main, autostart: false, () => expect_stop("status new", 2, "INDEX_URL isn't set"))
 }
