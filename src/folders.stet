@@ -8,9 +8,21 @@ import ./releases { File, Release, Target }
 import ./stops { Stop }
 import ./versions
 
-pub data Folder { path: Path, release: Release }
+pub data Folder { path: Path, release: Release, metadata: Metadata }
 
-data Manifest is Json { project: Text, version: Text, platforms: List<Text> }
+// What the index shows of a release, and what installers go by when they choose one.
+pub data Metadata is Json {
+  summary: Text? = none,
+  requires_python: Text? = none,
+  requires_dist: List<Text> = [],
+}
+
+data Manifest is Json {
+  project: Text,
+  version: Text,
+  platforms: List<Text>,
+  metadata: Metadata = Metadata {},
+}
 
 pub fn read(path: Path) -> Folder fails Stop {
   read_parts(path) catch e {
@@ -43,7 +55,7 @@ fn read_parts(path: Path) -> Folder {
   visible = io.list_names("{path}/dist").filter(name => not name.starts_with("."))
   files = visible.map(name => read_file("{path}/dist/{name}", name))
   target = Target { project, version, spelling: manifest.version }
-  Folder { path, release: releases.assemble(target, promised, files) }
+  Folder { path, release: releases.assemble(target, promised, files), metadata: manifest.metadata }
 }
 
 fn read_file(path: Path, name: Str) -> File {
@@ -82,4 +94,21 @@ fn ends_like_zip(file: io.File) -> Bool {
   }
 
   false
+}
+
+// ## Reading a file again, to send it
+
+// Gives the bytes that were checked, or else fails before it gives the last of them.
+pub type Contents { opened: io.File, size: Size, sha256: Text, hasher: Sha256 = Sha256.new() }
+
+pub fn Folder.open(self, file: File) -> Contents {
+  Contents { opened: io.open("{@path}/dist/{file.name}"), size: file.size, sha256: file.sha256 }
+}
+
+pub fn Contents.next(edit self, edit at: Size) -> List<u8>? {
+  if at == @size { return none }
+  chunk = @opened.next_at(edit at) else fail @opened.error(:changed)
+  @hasher.add(chunk)
+  if at >= @size and codec.hex(@hasher.digest()) != @sha256 { fail @opened.error(:changed) }
+  chunk
 }

@@ -2,18 +2,26 @@
 import codec
 import error
 import json { Json }
+import multipart
 import settings
 import web
+import ./folders { Folder }
 import ./names
+import ./releases { File }
 import ./stops { Stop }
 import ./verdicts { Listed }
 
-pub type Index { pages: web.Client }
+pub type Index { pages: web.Client, uploads: web.Client }
 
 pub fn from_env() -> Index {
   url = settings.url("INDEX_URL") else fail error.other("INDEX_URL isn't set")
+  upload_url = settings.url("UPLOAD_URL") else fail error.other("UPLOAD_URL isn't set")
+  auth = web.basic_from_env("__token__", "UPLOAD_TOKEN", upload_url)
   retry = web.Retry { statuses: [429, 500, 502, 503, 504], first_delay: 1s }
-  Index { pages: web.Client { site: web.site(url), timeout: 60s, retry } }
+  Index {
+    pages: web.Client { site: web.site(url), timeout: 60s, retry },
+    uploads: web.Client { site: web.site(upload_url), auth, timeout: 60s, retry },
+  }
 }
 
 // ## The listing (PEP 691)
@@ -55,4 +63,73 @@ fn PageFile.listed(self) -> Listed? {
 fn Hashes.valid_sha256(self) -> Text? {
   digest = try codec.from_hex(try @sha256)
   if digest.size == 32 { codec.hex(digest) } else { none }
+}
+
+// ## Uploading
+
+pub type Answer =
+  | accepted
+  | name_taken                           // the index has such a file, which may not be ours
+  | name_spent                           // it had such a file once, and will never take another
+  | refused(Text)                        // trying again won't help until a person does something
+  | failed(Text, retry_after: Duration)  // the file may have arrived, or may yet
+
+// Sends the file once. Only the listing can say whether to send it again.
+pub fn Index.upload(self, folder: Folder, file: File) -> Answer {
+  sent = @send_form(folder, file) catch e { return :refused("{e}") }
+  if sent is :not_sent(cause) and cause.is_lasting() { return :refused(sent.describe()) }
+  :response(response) = sent else return :failed(sent.describe(), 0s)
+  if response.ok() { return :accepted }
+
+  // PyPI answers 400 to all of these, and tells them apart only in words.
+  words = response.lossy_text().lower_ascii()
+  match response.status {
+    400 | 409 if words.contains("already been used") or words.contains("previously used") =>
+      :name_spent
+    400 if words.contains("already exists") => :name_taken
+    409 => :name_taken
+    408 | 429 | 500..=599 =>
+      :failed(describe(response), response.retry_after(Clock.now(), 10m) else 0s)
+    else => :refused(describe(response))
+  }
+}
+
+fn Index.send_form(self, folder: Folder, file: File) -> web.SendResult {
+  var contents = folder.open(file)
+  fields = form_fields(folder, file)
+  parts = fields.map(((name, value)) => multipart.Part.field(name, value))
+  form = multipart.encode_streamed(parts, "content", file.name, "", file.size)
+  post = web.Request { method: "POST", headers: [("content-type", form.content_type)] }
+  @uploads.upload("/", post, form.size, (edit at) => {
+    form.next(edit at, (edit file_at) => contents.next(edit file_at))
+  })
+}
+
+fn form_fields(folder: Folder, file: File) -> List<(Text, Text)> {
+  (target, metadata) = (folder.release.target, folder.metadata)
+  var fields: List<(Text, Text)> = [
+    (":action", "file_upload"),
+    ("protocol_version", "1"),
+    ("metadata_version", "2.1"),
+    ("name", target.project),
+    ("version", target.spelling),
+    ("sha256_digest", file.sha256),
+  ]
+  match file.says.kind {
+    :source => fields.append([("filetype", "sdist"), ("pyversion", "source")])
+    :build(platforms) => {
+      pythons = Set.of(platforms.map(platform => platform.python)).keys()
+      fields.append([("filetype", "bdist_wheel"), ("pyversion", pythons.join("."))])
+    }
+  }
+
+  if metadata.summary is some(summary) { fields.push(("summary", summary)) }
+  if metadata.requires_python is some(range) { fields.push(("requires_python", range)) }
+  for requirement in metadata.requires_dist { fields.push(("requires_dist", requirement)) }
+  fields
+}
+
+fn describe(response: web.Response) -> Text {
+  words = response.lossy_text().words().list().join(" ")
+  "the index answered {response.status} {words.first_bytes(500)}".trim()
 }

@@ -11,8 +11,9 @@ data Options { command: Command }
 Options is cli.Cli { command as "COMMAND" }
 
 type Command =
-  | check(folder: cli.File)   // check the folder, without calling any server
-  | status(folder: cli.File)  // say whether the release can be finished, and change nothing
+  | check(folder: cli.File)    // check the folder, without calling any server
+  | status(folder: cli.File)   // say whether the release can be finished, and change nothing
+  | publish(folder: cli.File)  // upload whatever is missing
 
 fn connect() -> Index {
   index.from_env() catch e { fail Stop(:bad_setting, "{e}") }
@@ -29,6 +30,12 @@ fn run(command: Command) {
       release = folders.read(folder.path()).release
       publishing.status(release, packages)
       Console.print("{release.target} is published.")
+    }
+    :publish(path) => {
+      packages = connect()
+      folder = folders.read(path.path())
+      publishing.upload_all(folder, packages)
+      Console.print("{folder.release.target} is published.")
     }
   }
 }

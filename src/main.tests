@@ -1,8 +1,8 @@
 // These tests run the real main on a simulated machine, against fake servers.
 import json
 import server/scenarios {
-  Behavior, CommandResult, Peers, peer_address, remove_file, run_command, set_peer,
-  set_peer_behavior, write_file,
+  Behavior, CommandResult, Peers, checkpoint, peer_address, remove_file, run_command, set_peer,
+  set_peer_behavior, start_command, wait, write_file,
 }
 import ./fake_servers { Servers }
 import ./samples { linux, promised, source, windows }
@@ -13,7 +13,11 @@ with Peers = Servers {}
 // Writes the folder for one version of numlib.
 fn write_folder(folder: Str, version: Str, edition: Str = "first") {
   manifest = json.object().put("project", "NumLib").put("version", version)
-  write_file("{folder}/release.json", manifest.put("platforms", promised).finish())
+  metadata = folders.Metadata { requires_python: ">=3.13", requires_dist: ["blas", "lapack"] }
+  write_file(
+    "{folder}/release.json",
+    manifest.put("platforms", promised).put("metadata", metadata).finish(),
+  )
   for sample in [linux, windows, source] {
     name = sample.replace("2.1.0", version)
     write_file("{folder}/dist/{name}", samples.contents(name, edition))
@@ -22,7 +26,11 @@ fn write_folder(folder: Str, version: Str, edition: Str = "first") {
 
 // Each scene begins with numlib 2.1.0 in the folder `new`.
 fn scene(story: fn()) {
-  settings: [Str] = ["INDEX_URL={peer_address("index")}/simple"]
+  settings: [Str] = [
+    "INDEX_URL={peer_address("index")}/simple",
+    "UPLOAD_URL={peer_address("upload")}/legacy/",
+    "UPLOAD_TOKEN=index-secret",
+  ]
   scenarios.run(main, autostart: false, settings: settings, () => {
     write_folder("new", "2.1.0")
     story()
@@ -144,4 +152,106 @@ test "the listing is read in each form that an index may give it" {
 
 test "a missing setting is named" {
   scenarios.run(main, autostart: false, () => expect_stop("status new", 2, "INDEX_URL isn't set"))
+}
+
+// ## Uploading
+
+test "the builds go up and then the source bundle, and a second run sends nothing" {
+  scene(() => {
+    expect run_command("publish new").exit_code == 0
+    expect Peers.names() == [linux, windows, source]
+    expect Peers.last_form.filter(field => field.0 != "sha256_digest") == [
+      (":action", "file_upload"),
+      ("protocol_version", "1"),
+      ("metadata_version", "2.1"),
+      ("name", "numlib"),
+      ("version", "2.1.0"),
+      ("filetype", "sdist"),
+      ("pyversion", "source"),
+      ("requires_python", ">=3.13"),
+      ("requires_dist", "blas"),
+      ("requires_dist", "lapack"),
+    ]
+
+    since = checkpoint()
+    expect run_command("publish new") == CommandResult { stdout: "numlib 2.1.0 is published.\n" }
+    expect since.outgoing_calls("POST").is_empty()
+  })
+}
+
+test "no server is called while a platform has no build" {
+  scene(() => {
+    remove_file("new/dist/{windows}")
+    since = checkpoint()
+    expect_stop("publish new", 1, "has no build")
+    expect since.outgoing_calls("").is_empty()
+  })
+}
+
+test "nothing is added to a release that has other bytes" {
+  scene(() => {
+    Peers.preload(windows, "rebuilt")
+    expect_stop("publish new", 4, "{windows} with other bytes")
+    expect Peers.names() == [windows]
+  })
+}
+
+test "a name that was deleted means that the release must be withdrawn" {
+  scene(() => {
+    Peers.deleted = [windows]
+    expect_stop("publish new", 4, "{windows} was deleted")
+    expect Peers.names() == [linux]
+  })
+}
+
+test "after a refusal or an outage, the release can be finished" {
+  scene(() => {
+    (status, tries) = each((400, 1), (403, 1), (413, 1), (429, 12), (503, 12))
+    Peers.preload(linux)
+    set_peer("upload", :status(status))
+    since = checkpoint()
+    expect_stop("publish new", 3, "can't upload {windows}: the index answered {status}")
+    expect since.outgoing_calls("POST").size == tries
+
+    set_peer("upload", :ok)
+    expect run_command("publish new").exit_code == 0
+  })
+}
+
+test "the source bundle waits for a listing that lags" {
+  scene(() => {
+    Peers.listing_delay = 1m
+    since = checkpoint()
+    expect run_command("publish new").exit_code == 0
+    expect since.outgoing_calls("POST").size == 3
+  })
+}
+
+test "a file that exists but isn't listed doesn't count as done" {
+  scene(() => {
+    Peers.listing_delay = 1h
+    expect_stop("publish new", 3, "accepted {linux}, but doesn't list it yet")
+    expect_stop("publish new", 6, "says that it has {linux}, but doesn't list it")
+    expect Peers.names() == [linux, windows]
+  })
+}
+
+test "an upload whose reply is lost isn't sent again" {
+  scene(() => {
+    set_peer_behavior("upload", Behavior { delay: 5m })
+    since = checkpoint()
+    expect run_command("publish new").exit_code == 0
+    expect since.outgoing_calls("POST").size == 3
+  })
+}
+
+test "a file that changes after it was checked never arrives" {
+  scene(() => {
+    set_peer_behavior("index", Behavior { delay: 10s })
+    running = start_command("publish new")
+    wait(5s)
+    write_file("new/dist/{windows}", samples.contents(windows, each("FIRST", "1st", "longer one")))
+    expect running.wait_for_exit(1h) == 3 and running.stderr().contains("changed")
+    expect Peers.names() == [linux]
+  })
 }

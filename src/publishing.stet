@@ -1,4 +1,6 @@
 // Takes a release to the index.
+import backoff { Backoff }
+import ./folders { Folder }
 import ./index { Index }
 import ./releases { File, Release }
 import ./stops { Stop }
@@ -11,6 +13,74 @@ pub fn status(release: Release, packages: Index) {
     reasons = missing.map(file => "{file.name} isn't on the index yet")
     fail Stop { outcome: :can_finish, reasons }
   }
+}
+
+// Succeeds once the index lists every file. It reads the listing again before each upload, and
+// before it gives up, since a lost call or another volunteer may have changed it.
+pub fn upload_all(folder: Folder, packages: Index) {
+  var uploads = Uploads { fewest_missing: folder.release.files.size }
+  loop {
+    missing = missing_files(folder.release, packages.list(folder.release.target.project))
+    if missing.is_empty() { return }
+    if uploads.obstacle is some(stop) { fail stop }
+
+    uploads.note_progress(missing.size)
+    match next_upload(missing, uploads.accepted) {
+      some(file) if uploads.taken.has(file.name) => uploads.wait(
+        Stop(:undecided, "the index says that it has {file.name}, but doesn't list it")
+      )
+      some(file) => uploads.note_answer(file, packages.upload(folder, file))
+      none => uploads.wait(
+        Stop(:can_finish, "the index accepted {missing[0].name}, but doesn't list it yet")
+      )
+    }
+  }
+}
+
+// An installer that finds no build for its platform compiles the source bundle, so that has to
+// wait until every build is listed. The builds needn't wait for each other.
+fn next_upload(missing: [File], accepted: Set<Text>) -> File? {
+  has_every_build = missing.all(file => file.is_source())
+  missing.first_where(
+    file => not accepted.has(file.name) and (has_every_build or not file.is_source())
+  )
+}
+
+// What this run knows and the listing may not show yet.
+type Uploads {
+  accepted: Set<Text> = Set(),
+  taken: Set<Text> = Set(),
+  fewest_missing: Size,
+  patience: Backoff = Backoff.new(max_attempts: 12, first_delay: 1s, max_delay: 1m),
+  obstacle: Stop? = none,  // why to give up, unless the next listing says otherwise
+}
+
+fn Uploads.note_progress(edit self, missing: Size) {
+  if missing < @fewest_missing {
+    @fewest_missing = missing
+    @patience.reset()
+  }
+}
+
+fn Uploads.note_answer(edit self, file: File, answer: index.Answer) {
+  match answer {
+    :accepted => {
+      Console.print("Uploaded {file.name}")
+      @accepted.add(file.name)
+      @patience.reset()
+    }
+    :name_taken => @taken.add(file.name)
+    :name_spent => {
+      @obstacle =
+        Stop(:must_withdraw, "{file.name} was deleted from the index, and can't come back")
+    }
+    :refused(reason) => @obstacle = Stop(:can_finish, "can't upload {file.name}: {reason}")
+    :failed(reason, delay) => @wait(Stop(:can_finish, "can't upload {file.name}: {reason}"), delay)
+  }
+}
+
+fn Uploads.wait(edit self, take otherwise: Stop, at_least: Duration = 0s) {
+  if not @patience.wait(at_least) { @obstacle = otherwise }
 }
 
 // Fails unless the release is finished or can be.
