@@ -34,6 +34,8 @@ data PageFile { filename: Text, hashes: Hashes, yanked: json.Tree? }
 
 // Returns the wheels and source bundles of every version. A project that's new has none.
 pub fn Index.list(self, project: Str) -> List<Listed> fails Stop {
+  claim if fails Stop(stop) { stop.outcome is :undecided }
+
   page = @page(project) catch e {
     if e.cause is :missing { return [] }
     fail Stop(:undecided, "can't read the index: {e.operator_message()}")

@@ -4,7 +4,20 @@ import io
 import ./folders
 import ./index { Index }
 import ./publishing
+import ./releases
 import ./stops { Stop }
+import ./verdicts
+
+// Every upload is of a release that's fit, and is allowed by the latest listing of its project.
+claim before Index.upload(_, folder, file) {
+  releases.is_fit(folder.release.target, folder.release.promised, folder.release.files)
+    and last Index.list(_, project) returned listing
+    and project == folder.release.target.project
+    and verdicts.may_upload(file, folder.release, listing)
+}
+
+// The calls that the rules name are the only ones that reach a server.
+claim never uses network except [Index.list, Index.upload]
 
 // Publishes a release to a package index, and updates its documentation to match.
 data Options { command: Command }

@@ -18,6 +18,18 @@ pub fn status(release: Release, packages: Index) {
 // Succeeds once the index lists every file. It reads the listing again before each upload, and
 // before it gives up, since a lost call or another volunteer may have changed it.
 pub fn upload_all(folder: Folder, packages: Index) {
+  claim if succeeds {
+    last Index.list(_, project) returned listing
+      and project == folder.release.target.project
+      and verdicts.is_finished(folder.release, listing)
+  }
+
+  // Only the index's own word can condemn a release. An outage can't.
+  claim if fails Stop(stop) and stop.outcome is :must_withdraw {
+    Index.upload returned :name_spent
+      or (last Index.list returned listing and verdicts.is_spoiled(folder.release, listing))
+  }
+
   var uploads = Uploads { fewest_missing: folder.release.files.size }
   loop {
     missing = missing_files(folder.release, packages.list(folder.release.target.project))

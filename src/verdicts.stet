@@ -37,6 +37,15 @@ pub spec fn is_finished(release: Release, listing: [Listed]) -> Bool {
   is_sound(release, listing) and every file in release.files { is_done(file, release, listing) }
 }
 
+pub spec fn may_upload(file: File, release: Release, listing: [Listed]) -> Bool {
+  is_sound(release, listing)
+    and release.files.has(file)
+    and not is_done(file, release, listing)
+    and if file.is_source() {
+      every build in release.files { build.is_source() or is_done(build, release, listing) }
+    }
+}
+
 // The index has a file of this version that can't be any of ours.
 pub spec fn is_spoiled(release: Release, listing: [Listed]) -> Bool {
   any listed in listing {
