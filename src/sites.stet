@@ -1,0 +1,132 @@
+// What the documentation site shows, and where its stable link may go.
+import json { Json }
+import ./releases { Target }
+import ./verdicts { Listed }
+import ./versions { Series, Version }
+
+// The site's versions.json. `rest` keeps the fields that other tools have put there.
+pub data Site is Json {
+  stable: Label? = none,
+  versions: List<Entry>,
+  rest: json.Unknown = json.Unknown.empty(),
+}
+
+// `bundle` is the SHA-256 hash of the version's documentation.
+pub data Entry {
+  version: Label,
+  bundle: Text? = none,
+  withdrawn: Bool = false,
+  rest: json.Unknown = json.Unknown.empty(),
+}
+
+// A name on the site. One such as "nightly" has no `number`.
+pub data Label { spelling: Text, number: Version? }
+
+pub Label is Shown {
+  fn text(self) -> Text { @spelling }
+}
+
+pub Label is FromText {
+  fn read(text: Str) -> Label? { Label { spelling: text, number: versions.parse(text) } }
+}
+
+// ## The rule
+
+pub spec fn is_safe_change(before: Site, after: Site, listing: [Listed]) -> Bool {
+  after.stable == before.stable
+    or (after.stable is some(label)
+      and label.number is some(version)
+      and is_recommended(version, after, listing)
+      and (any entry in after.versions { entry.version == label and entry.bundle is not none })
+      and (if before.stable is some(previous) {
+        previous.number is some(number) and is_at_least(version.series, number.series)
+      })
+      and every listed in listing {
+        if is_recommended(listed.version, after, listing) {
+          is_at_least(version.series, listed.version.series)
+        }
+      })
+}
+
+// It's no preview, its last file is on the index, and neither server has it as withdrawn.
+spec fn is_recommended(version: Version, site: Site, listing: [Listed]) -> Bool {
+  version.pre is none
+    and version.dev is none
+    and (any listed in listing { listed.version == version and listed.is_source })
+    and (every listed in listing { not (listed.version == version and listed.is_withdrawn) })
+    and every entry in site.versions { not (entry.version.number == version and entry.withdrawn) }
+}
+
+spec fn is_at_least(a: Series, b: Series) -> Bool {
+  if a.epoch != b.epoch { return a.epoch > b.epoch }
+  if a.major != b.major { return a.major > b.major }
+  a.minor >= b.minor
+}
+
+// ## Changes
+
+pub type Change = document(bundle: Text) | withdraw
+
+// Makes the change to the target's entry, and moves the stable link if there's a better place.
+pub fn Site.changed(self, target: Target, change: Change, listing: [Listed]) -> Site {
+  claim is_safe_change(self, result, listing)
+
+  site = Site { ..self, versions: changed_entries(@versions, target, change) }
+  best = site.better_stable(listing) else return site
+  Site { ..site, stable: best }
+}
+
+fn changed_entries(take entries: List<Entry>, target: Target, change: Change) -> List<Entry> {
+  if not entries.any(entry => entry.version.number == target.version) {
+    entries.push(Entry { version: Label { spelling: target.spelling, number: target.version } })
+  }
+
+  for edit entry in entries {
+    if entry.version.number != target.version { continue }
+    match change {
+      :document(bundle) => entry.bundle = bundle
+      :withdraw => entry.withdrawn = true
+    }
+  }
+
+  entries
+}
+
+fn Site.better_stable(self, listing: [Listed]) -> Label? {
+  sound = listing.filter(listed => listed.is_source and @is_sound(listed.version, listing))
+  newest = try sound.first_where(listed => {
+    @may_move_to(listed.version, listing)
+      and not sound.any(other => @outranks(other.version, listed.version))
+  })
+
+  @documented(newest.version)
+}
+
+// Within a series, a release that has no documentation doesn't hold back one that has.
+fn Site.outranks(self, rival: Version, version: Version) -> Bool {
+  version.series.is_older_than(rival.series)
+    or (version.is_older_than(rival) and @documented(rival) is not none)
+}
+
+fn Site.may_move_to(self, version: Version, listing: [Listed]) -> Bool {
+  if @documented(version) is none { return false }
+  label = @stable else return true
+  current = label.number else return false  // Someone has set it by hand.
+  if version.series.is_older_than(current.series) { return false }
+  current.is_older_than(version) or current.is_preview() or @is_withdrawn(current, listing)
+}
+
+fn Site.documented(self, version: Version) -> Label? {
+  @versions.first_where(
+    entry => entry.version.number == version and entry.bundle is not none
+  )?.version
+}
+
+fn Site.is_sound(self, version: Version, listing: [Listed]) -> Bool {
+  not version.is_preview() and not @is_withdrawn(version, listing)
+}
+
+pub fn Site.is_withdrawn(self, version: Version, listing: [Listed]) -> Bool {
+  verdicts.is_withdrawn(version, listing)
+    or @versions.any(entry => entry.version.number == version and entry.withdrawn)
+}

@@ -1,0 +1,87 @@
+import ./samples
+
+// A site and an index that change together.
+type World { site: Site = Site { versions: [] }, listing: List<Listed> = [] }
+
+fn World.upload(edit self, version: Str) {
+  @listing.push(samples.listed("numlib-{version}.tar.gz"))
+}
+
+fn World.yank(edit self, version: Str) {
+  for edit listed in @listing {
+    if listed.version == samples.version(version) { listed.is_withdrawn = true }
+  }
+}
+
+fn World.apply(edit self, version: Str, change: Change) {
+  @site = @site.changed(samples.target(version), change, @listing)
+}
+
+// Takes steps such as "publish 2.1". The steps `upload` and `yank` go behind the site's back.
+fn World.play(edit self, steps: [Str]) -> Text {
+  for step in steps {
+    (verb, some(version)) = step.cut(' ') else panic("not a step")
+    if verb is "upload" | "publish" { @upload(version) }
+    if verb == "publish" { @apply(version, :document("hash")) }
+    if verb == "withdraw" { @apply(version, :withdraw) }
+    if verb is "yank" | "withdraw" { @yank(version) }
+  }
+
+  @site.stable?.spelling else "nowhere"
+}
+
+fn stable_after(steps: [Str]) -> Text {
+  var world = World {}
+  world.play(steps)
+}
+
+expect stable_after(["publish 2.9", "publish 2.10"]) == "2.10"
+expect stable_after(["publish 2.1", "publish 2.1.post1"]) == "2.1.post1"
+expect stable_after(["publish 2.1rc1"]) == "nowhere"
+expect stable_after(["publish 2.0", "publish 2.1rc1", "publish 2.2.dev0"]) == "2.0"
+expect stable_after(["publish 2.1", "publish 2.0.9"]) == "2.1"
+expect stable_after(["publish 2.1.2", "publish 2.1.1"]) == "2.1.2"
+expect stable_after(["publish 2027.1", "publish 1!0.1"]) == "1!0.1"
+expect stable_after(["upload 2.1", "publish 2.0.9"]) == "nowhere"
+expect stable_after(["upload 2.1.2", "publish 2.1.1"]) == "2.1.1"
+expect stable_after(["upload 2.1", "yank 2.1", "publish 2.0.9"]) == "2.0.9"
+expect stable_after(["publish 2.1", "publish 2.1.1", "withdraw 2.1.1"]) == "2.1"
+expect stable_after(["publish 2.1", "publish 2.1.1", "yank 2.1", "withdraw 2.1.1"]) == "2.1.1"
+expect stable_after(["publish 2.0", "publish 2.1", "withdraw 2.1", "publish 2.0.1"]) == "2.1"
+expect stable_after(["publish 2.1", "withdraw 2.1", "publish 2.1.1"]) == "2.1.1"
+expect stable_after(["withdraw 2.1", "publish 2.1.0"]) == "nowhere"
+
+test "what others have written is kept, and so is a link that isn't to a version" {
+  before = `{"stable":"nightly","versions":[{"version":"nightly","withdrawn":false,"x":1}],"y":2}`
+  var world = World { site: json.decode<Site>(before) }
+  expect world.play(["publish 2.1"]) == "nightly"
+  expect json.encode(world.site)
+    == before.replace("}]", `},{"version":"2.1","bundle":"hash","withdrawn":false}]`)
+}
+
+test "a link that was set to a preview moves to the release" {
+  var world = World { site: json.decode<Site>(`{"stable": "2.1rc1", "versions": []}`) }
+  expect world.play(["publish 2.0.9"]) == "2.1rc1"
+  expect world.play(["publish 2.1"]) == "2.1"
+}
+
+type Digit = Int where 0 <= it <= 2
+data Step { minor: Digit, patch: Digit, is_preview: Bool, is_withdrawal: Bool }
+
+test "the link follows the newest good release, unless that's in an older series" (
+  steps: List<Step>,
+) {
+  var world = World {}, good = List<(Int, Int)>(), withdrawn = Set<Text>()
+  var expected: (Int, Int)? = none
+  for step in steps {
+    version = "1.{step.minor}.{step.patch}{if step.is_preview { "rc1" } else { "" }}"
+    if step.is_withdrawal { withdrawn.add(version) }
+    if not step.is_preview { good.push((step.minor, step.patch)) }
+    good.retain(((minor, patch)) => not withdrawn.has("1.{minor}.{patch}"))
+    if good.max() is some(newest) and newest.0 >= (expected else newest).0 { expected = newest }
+
+    verb = if step.is_withdrawal { "withdraw" } else { "publish" }
+    expect world.play(["{verb} {version}"])
+      == (expected.map(((minor, patch)) => "1.{minor}.{patch}") else "nowhere")
+  }
+}
