@@ -18,19 +18,32 @@ pub shared data Servers {
   deleted: List<Text> = [],
   listing_delay: Duration = 0s,
   last_form: List<(Text, Text)> = [],
+  bundles: Set<Text> = Set(),
+  site: Text? = none,
+  revision: Int = 0,
 }
 
 pub Servers is Peers {
   fn respond(edit self, request: PeerRequest) -> FakeResponse {
+    if request.peer == "docs" {
+      expect request.header("authorization") == "Bearer docs-secret"
+    }
+
+    if request.peer == "index" { expect request.header("authorization") is none }
     match request.route {
       ["GET", "simple", "numlib"] => @listing(request.at)
       ["POST", "legacy"] => @upload(request)
+      ["GET", "numlib", "versions.json"] => @read_site()
+      ["PUT", "numlib", "versions.json"] => @save_site(request)
+      ["PUT", "numlib", "bundles", name] => @store_bundle(name, request)
       else => FakeResponse { status: 404 }
     }
   }
 }
 
 pub fn hash(bytes: [u8]) -> Text { codec.hex(sha256.sha256(bytes)) }
+
+// ## The index
 
 // Puts a file on the index, as an earlier run would have.
 pub fn Servers.preload(edit self, name: Str, edition: Str = "first") {
@@ -82,3 +95,60 @@ fn Servers.upload(edit self, request: PeerRequest) -> FakeResponse {
 fn body_of(request: PeerRequest) -> List<u8> { request.binary_body else copy request.body.bytes }
 
 fn refusal(body: Str) -> FakeResponse { FakeResponse { status: 400, body } }
+
+// ## The documentation server
+
+data Site is json.Json { stable: Text?, versions: List<Entry> }
+data Entry { version: Text, bundle: Text?, withdrawn: Bool }
+
+fn parse_site(text: Str) -> Site {
+  json.decode_strict<Site>(text) catch _ { panic("versions.json is malformed") }
+}
+
+pub fn Servers.stable(self) -> Text? { parse_site(try @site).stable }
+
+fn Servers.etag(self) -> Text { "\"{@revision}\"" }
+
+fn Servers.read_site(self) -> FakeResponse {
+  body = @site else return FakeResponse { status: 404 }
+  FakeResponse { body, headers: [("etag", @etag())] }
+}
+
+fn Servers.store_bundle(edit self, name: Str, request: PeerRequest) -> FakeResponse {
+  expect name == "{hash(body_of(request))}.zip"
+  @bundles.add(name)
+  FakeResponse { status: 201 }
+}
+
+fn Servers.save_site(edit self, request: PeerRequest) -> FakeResponse {
+  is_current = if request.header("if-match") is some(etag) {
+    etag == @etag()
+  } else {
+    expect request.header("if-none-match") == "*"
+    @site is none
+  }
+
+  if not is_current { return FakeResponse { status: 412 } }
+
+  site = parse_site(request.body)
+  for entry in site.versions {
+    if entry.bundle is some(bundle) {
+      expect @bundles.has("{bundle}.zip") and @names().has("numlib-{entry.version}.tar.gz")
+    }
+  }
+
+  if site.stable != @stable() {
+    expect site.stable is some(version) and @may_become_stable(version)
+  }
+
+  @site = request.body
+  @revision += 1
+  FakeResponse { status: 204 }
+}
+
+// The tests' versions all look like 2.1.0 or 2.1.0rc1, so three characters are a series.
+fn Servers.may_become_stable(self, version: Str) -> Bool {
+  not version.contains("rc")
+    and @files.any(file => file.name == "numlib-{version}.tar.gz" and not file.is_yanked)
+    and version[..3] >= (@stable() else "0.0")[..3]
+}

@@ -1,4 +1,4 @@
-// Reads the folder that a release is made from: release.json, and the files in dist/.
+// Reads the folder that a release is made from: release.json, docs.zip and the files in dist/.
 import codec
 import io
 import json { Json }
@@ -8,7 +8,8 @@ import ./releases { File, Release, Target }
 import ./stops { Stop }
 import ./versions
 
-pub data Folder { path: Path, release: Release, metadata: Metadata }
+pub data Folder { path: Path, release: Release, metadata: Metadata, docs: Archive }
+pub data Archive { size: Size, sha256: Text }
 
 // What the index shows of a release, and what installers go by when they choose one.
 pub data Metadata is Json {
@@ -55,21 +56,23 @@ fn read_parts(path: Path) -> Folder {
   visible = io.list_names("{path}/dist").filter(name => not name.starts_with("."))
   files = visible.map(name => read_file("{path}/dist/{name}", name))
   target = Target { project, version, spelling: manifest.version }
-  Folder { path, release: releases.assemble(target, promised, files), metadata: manifest.metadata }
+  release = releases.assemble(target, promised, files)
+  docs = read_archive("{path}/docs.zip", "docs.zip")
+  Folder { path, release, metadata: manifest.metadata, docs }
 }
 
 fn read_file(path: Path, name: Str) -> File {
   says = names.parse(name) else fail not_ready("{name} isn't named like a wheel or a source bundle")
-  opened = io.open(path)
-  is_archive = if name.ends_with(".tar.gz") {
-    starts_like_gzip(opened)
-  } else {
-    ends_like_zip(opened)
-  }
+  archive = read_archive(path, name)
+  File { name, says, size: archive.size, sha256: archive.sha256 }
+}
 
-  if not is_archive { fail not_ready("{name} isn't an archive, or is cut short") }
+fn read_archive(path: Path, name: Str) -> Archive {
+  file = io.open(path)
+  is_whole = if name.ends_with(".tar.gz") { starts_like_gzip(file) } else { ends_like_zip(file) }
+  if not is_whole { fail not_ready("{name} isn't an archive, or is cut short") }
 
-  File { name, says, size: opened.size(), sha256: hash(opened) }
+  Archive { size: file.size(), sha256: hash(file) }
 }
 
 fn hash(file: io.File) -> Text {
@@ -103,6 +106,10 @@ pub type Contents { opened: io.File, size: Size, sha256: Text, hasher: Sha256 = 
 
 pub fn Folder.open(self, file: File) -> Contents {
   Contents { opened: io.open("{@path}/dist/{file.name}"), size: file.size, sha256: file.sha256 }
+}
+
+pub fn Folder.open_docs(self) -> Contents {
+  Contents { opened: io.open("{@path}/docs.zip"), size: @docs.size, sha256: @docs.sha256 }
 }
 
 pub fn Contents.next(edit self, edit at: Size) -> List<u8>? {

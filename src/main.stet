@@ -1,10 +1,13 @@
 // Publishes a library's builds to an index that never allows replacement. README.md has the rest.
 import cli
 import io
+import ./docs { Docs }
+import ./documenting
 import ./folders
 import ./index { Index }
 import ./publishing
 import ./releases
+import ./sites
 import ./stops { Stop }
 import ./verdicts
 
@@ -16,8 +19,15 @@ claim before Index.upload(_, folder, file) {
     and verdicts.may_upload(file, folder.release, listing)
 }
 
+// Every change to the site keeps the stable link's rule, by the latest listing of its project.
+claim before Docs.save(_, seen, site) {
+  last Index.list(_, project) returned listing
+    and project == seen.project
+    and sites.is_safe_change(seen.site, site, listing)
+}
+
 // The calls that the rules name are the only ones that reach a server.
-claim never uses network except [Index.list, Index.upload]
+claim never uses network except [Index.list, Index.upload, Docs.read, Docs.store_bundle, Docs.save]
 
 // Publishes a release to a package index, and updates its documentation to match.
 data Options { command: Command }
@@ -26,10 +36,10 @@ Options is cli.Cli { command as "COMMAND" }
 type Command =
   | check(folder: cli.File)    // check the folder, without calling any server
   | status(folder: cli.File)   // say whether the release can be finished, and change nothing
-  | publish(folder: cli.File)  // upload whatever is missing
+  | publish(folder: cli.File)  // upload what's missing, and update the documentation
 
-fn connect() -> Index {
-  index.from_env() catch e { fail Stop(:bad_setting, "{e}") }
+fn connect() -> (Index, Docs) {
+  (index.from_env(), docs.from_env()) catch e { fail Stop(:bad_setting, "{e}") }
 }
 
 fn run(command: Command) {
@@ -38,16 +48,18 @@ fn run(command: Command) {
       release = folders.read(folder.path()).release
       Console.print("{release.target} is ready, with {release.files.size} files.")
     }
-    :status(folder) => {
-      packages = connect()
-      release = folders.read(folder.path()).release
-      publishing.status(release, packages)
-      Console.print("{release.target} is published.")
+    :status(path) => {
+      (packages, server) = connect()
+      folder = folders.read(path.path())
+      publishing.status(folder.release, packages)
+      documenting.status(folder, packages, server)
+      Console.print("{folder.release.target} is published.")
     }
     :publish(path) => {
-      packages = connect()
+      (packages, server) = connect()
       folder = folders.read(path.path())
       publishing.upload_all(folder, packages)
+      documenting.publish(folder, packages, server)
       Console.print("{folder.release.target} is published.")
     }
   }

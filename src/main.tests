@@ -18,6 +18,7 @@ fn write_folder(folder: Str, version: Str, edition: Str = "first") {
     "{folder}/release.json",
     manifest.put("platforms", promised).put("metadata", metadata).finish(),
   )
+  write_file("{folder}/docs.zip", samples.contents("docs for {version}", edition))
   for sample in [linux, windows, source] {
     name = sample.replace("2.1.0", version)
     write_file("{folder}/dist/{name}", samples.contents(name, edition))
@@ -30,6 +31,8 @@ fn scene(story: fn()) {
     "INDEX_URL={peer_address("index")}/simple",
     "UPLOAD_URL={peer_address("upload")}/legacy/",
     "UPLOAD_TOKEN=index-secret",
+    "DOCS_URL={peer_address("docs")}",
+    "DOCS_TOKEN=docs-secret",
   ]
   scenarios.run(main, autostart: false, settings: settings, () => {
     write_folder("new", "2.1.0")
@@ -98,6 +101,10 @@ test "status says what's left, until nothing is" {
       Peers.preload(name)
     }
 
+    expect_stop("status new", 3, "the documentation doesn't match yet")
+    expect Peers.site is none and Peers.bundles.is_empty()
+
+    expect run_command("publish new").exit_code == 0
     expect run_command("status new") == CommandResult { stdout: "numlib 2.1.0 is published.\n" }
   })
 }
@@ -175,7 +182,7 @@ test "the builds go up and then the source bundle, and a second run sends nothin
 
     since = checkpoint()
     expect run_command("publish new") == CommandResult { stdout: "numlib 2.1.0 is published.\n" }
-    expect since.outgoing_calls("POST").is_empty()
+    expect since.outgoing_calls("POST").is_empty() and since.outgoing_calls("PUT").is_empty()
   })
 }
 
@@ -253,5 +260,65 @@ test "a file that changes after it was checked never arrives" {
     write_file("new/dist/{windows}", samples.contents(windows, each("FIRST", "1st", "longer one")))
     expect running.wait_for_exit(1h) == 3 and running.stderr().contains("changed")
     expect Peers.names() == [linux]
+  })
+}
+
+// ## The documentation
+
+fn publish(version: Str) {
+  write_folder(version, version)
+  expect run_command("publish {version}").exit_code == 0
+}
+
+test "previews and older series get documentation, but not the stable link" {
+  scene(() => {
+    for (version, stable) in [
+      ("2.0.0", "2.0.0"),
+      ("2.1.0rc1", "2.0.0"),
+      ("2.1.0", "2.1.0"),
+      ("2.0.1", "2.1.0"),
+    ] {
+      publish(version)
+      expect Peers.stable() == stable and (Peers.site else "").contains("\"{version}\"")
+    }
+  })
+}
+
+test "nothing is uploaded without the documentation" {
+  scene(() => {
+    remove_file("new/docs.zip")
+    expect_stop("publish new", 1, "docs.zip")
+    expect Peers.files.is_empty()
+  })
+}
+
+test "documentation can be corrected after the release" {
+  scene(() => {
+    expect run_command("publish new").exit_code == 0
+    corrected = samples.contents("corrected docs")
+    write_file("new/docs.zip", corrected)
+    expect run_command("publish new").exit_code == 0
+    expect (Peers.site else "").contains(fake_servers.hash(corrected))
+  })
+}
+
+test "a documentation server that fails holds up only the documentation" {
+  scene(() => {
+    set_peer("docs", each(:status(401), :status(503), :drop))
+    expect_stop("publish new", 3, "can't read versions.json")
+    expect Peers.names() == [linux, windows, source]
+    expect run_command("status new").exit_code == 6
+
+    set_peer("docs", :ok)
+    expect run_command("publish new").exit_code == 0 and Peers.stable() == "2.1.0"
+  })
+}
+
+test "a versions.json that can't be read is left alone" {
+  scene(() => {
+    damaged = each("<html>", `{}`)
+    Peers.site = damaged
+    expect_stop("publish new", 3, "versions.json")
+    expect Peers.site == damaged
   })
 }

@@ -96,7 +96,7 @@ fn Uploads.wait(edit self, take otherwise: Stop, at_least: Duration = 0s) {
 }
 
 // Fails unless the release is finished or can be.
-fn missing_files(release: Release, listing: [Listed]) -> List<File> {
+pub fn missing_files(release: Release, listing: [Listed]) -> List<File> {
   match verdicts.decide(release, listing) {
     :finished => []
     :can_finish(missing) => missing

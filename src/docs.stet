@@ -1,0 +1,85 @@
+// The documentation server. README.md describes its calls.
+import error
+import json
+import settings
+import web
+import ./folders { Folder }
+import ./sites { Site }
+
+pub type Docs { api: web.Client }
+
+// `may_pass` is true if the same step could work a little later.
+pub data Trouble { reason: Text, may_pass: Bool }
+
+pub fn from_env() -> Docs {
+  url = settings.url("DOCS_URL") else fail error.other("DOCS_URL isn't set")
+  auth = web.bearer_from_env("DOCS_TOKEN", url)
+  Docs { api: web.Client { site: web.site(url), auth, timeout: 60s } }
+}
+
+// A project's site as it was read. It has no `etag` if it didn't exist yet.
+pub type Snapshot { pub readonly project: Text, pub readonly site: Site, etag: Text? }
+
+pub fn Docs.read(self, project: Str) -> Snapshot fails Trouble {
+  claim if succeeds { result.project == project }
+
+  call = web.Request { headers: [("cache-control", "no-cache")] }
+  sent = @api.send("/{project}/versions.json", call)
+  if sent.status() == 404 {
+    return Snapshot { project, site: Site { versions: [] }, etag: none }
+  }
+
+  response = success(sent, "read versions.json")
+  site = response.parse_json<Site>() catch e {
+    fail Trouble {
+      reason: "versions.json: {e.operator_message()}",
+      may_pass: response.maybe_truncated,
+    }
+  }
+
+  if response.header("etag") is some(etag) and not etag.starts_with("W/") {
+    return Snapshot { project, site, etag }
+  }
+
+  fail Trouble {
+    reason: "versions.json has no strong ETag, so it can't be changed safely",
+    may_pass: false,
+  }
+}
+
+// Replaces the site only if it's still as it was seen, even if the call arrives late.
+pub fn Docs.save(self, seen: Snapshot, site: Site) fails Trouble {
+  condition = if seen.etag is some(etag) { ("if-match", etag[..]) } else { ("if-none-match", "*") }
+  body = json.encode(site)
+  call = web.Request { method: "PUT", headers: [condition], body: :json(body) }
+  _ = success(@api.send("/{seen.project}/versions.json", call), "save versions.json")
+}
+
+// A bundle is named by its hash, so storing it again or late replaces nothing.
+pub fn Docs.store_bundle(self, folder: Folder) fails Trouble {
+  (project, bundle) = (folder.release.target.project, folder.docs)
+  call = web.Request { method: "PUT", headers: [("content-type", "application/zip")] }
+  sent = {
+    var contents = folder.open_docs()
+    path: Url = "/{project}/bundles/{bundle.sha256}.zip"
+    @api.upload(path, call, bundle.size, (edit at) => contents.next(edit at))
+  } catch e {
+    fail Trouble { reason: "{e}", may_pass: false }
+  }
+
+  _ = success(sent, "store docs.zip")
+}
+
+fn success(take sent: web.SendResult, action: Str) -> web.Response {
+  match sent {
+    :response(response) if response.ok() => response
+    :response(response) => fail Trouble {
+      reason: "can't {action}: the documentation server answered {response.status}",
+      may_pass: response.status is 408 | 412 | 429 | 500..=599,
+    }
+    else => fail Trouble {
+      reason: "can't {action}: {sent.describe()}",
+      may_pass: not (sent is :not_sent(cause) and cause.is_lasting()),
+    }
+  }
+}

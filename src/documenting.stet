@@ -1,0 +1,71 @@
+// Makes the documentation site match the index.
+import backoff { Backoff }
+import ./docs { Docs, Snapshot, Trouble }
+import ./folders { Folder }
+import ./index { Index }
+import ./publishing
+import ./sites { Site }
+import ./stops { Stop }
+import ./verdicts { Listed }
+
+// Adds the documentation of a release that's finished on the index.
+pub fn publish(folder: Folder, packages: Index, server: Docs) {
+  claim before Docs.store_bundle(_, _) { was_seen_finished(folder) }
+  claim before Docs.save(_, _, _) { was_seen_finished(folder) }
+
+  {
+    if patiently(() => draft_for(folder, packages, server)).is_done() { return }
+    patiently(() => server.store_bundle(folder))
+    patiently(() => draft_for(folder, packages, server).save(server))
+  } catch Trouble(trouble) {
+    fail Stop(:can_finish, trouble.reason)
+  }
+}
+
+spec fn was_seen_finished(folder: Folder) -> Bool {
+  last Index.list(_, project) returned listing
+    and project == folder.release.target.project
+    and verdicts.is_finished(folder.release, listing)
+}
+
+// Succeeds only if `publish` would have nothing to do. It changes nothing.
+pub fn status(folder: Folder, packages: Index, server: Docs) {
+  draft = patiently(() => draft_for(folder, packages, server)) catch Trouble(trouble) {
+    fail Stop(:undecided, trouble.reason)
+  }
+
+  if not draft.is_done() {
+    fail Stop(:can_finish, "the documentation doesn't match yet")
+  }
+}
+
+// A site as it was read, and as it should be.
+data Draft { seen: Snapshot, wanted: Site }
+
+fn Draft.is_done(self) -> Bool { @wanted == @seen.site }
+
+fn Draft.save(self, server: Docs) {
+  if not @is_done() { server.save(@seen, @wanted) }
+}
+
+fn draft_for(folder: Folder, packages: Index, server: Docs) -> Draft {
+  target = folder.release.target
+  seen = server.read(target.project)
+  listing = packages.list(target.project)
+  if publishing.missing_files(folder.release, listing).first() is some(file) {
+    fail Trouble { reason: "the index has stopped listing {file.name}", may_pass: true }
+  }
+
+  wanted = seen.site.changed(target, :document(folder.docs.sha256), listing)
+  Draft { seen, wanted }
+}
+
+fn patiently<T, E>(step: fn() -> T fails E | Trouble) -> T fails E | Trouble {
+  var patience = Backoff.new(max_attempts: 6, first_delay: 1s, max_delay: 30s)
+  loop {
+    return step() catch Trouble(trouble) {
+      if trouble.may_pass and patience.wait() { continue }
+      fail trouble
+    }
+  }
+}
