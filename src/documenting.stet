@@ -4,6 +4,7 @@ import ./docs { Docs, Snapshot, Trouble }
 import ./folders { Folder }
 import ./index { Index }
 import ./publishing
+import ./releases { Target }
 import ./sites { Site }
 import ./stops { Stop }
 import ./verdicts { Listed }
@@ -39,6 +40,16 @@ pub fn status(folder: Folder, packages: Index, server: Docs) {
   }
 }
 
+// Marks the release's documentation, and returns the site as it was left.
+pub fn withdraw(target: Target, packages: Index, server: Docs) -> Site {
+  patiently(() => {
+    (seen, listing) = read_both(target.project, packages, server)
+    draft = Draft { seen, wanted: seen.site.changed(target, :withdraw, listing) }
+    draft.save(server)
+    draft.wanted
+  })
+}
+
 // A site as it was read, and as it should be.
 data Draft { seen: Snapshot, wanted: Site }
 
@@ -50,14 +61,26 @@ fn Draft.save(self, server: Docs) {
 
 fn draft_for(folder: Folder, packages: Index, server: Docs) -> Draft {
   target = folder.release.target
-  seen = server.read(target.project)
-  listing = packages.list(target.project)
+  (seen, listing) = read_both(target.project, packages, server)
   if publishing.missing_files(folder.release, listing).first() is some(file) {
     fail Trouble { reason: "the index has stopped listing {file.name}", may_pass: true }
   }
 
+  if seen.site.is_withdrawn(target.version, listing) {
+    fail Stop(
+      :half_withdrawn,
+      "{target} is withdrawn on the documentation site, but not on the index",
+    )
+  }
+
   wanted = seen.site.changed(target, :document(folder.docs.sha256), listing)
   Draft { seen, wanted }
+}
+
+// The listing is read last, since a save can only notice that the site has changed.
+fn read_both(project: Str, packages: Index, server: Docs) -> (Snapshot, List<Listed>) {
+  seen = server.read(project)
+  (seen, packages.list(project))
 }
 
 fn patiently<T, E>(step: fn() -> T fails E | Trouble) -> T fails E | Trouble {

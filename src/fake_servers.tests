@@ -3,6 +3,7 @@ import codec
 import json
 import multipart
 import sha256
+import web
 import server/scenarios { FakeResponse, PeerRequest, Peers }
 import ./samples
 
@@ -32,7 +33,7 @@ pub Servers is Peers {
     if request.peer == "index" { expect request.header("authorization") is none }
     match request.route {
       ["GET", "simple", "numlib"] => @listing(request.at)
-      ["POST", "legacy"] => @upload(request)
+      ["POST", "legacy"] => @post(request)
       ["GET", "numlib", "versions.json"] => @read_site()
       ["PUT", "numlib", "versions.json"] => @save_site(request)
       ["PUT", "numlib", "bundles", name] => @store_bundle(name, request)
@@ -50,6 +51,10 @@ pub fn Servers.preload(edit self, name: Str, edition: Str = "first") {
   @files.push(Stored { name, sha256: hash(samples.contents(name, edition)) })
 }
 
+pub fn Servers.yanked(self) -> List<Text> {
+  @files.filter(file => file.is_yanked).map(file => file.name)
+}
+
 pub fn Servers.names(self) -> List<Text> { @files.map(file => file.name) }
 
 fn Servers.listing(self, now: Moment) -> FakeResponse {
@@ -64,8 +69,26 @@ fn Servers.listing(self, now: Moment) -> FakeResponse {
   FakeResponse { body: json.object().raw_list("files", entries).finish() }
 }
 
-fn Servers.upload(edit self, request: PeerRequest) -> FakeResponse {
+fn Servers.post(edit self, request: PeerRequest) -> FakeResponse {
   expect request.header("authorization") == "Basic {codec.base64("__token__:index-secret")}"
+  if multipart.is_form(request.header("content-type") else "") { return @upload(request) }
+
+  fields = request.body.split('&').map(field => web.form_decode(field))
+  [":action=yank", "name=numlib", version, "reason=wrong sums"] =
+    fields else panic("not a withdrawal")
+  @yank(version.trim_prefix("version="))
+  FakeResponse { body: "OK" }
+}
+
+pub fn Servers.yank(edit self, version: Str) {
+  for edit file in @files {
+    if ["-", ".tar"].any(next => file.name.starts_with("numlib-{version}{next}")) {
+      file.is_yanked = true
+    }
+  }
+}
+
+fn Servers.upload(edit self, request: PeerRequest) -> FakeResponse {
   form = multipart.read_with_files(request.header("content-type"), body_of(request)) catch _ {
     panic("the form is malformed")
   }

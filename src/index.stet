@@ -7,7 +7,7 @@ import settings
 import web
 import ./folders { Folder }
 import ./names
-import ./releases { File }
+import ./releases { File, Target }
 import ./stops { Stop }
 import ./verdicts { Listed }
 
@@ -134,4 +134,24 @@ fn form_fields(folder: Folder, file: File) -> List<(Text, Text)> {
 fn describe(response: web.Response) -> Text {
   words = response.lossy_text().words().list().join(" ")
   "the index answered {response.status} {words.first_bytes(500)}".trim()
+}
+
+// ## Withdrawing
+
+pub fn Index.withdraw(self, target: Target, reason: Str) fails Stop {
+  form = web.form([
+    (":action", "yank"),
+    ("name", target.project),
+    ("version", target.spelling),
+    ("reason", reason),
+  ])
+  _ = @uploads.post("/", :form(form), effect: :repeatable) catch e {
+    fail Stop {
+      outcome: :half_withdrawn,
+      reasons: [
+        "the index didn't confirm the withdrawal: {e.operator_message()}",
+        "if it has no call for that, mark the release on its web site first",
+      ],
+    }
+  }
 }

@@ -5,11 +5,14 @@ import ./docs { Docs }
 import ./documenting
 import ./folders
 import ./index { Index }
+import ./names
 import ./publishing
-import ./releases
+import ./releases { Target }
 import ./sites
 import ./stops { Stop }
 import ./verdicts
+import ./versions
+import ./withdrawing
 
 // Every upload is of a release that's fit, and is allowed by the latest listing of its project.
 claim before Index.upload(_, folder, file) {
@@ -27,22 +30,39 @@ claim before Docs.save(_, seen, site) {
 }
 
 // The calls that the rules name are the only ones that reach a server.
-claim never uses network except [Index.list, Index.upload, Docs.read, Docs.store_bundle, Docs.save]
+claim never uses network except [
+  Index.list,
+  Index.upload,
+  Index.withdraw,
+  Docs.read,
+  Docs.store_bundle,
+  Docs.save,
+]
 
 // Publishes a release to a package index, and updates its documentation to match.
 data Options { command: Command }
 Options is cli.Cli { command as "COMMAND" }
 
 type Command =
-  | check(folder: cli.File)    // check the folder, without calling any server
-  | status(folder: cli.File)   // say whether the release can be finished, and change nothing
+  | check(folder: cli.File)  // check the folder, without calling any server
+  | status(folder: cli.File)  // say whether the release can be finished, and change nothing
   | publish(folder: cli.File)  // upload what's missing, and update the documentation
+  | withdraw(project: Text, version: Text, Withdrawal)  // mark a release as withdrawn
+
+data Withdrawal {
+  reason: Text,  // what to tell the people who have installed it
+}
+
+Withdrawal is cli.Cli { reason as "--reason TEXT" }
 
 fn connect() -> (Index, Docs) {
   (index.from_env(), docs.from_env()) catch e { fail Stop(:bad_setting, "{e}") }
 }
 
 fn run(command: Command) {
+  // Only a person decides to withdraw.
+  claim if command is not :withdraw(_, _, _) { Index.withdraw never called }
+
   match command {
     :check(folder) => {
       release = folders.read(folder.path()).release
@@ -62,6 +82,28 @@ fn run(command: Command) {
       documenting.publish(folder, packages, server)
       Console.print("{folder.release.target} is published.")
     }
+    :withdraw(project, version, options) => withdraw(parse_target(project, version), options.reason)
+  }
+}
+
+fn parse_target(project: Str, spelling: Str) -> Target {
+  Target {
+    project: names.project(project)
+      else fail Stop(:bad_setting, "{project} isn't a project's name"),
+    version: versions.parse(spelling)
+      else fail Stop(:bad_setting, "{spelling} isn't a public version"),
+    spelling,
+  }
+}
+
+fn withdraw(target: Target, reason: Str) {
+  (packages, server) = connect()
+  site = withdrawing.withdraw(target, reason, packages, server)
+  Console.print("{target} is withdrawn.")
+  if site.stable?.number == target.version {
+    Console.print(
+      "The stable link stays on it, until its series or a newer one has a good release."
+    )
   }
 }
 

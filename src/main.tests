@@ -322,3 +322,72 @@ test "a versions.json that can't be read is left alone" {
     expect Peers.site == damaged
   })
 }
+
+// ## Withdrawing
+
+fn withdrawal(version: Str) -> Text { "withdraw numlib {version} --reason 'wrong sums'" }
+
+test "a spoiled release is withdrawn, and can't be finished afterward" {
+  scene(() => {
+    publish("2.0.0")
+    Peers.preload(linux, "rebuilt")
+    expect_stop("publish new", 4, "other bytes")
+    expect Peers.yanked().is_empty()
+
+    expect run_command(withdrawal("2.1.0"))
+      == CommandResult { stdout: "numlib 2.1.0 is withdrawn.\n" }
+    expect Peers.yanked() == [linux] and Peers.stable() == "2.0.0"
+
+    write_folder("new", "2.1.0", "rebuilt")
+    expect_stop("publish new", 5, "marked as withdrawn")
+    expect not Peers.names().has(windows)
+  })
+}
+
+test "the stable link falls back within its series, and no further" {
+  scene(() => {
+    for version in ["2.0.0", "2.1.0", "2.1.1", "2.2.0rc1"] { publish(version) }
+    expect run_command(withdrawal("2.1.1")).exit_code == 0 and Peers.stable() == "2.1.0"
+
+    last = run_command(withdrawal("2.1.0"))
+    expect last.exit_code == 0 and last.stdout.contains("The stable link stays on it")
+    expect Peers.stable() == "2.1.0"
+
+    publish("2.1.2")
+    expect Peers.stable() == "2.1.2"
+  })
+}
+
+test "the index is marked even while the documentation server is down" {
+  scene(() => {
+    for version in ["2.1.0", "2.1.1"] { publish(version) }
+    set_peer("docs", :status(503))
+    expect_stop(withdrawal("2.1.1"), 7, "can't read versions.json")
+    expect Peers.yanked().size == 3
+
+    set_peer("docs", :ok)
+    expect run_command(withdrawal("2.1.1")).exit_code == 0 and Peers.stable() == "2.1.0"
+  })
+}
+
+test "an index with no call to withdraw can be marked by hand" {
+  scene(() => {
+    publish("2.1.0")
+    set_peer("upload", :status(405))
+    expect_stop(withdrawal("2.1.0"), 7, "mark the release on its web site")
+    expect_stop("publish new", 7, "withdrawn on the documentation site, but not on the index")
+
+    Peers.yank("2.1.0")
+    expect run_command(withdrawal("2.1.0")).exit_code == 0
+  })
+}
+
+test "a mistyped version changes nothing" {
+  scene(() => {
+    publish("2.1.0")
+    since = checkpoint()
+    expect_stop(withdrawal("2.10"), 1, "the index lists no file of numlib 2.10")
+    expect_stop(withdrawal("two"), 2, "two isn't a public version")
+    expect since.outgoing_calls("POST").is_empty() and since.outgoing_calls("PUT").is_empty()
+  })
+}

@@ -2,11 +2,13 @@
 
 pub table Outcome | exit_code: u8 | advice: Str {
   not_ready       | 1             | "The folder isn't ready, so this run sent nothing."
+  not_found       | 1             | "There's nothing to withdraw."
   bad_setting     | 2             | "This run sent nothing."
   can_finish      | 3             | "The release can be finished. Keep the files that were uploaded, and run publish."
   must_withdraw   | 4             | "These files can't finish the release. Withdraw it, and use a new version."
   withdrawn       | 5             | "A withdrawn release can't be finished. Use a new version."
   undecided       | 6             | "It isn't known how the release stands. Withdraw nothing yet, and try again."
+  half_withdrawn  | 7             | "The withdrawal isn't finished. Run withdraw again."
 }
 
 // `reasons` has a line for each thing that went wrong.
