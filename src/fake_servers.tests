@@ -111,7 +111,9 @@ fn Servers.upload(edit self, request: PeerRequest) -> FakeResponse {
     }
   }
 
-  @files.push(Stored { name, sha256, listed_from: request.at + @listing_delay })
+  // `at` is by the program's clock, which a simulation may set back. That mustn't hide a file.
+  listed_from = if @listing_delay == 0s { Moment.epoch() } else { request.at + @listing_delay }
+  @files.push(Stored { name, sha256, listed_from })
   FakeResponse { body: "OK" }
 }
 

@@ -4,6 +4,7 @@ import server/scenarios {
   Behavior, CommandResult, Peers, checkpoint, peer_address, remove_file, run_command, set_peer,
   set_peer_behavior, start_command, wait, write_file,
 }
+import tasks
 import ./fake_servers { Servers }
 import ./samples { linux, promised, source, windows }
 
@@ -389,5 +390,72 @@ test "a mistyped version changes nothing" {
     expect_stop(withdrawal("2.10"), 1, "the index lists no file of numlib 2.10")
     expect_stop(withdrawal("two"), 2, "two isn't a public version")
     expect since.outgoing_calls("POST").is_empty() and since.outgoing_calls("PUT").is_empty()
+  })
+}
+
+// ## Failures, and several people at once
+// The fake servers check the rules at every call.
+
+fn exit_codes_of(commands: [Text]) -> List<Int> {
+  tasks.map(commands, command => run_command(command).exit_code)
+}
+
+test "whatever fails, a good release is never condemned, and can be finished" {
+  set_time_limit(120s)
+  scene(() => {
+    ran = simulate(() => run_command("publish new"))
+    expect ran.exit_code is not (4 | 5 | 7)
+    if ran.exit_code == 0 { expect Peers.stable() == "2.1.0" }
+
+    expect run_command("publish new").exit_code == 0
+    expect Peers.names() == [linux, windows, source] and Peers.stable() == "2.1.0"
+  })
+}
+
+test "whatever fails, a withdrawal can be finished" {
+  set_time_limit(120s)
+  scene(() => {
+    for version in ["2.1.0", "2.1.1"] { publish(version) }
+    ran = simulate(() => run_command(withdrawal("2.1.1")))
+    if ran.exit_code != 0 { expect run_command(withdrawal("2.1.1")).exit_code == 0 }
+    expect Peers.yanked().size == 3 and Peers.stable() == "2.1.0"
+  })
+}
+
+test "of two volunteers with different builds, one publishes and the other adds nothing" {
+  set_time_limit(120s)
+  scene(() => {
+    write_folder("rival", "2.1.0", "rebuilt")
+    commands: List<Text> = ["publish new", "publish rival"]
+    set_peer("upload", :flaky(30))
+    _ = simulate(only: [], () => exit_codes_of(commands))
+
+    set_peer("upload", :ok)
+    expect exit_codes_of(commands).sorted() == [0, 4]
+    expect Peers.names() == [linux, windows, source]
+  })
+}
+
+test "two series that are published at once both get their documentation" {
+  set_time_limit(120s)
+  scene(() => {
+    write_folder("old", "2.0.1")
+    expect simulate(only: [], () => exit_codes_of(["publish new", "publish old"])) == [0, 0]
+    expect Peers.stable() == "2.1.0" and (Peers.site else "").contains("2.0.1")
+  })
+}
+
+test "a publish that has read the index can't move the link to what's withdrawn meanwhile" {
+  scene(() => {
+    publish("2.0.0")
+    Peers.preload(linux)
+
+    // The withdrawal happens while each of the publish's listings in turn is on its way.
+    set_peer_behavior("index", Behavior { delay: 10s })
+    running = start_command("publish new")
+    wait(5s + 10s * each(0..5))
+    set_peer("index", :ok)
+    expect run_command(withdrawal("2.1.0")).exit_code == 0
+    expect running.wait_for_exit(1h) == 5 and Peers.stable() == "2.0.0"
   })
 }
