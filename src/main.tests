@@ -240,7 +240,15 @@ test "a file that exists but isn't listed doesn't count as done" {
     Peers.listing_delay = 1h
     expect_stop("publish new", 3, "accepted {linux}, but doesn't list it yet")
     expect_stop("publish new", 6, "says that it has {linux}, but doesn't list it")
-    expect Peers.names() == [linux, windows]
+    expect Peers.names() == [linux]
+  })
+}
+
+test "a wrong INDEX_URL costs one file, and not all of them" {
+  scene(() => {
+    set_peer("index", :status(404))
+    expect_stop("publish new", 3, "accepted {linux}, but doesn't list it yet")
+    expect Peers.names() == [linux]
   })
 }
 

@@ -37,7 +37,7 @@ pub fn upload_all(folder: Folder, packages: Index) {
     if uploads.obstacle is some(stop) { fail stop }
 
     uploads.note_progress(missing.size)
-    match next_upload(missing, uploads.accepted) {
+    match next_upload(folder.release, missing, uploads.accepted) {
       some(file) if uploads.taken.has(file.name) => uploads.wait(
         Stop(:undecided, "the index says that it has {file.name}, but doesn't list it")
       )
@@ -49,9 +49,13 @@ pub fn upload_all(folder: Folder, packages: Index) {
   }
 }
 
-// An installer that finds no build for its platform compiles the source bundle, so that has to
-// wait until every build is listed. The builds needn't wait for each other.
-fn next_upload(missing: [File], accepted: Set<Text>) -> File? {
+// Returns none if the listing has to catch up first.
+fn next_upload(release: Release, missing: [File], accepted: Set<Text>) -> File? {
+  // Until the first file shows up, the listing may be stale, or another index's altogether.
+  if missing.size == release.files.size and not accepted.is_empty() { return none }
+
+  // An installer that finds no build for its platform compiles the source bundle, so that has to
+  // wait until every build is listed. The other builds needn't wait for each other.
   has_every_build = missing.all(file => file.is_source())
   missing.first_where(
     file => not accepted.has(file.name) and (has_every_build or not file.is_source())
