@@ -26,30 +26,33 @@ data Manifest is Json {
 }
 
 pub fn read(path: Path) -> Folder fails Stop {
+  claim if fails Stop(stop) { stop.outcome is :not_ready }
+
   read_parts(path) catch e {
-    fail match e {
-      Stop(stop) => stop
-      io.Error(problem) => not_ready("{problem}")
-      json.Error(problem) => not_ready("release.json: {problem}")
-      releases.Unfit(unfit) => Stop {
-        outcome: :not_ready,
-        reasons: unfit.problems.map(problem => "{problem}"),
-      }
+    reasons: List<Text> = match e {
+      Mistake(mistake) => [mistake.reason]
+      io.Error(problem) => ["{problem}"]
+      json.Error(problem) => ["release.json: {problem}"]
+      releases.Unfit(unfit) => unfit.problems.map(problem => "{problem}")
     }
+
+    fail Stop { outcome: :not_ready, reasons }
   }
 }
 
-fn not_ready(reason: Str) -> Stop { Stop(:not_ready, reason) }
+type Mistake { reason: Text }
+
+fn Mistake.new(take reason: Text) -> Mistake { Mistake { reason } }
 
 fn read_parts(path: Path) -> Folder {
   manifest = json.decode_strict<Manifest>(io.read("{path}/release.json"))
   project = names.project(manifest.project)
-    else fail not_ready("release.json: {manifest.project} isn't a project's name")
+    else fail Mistake("release.json: {manifest.project} isn't a project's name")
   version = versions.parse(manifest.version)
-    else fail not_ready("release.json: {manifest.version} isn't a public version")
+    else fail Mistake("release.json: {manifest.version} isn't a public version")
   promised = manifest.platforms.map(text => {
     names.platform(text)
-      else fail not_ready("release.json: {text} isn't a platform, such as cp313-cp313-win_amd64")
+      else fail Mistake("release.json: {text} isn't a platform, such as cp313-cp313-win_amd64")
   })
 
   // Build tools and desktops leave hidden files, such as .gitignore.
@@ -62,7 +65,7 @@ fn read_parts(path: Path) -> Folder {
 }
 
 fn read_file(path: Path, name: Str) -> File {
-  says = names.parse(name) else fail not_ready("{name} isn't named like a wheel or a source bundle")
+  says = names.parse(name) else fail Mistake("{name} isn't named like a wheel or a source bundle")
   archive = read_archive(path, name)
   File { name, says, size: archive.size, sha256: archive.sha256 }
 }
@@ -70,7 +73,7 @@ fn read_file(path: Path, name: Str) -> File {
 fn read_archive(path: Path, name: Str) -> Archive {
   file = io.open(path)
   is_whole = if name.ends_with(".tar.gz") { starts_like_gzip(file) } else { ends_like_zip(file) }
-  if not is_whole { fail not_ready("{name} isn't an archive, or is cut short") }
+  if not is_whole { fail Mistake("{name} isn't an archive, or is cut short") }
 
   Archive { size: file.size(), sha256: hash(file) }
 }

@@ -29,7 +29,7 @@ claim before Docs.save(_, seen, site) {
     and sites.is_safe_change(seen.site, site, listing)
 }
 
-// The calls that the rules name are the only ones that reach a server.
+// Nothing reaches a server by a route that would get around those rules.
 claim never uses network except [
   Index.list,
   Index.upload,
@@ -60,6 +60,20 @@ fn connect() -> (Index, Docs) {
 }
 
 fn run(command: Command) {
+  claim if succeeds and command is :status(_) | :publish(_) {
+    last folders.read returned folder
+      and last Index.list(_, project) returned listing
+      and project == folder.release.target.project
+      and verdicts.is_finished(folder.release, listing)
+  }
+
+  claim if fails Stop(stop) and stop.outcome is :must_withdraw {
+    Index.upload returned :name_spent
+      or (last folders.read returned folder
+        and last Index.list returned listing
+        and verdicts.is_spoiled(folder.release, listing))
+  }
+
   // Only a person decides to withdraw.
   claim if command is not :withdraw(_, _, _) { Index.withdraw never called }
 
