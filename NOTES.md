@@ -13,7 +13,31 @@
 1. Nothing is uploaded until every promised platform has exactly one matching build.
 2. A file that's already on the index counts as done only if its bytes match mine.
 3. The source bundle goes last, once the index lists every build with my bytes.
-4. Nothing is added to a release that's withdrawn, or that has files that aren't mine.
+4. Nothing is added to a release that's withdrawn on the index, or that has files that aren't mine.
 5. The documentation of a release appears only once all of that release is on the index.
 6. The stable link never moves to a preview, a withdrawn release or an older series.
 7. After a failure I'm told whether to finish or withdraw, and an outage never makes me withdraw.
+
+## Other rules
+- A build matches a platform only if its name lists exactly that platform. A newer glibc or macOS,
+  `abi3` and `universal2` stand for nothing else. `manylinux2014` and the like equal their new names.
+- A wheel for no promised platform, or any other file in dist/, is refused. Hidden files are ignored.
+- A zip or a wheel has to end as a zip does, and a .tar.gz has to begin as one does. Nothing inside
+  them is read.
+- Versions follow PEP 440, so 2.1 is 2.1.0. A preview is an alpha, a beta, a candidate or a
+  development build. A series is the epoch and the first two numbers.
+- Files on the index that aren't wheels or source bundles, such as eggs, are ignored.
+- A release counts as withdrawn if any one of its files is.
+- A file that the index lists without a SHA-256 hash is neither done nor a reason to withdraw.
+- A name that was deleted from the index means that the release must be withdrawn. The listing
+  doesn't show such names, so `publish` finds this out and `status` can't.
+- A file that the index refuses for any other reason hasn't used its name, and may be rebuilt.
+- Builds go up one at a time in order of name, and the first has to be listed before the rest go.
+- `publish` gives up after 12 tries with no progress, which wait for up to 6 minutes in all, or
+  longer if the index asks. Each step at the documentation server gets 6 tries.
+- The documentation server is first called when the index is complete, so it can't hold up a release.
+- Documentation can be replaced: publish again with another docs.zip.
+- Each update moves the stable link to the newest release that may have it. Within a series, it goes
+  back only from a withdrawn release or a preview. A link to a name such as "nightly" is left alone.
+- `withdraw` marks the documentation before the index, and the command never removes that mark.
+- A release that's yanked by hand keeps its documentation unmarked until `withdraw` is run.
