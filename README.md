@@ -66,13 +66,13 @@ The documentation server takes a bearer token, and these calls:
 "The index" here means the last listing that the command read.
 
 - Nothing is uploaded unless every promised platform has exactly one build, there's one source
-  bundle, and there's no other file. Files that meet this are never refused for their coverage.
+  bundle, all are of this project and version, and there's no other file.
 - No file is uploaded if the index has any of that version withdrawn, or not the same as yours by
   name and hash. The source bundle goes only once the index has every build with your hash.
 - `publish` and `status` succeed only if the index has every file with your hash, and `publish`
   changes the documentation only then.
 - They say that a release must be withdrawn only if the index has a file that isn't yours, or has
-  answered that a name is used up. No command but `withdraw` asks the index to withdraw anything.
+  answered that a name is used up. Only `withdraw` withdraws, and `check` and `status` send no change.
 - The stable link moves only to a version that has documentation and a source bundle on the index,
   and is neither a preview nor withdrawn on either server. Its series is never older than the one
   that the link leaves, or than that of any other such release on the index.

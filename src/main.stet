@@ -75,7 +75,13 @@ fn run(command: Command) {
   }
 
   // Only a person decides to withdraw.
-  claim if command is not :withdraw(_, _, _) { Index.withdraw never called }
+  claim if command is not :withdraw(_, _, _) {
+    Index.withdraw never called and documenting.withdraw never called
+  }
+
+  claim if command is :check(_) | :status(_) {
+    Index.upload never called and Docs.store_bundle never called and Docs.save never called
+  }
 
   match command {
     :check(folder) => {
