@@ -12,7 +12,7 @@ import ./verdicts { Listed }
 // Adds the documentation of a release that's finished on the index.
 pub fn publish(folder: Folder, packages: Index, server: Docs) {
   claim before Docs.store_bundle(_, _) { was_seen_finished(folder) }
-  claim before Docs.save(_, _, _) { was_seen_finished(folder) }
+  claim before Docs.save(_, seen, site) { may_document(folder, seen, site) }
 
   {
     if patiently(() => draft_for(folder, packages, server)).is_done() { return }
@@ -21,6 +21,14 @@ pub fn publish(folder: Folder, packages: Index, server: Docs) {
   } catch Trouble(trouble) {
     fail Stop(:can_finish, trouble.reason)
   }
+}
+
+pub spec fn may_document(folder: Folder, seen: Snapshot, site: Site) -> Bool {
+  target = folder.release.target
+  was_seen_finished(folder)
+    and Docs.store_bundle(_, folder) returned _
+    and seen.project == target.project
+    and sites.changes_only(seen.site, site, target.version, :document(folder.docs.sha256))
 }
 
 spec fn was_seen_finished(folder: Folder) -> Bool {

@@ -132,6 +132,18 @@ fn parse_site(text: Str) -> Site {
 
 pub fn Servers.stable(self) -> Text? { parse_site(try @site).stable }
 
+// Returns the hash of a version's documentation.
+pub fn Servers.documentation(self, version: Str) -> Text? {
+  try @entries().first_where(entry => entry.version == version)?.bundle
+}
+
+// Returns the versions that the site has as withdrawn.
+pub fn Servers.marked(self) -> List<Text> {
+  @entries().filter(entry => entry.withdrawn).map(entry => entry.version)
+}
+
+fn Servers.entries(self) -> List<Entry> { parse_site(@site else return []).versions }
+
 fn Servers.etag(self) -> Text { "\"{@revision}\"" }
 
 fn Servers.read_site(self) -> FakeResponse {
@@ -162,6 +174,12 @@ fn Servers.save_site(edit self, request: PeerRequest) -> FakeResponse {
     }
   }
 
+  for earlier in @entries() {
+    expect site.versions.first_where(entry => entry.version == earlier.version) is some(kept)
+      and (kept.withdrawn or not earlier.withdrawn)
+      and (kept.bundle is not none or earlier.bundle is none)
+  }
+
   if site.stable != @stable() {
     expect site.stable is some(version) and @may_become_stable(version)
   }
@@ -174,6 +192,7 @@ fn Servers.save_site(edit self, request: PeerRequest) -> FakeResponse {
 // The tests' versions all look like 2.1.0 or 2.1.0rc1, so three characters are a series.
 fn Servers.may_become_stable(self, version: Str) -> Bool {
   not version.contains("rc")
+    and not @marked().has(version)
     and @files.any(file => file.name == "numlib-{version}.tar.gz" and not file.is_yanked)
     and version[..3] >= (@stable() else "0.0")[..3]
 }

@@ -29,6 +29,25 @@ claim before Docs.save(_, seen, site) {
     and sites.is_safe_change(seen.site, site, listing)
 }
 
+// It's a change to the site as it was last read, and that listing is newer still.
+claim before Docs.save(_, seen, _) {
+  (last Docs.read returned latest and identical(latest, seen))
+    and after Docs.read returned _ { Index.list called }
+}
+
+// No change to the site clears a mark or removes documentation.
+claim before Docs.save(_, seen, site) { sites.loses_nothing(seen.site, site) }
+
+// A change to the site either marks the release that was named on the command line, or documents
+// the folder's, which is then finished on the index and has its bundle stored. It does nothing
+// else.
+claim before Docs.save(_, seen, site) {
+  (last parse_target returned target
+      and seen.project == target.project
+      and sites.changes_only(seen.site, site, target.version, :withdraw))
+    or (last folders.read returned folder and documenting.may_document(folder, seen, site))
+}
+
 // Nothing reaches a server by a route that would get around those rules.
 claim never uses network except [
   Index.list,

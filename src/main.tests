@@ -279,6 +279,8 @@ fn publish(version: Str) {
   expect run_command("publish {version}").exit_code == 0
 }
 
+fn docs_hash(version: Str) -> Text { fake_servers.hash(samples.contents("docs for {version}")) }
+
 test "previews and older series get documentation, but not the stable link" {
   scene(() => {
     for (version, stable) in [
@@ -346,6 +348,7 @@ test "a spoiled release is withdrawn, and can't be finished afterward" {
     expect run_command(withdrawal("2.1.0"))
       == CommandResult { stdout: "numlib 2.1.0 is withdrawn.\n" }
     expect Peers.yanked() == [linux] and Peers.stable() == "2.0.0"
+    expect Peers.marked() == ["2.1.0"] and Peers.documentation("2.1.0") is none
 
     write_folder("new", "2.1.0", "rebuilt")
     expect_stop("publish new", 5, "marked as withdrawn")
@@ -388,6 +391,21 @@ test "an index with no call to withdraw can be marked by hand" {
 
     Peers.yank("2.1.0")
     expect run_command(withdrawal("2.1.0")).exit_code == 0
+  })
+}
+
+test "a mark that's only on the site outlasts later changes, and keeps the link away" {
+  scene(() => {
+    for version in ["2.1.0", "2.1.1"] { publish(version) }
+    set_peer("upload", :status(405))
+    expect run_command(withdrawal("2.1.1")).exit_code == 7
+
+    set_peer("upload", :ok)
+    publish("2.0.1")
+    expect Peers.marked() == ["2.1.1"] and Peers.stable() == "2.1.0"
+    for version in ["2.0.1", "2.1.0", "2.1.1"] {
+      expect Peers.documentation(version) == docs_hash(version)
+    }
   })
 }
 

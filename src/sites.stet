@@ -30,12 +30,13 @@ pub Label is FromText {
   fn read(text: Str) -> Label? { Label { spelling: text, number: versions.parse(text) } }
 }
 
-// ## The rule
+// ## The stable link's rule
 
 pub spec fn is_safe_change(before: Site, after: Site, listing: [Listed]) -> Bool {
   after.stable == before.stable
     or (after.stable is some(label)
       and label.number is some(version)
+      and is_recommended(version, before, listing)
       and is_recommended(version, after, listing)
       and (any entry in after.versions { entry.version == label and entry.bundle is not none })
       and (if before.stable is some(previous) {
@@ -63,6 +64,38 @@ spec fn is_at_least(a: Series, b: Series) -> Bool {
   a.minor >= b.minor
 }
 
+// ## The rules for the rest of the site
+
+// Every entry stays in its place, with its mark, some documentation if it had any, and whatever
+// other tools have written.
+pub spec fn loses_nothing(before: Site, after: Site) -> Bool {
+  identical(after.rest, before.rest)
+    and after.versions.size >= before.versions.size
+    and every at in 0..before.versions.size { is_kept(before.versions[at], after.versions[at]) }
+}
+
+spec fn is_kept(before: Entry, after: Entry) -> Bool {
+  after.version == before.version
+    and identical(after.rest, before.rest)
+    and (after.withdrawn or not before.withdrawn)
+    and (after.bundle is not none or before.bundle is none)
+}
+
+// Each entry's documentation and mark are as they were, unless this change to this version sets
+// them.
+pub spec fn changes_only(before: Site, after: Site, version: Version, change: Change) -> Bool {
+  every at in 0..after.versions.size {
+    entry = after.versions[at]
+    is_new = at >= before.versions.size
+    is_target = entry.version.number == version
+    (is_target or not is_new)
+      and (entry.bundle == (if is_new { none } else { before.versions[at].bundle })
+        or (is_target and change is :document(bundle) and entry.bundle == bundle))
+      and (entry.withdrawn == (not is_new and before.versions[at].withdrawn)
+        or (is_target and change is :withdraw))
+  }
+}
+
 // ## Changes
 
 pub type Change = document(bundle: Text) | withdraw
@@ -70,6 +103,8 @@ pub type Change = document(bundle: Text) | withdraw
 // Makes the change to the target's entry, and moves the stable link if there's a better place.
 pub fn Site.changed(self, target: Target, change: Change, listing: [Listed]) -> Site {
   claim is_safe_change(self, result, listing)
+  claim loses_nothing(self, result)
+  claim changes_only(self, result, target.version, change)
 
   site = Site { ..self, versions: changed_entries(@versions, target, change) }
   best = site.better_stable(listing) else return site
