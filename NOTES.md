@@ -40,4 +40,6 @@
 - Each update moves the stable link to the newest release that may have it. Within a series, it goes
   back only from a withdrawn release or a preview. A link to a name such as "nightly" is left alone.
 - `withdraw` marks the documentation before the index, and the command never removes that mark.
+- `withdraw` is done only when the index lists every file of the release as withdrawn. It reads the
+  listing up to 12 times for that, over up to 6 minutes.
 - A release that's yanked by hand keeps its documentation unmarked until `withdraw` is run.

@@ -12,11 +12,13 @@ pub data Stored {
   sha256: Text,
   is_yanked: Bool = false,
   listed_from: Moment = Moment.epoch(),
+  mark_listed_from: Moment = Moment.epoch(),
 }
 
 pub shared data Servers {
   files: List<Stored> = [],
   deleted: List<Text> = [],
+  unyankable: List<Text> = [],  // a withdrawal skips these files, and doesn't say so
   listing_delay: Duration = 0s,
   last_form: List<(Text, Text)> = [],
   bundles: Set<Text> = Set(),
@@ -63,7 +65,7 @@ fn Servers.listing(self, now: Moment) -> FakeResponse {
   entries = listed.map(file => {
     hashes = Map.of_pairs([("sha256", file.sha256)])
     entry = json.object().put("filename", file.name).put("hashes", hashes)
-    entry.put("yanked", file.is_yanked).finish()
+    entry.put("yanked", file.is_yanked and file.mark_listed_from <= now).finish()
   })
 
   FakeResponse { body: json.object().raw_list("files", entries).finish() }
@@ -76,14 +78,16 @@ fn Servers.post(edit self, request: PeerRequest) -> FakeResponse {
   fields = request.body.split('&').map(field => web.form_decode(field))
   [":action=yank", "name=numlib", version, "reason=wrong sums"] =
     fields else panic("not a withdrawal")
-  @yank(version.trim_prefix("version="))
+  @yank(version.trim_prefix("version="), @listed_from(request))
   FakeResponse { body: "OK" }
 }
 
-pub fn Servers.yank(edit self, version: Str) {
+pub fn Servers.yank(edit self, version: Str, listed_from: Moment = Moment.epoch()) {
   for edit file in @files {
+    if file.is_yanked or @unyankable.has(file.name) { continue }
     if ["-", ".tar"].any(next => file.name.starts_with("numlib-{version}{next}")) {
       file.is_yanked = true
+      file.mark_listed_from = listed_from
     }
   }
 }
@@ -111,10 +115,13 @@ fn Servers.upload(edit self, request: PeerRequest) -> FakeResponse {
     }
   }
 
-  // `at` is by the program's clock, which a simulation may set back. That mustn't hide a file.
-  listed_from = if @listing_delay == 0s { Moment.epoch() } else { request.at + @listing_delay }
-  @files.push(Stored { name, sha256, listed_from })
+  @files.push(Stored { name, sha256, listed_from: @listed_from(request) })
   FakeResponse { body: "OK" }
+}
+
+// `at` is by the program's clock, which a simulation may set back. That mustn't hide a change.
+fn Servers.listed_from(self, request: PeerRequest) -> Moment {
+  if @listing_delay == 0s { Moment.epoch() } else { request.at + @listing_delay }
 }
 
 fn body_of(request: PeerRequest) -> List<u8> { request.binary_body else copy request.body.bytes }

@@ -138,6 +138,9 @@ fn describe(response: web.Response) -> Text {
 
 // ## Withdrawing
 
+pub const withdraw_by_hand = "if it has no call for that, mark the release on its web site first"
+
+// Only the listing can say whether this worked.
 pub fn Index.withdraw(self, target: Target, reason: Str) fails Stop {
   form = web.form([
     (":action", "yank"),
@@ -150,7 +153,7 @@ pub fn Index.withdraw(self, target: Target, reason: Str) fails Stop {
       outcome: :half_withdrawn,
       reasons: [
         "the index didn't confirm the withdrawal: {e.operator_message()}",
-        "if it has no call for that, mark the release on its web site first",
+        withdraw_by_hand,
       ],
     }
   }

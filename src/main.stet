@@ -48,6 +48,11 @@ claim before Docs.save(_, seen, site) {
     or (last folders.read returned folder and documenting.may_document(folder, seen, site))
 }
 
+// The index is only asked to withdraw the release that was named, after the site was tried.
+claim before Index.withdraw(_, target, _) {
+  last parse_target returned named and named == target and documenting.withdraw(target) called
+}
+
 // Nothing reaches a server by a route that would get around those rules.
 claim never uses network except [
   Index.list,
@@ -91,6 +96,10 @@ fn run(command: Command) {
       or (last folders.read returned folder
         and last Index.list returned listing
         and verdicts.is_spoiled(folder.release, listing))
+  }
+
+  claim if succeeds and command is :withdraw(_, _, _) {
+    last parse_target returned target and withdrawing.was_seen_withdrawn(target)
   }
 
   // Only a person decides to withdraw.

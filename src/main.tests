@@ -394,6 +394,43 @@ test "an index with no call to withdraw can be marked by hand" {
   })
 }
 
+test "an index that answers 200 and leaves a file unmarked hasn't withdrawn the release" {
+  scene(() => {
+    publish("2.1.0")
+    Peers.unyankable = if each(false, true) { [windows] } else { [linux, windows, source] }
+    set_peer("docs", each(:ok, :status(503)))
+    ran = run_command(withdrawal("2.1.0"))
+    expect ran.exit_code == 7 and ran.stdout == ""
+    expect ran.stderr.contains("doesn't list {Peers.unyankable[0]} as withdrawn")
+
+    Peers.unyankable = []
+    set_peer("docs", :ok)
+    expect run_command(withdrawal("2.1.0")).exit_code == 0 and Peers.yanked().size == 3
+  })
+}
+
+test "a withdrawal waits for a listing that lags" {
+  scene(() => {
+    publish("2.1.0")
+    Peers.listing_delay = 1m
+    since = checkpoint()
+    expect run_command(withdrawal("2.1.0")).exit_code == 0
+    expect since.outgoing_calls("POST").size == 1
+    expect_stop("status new", 5, "marked as withdrawn")
+  })
+}
+
+test "a listing that goes missing or down doesn't confirm a withdrawal" {
+  scene(() => {
+    publish("2.1.0")
+    set_peer_behavior("upload", Behavior { delay: 10s })
+    running = start_command(withdrawal("2.1.0"))
+    wait(5s)
+    set_peer("index", each(:status(404), :status(503)))
+    expect running.wait_for_exit(1h) == 7
+  })
+}
+
 test "a mark that's only on the site outlasts later changes, and keeps the link away" {
   scene(() => {
     for version in ["2.1.0", "2.1.1"] { publish(version) }

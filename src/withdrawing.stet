@@ -1,30 +1,66 @@
 // Marks a release as withdrawn on both servers.
+import backoff { Backoff }
 import ./docs { Docs, Trouble }
 import ./documenting
 import ./index { Index }
 import ./releases { Target }
 import ./sites { Site }
 import ./stops { Stop }
+import ./verdicts { Listed }
 
-// Returns the site as it was left.
+// Succeeds once the index lists every file as withdrawn, and returns the site as it was left.
 pub fn withdraw(target: Target, reason: Str, packages: Index, server: Docs) -> Site {
-  listing = packages.list(target.project) catch Stop(stop) { fail unfinished(stop) }
-  files = listing.filter(listed => listed.version == target.version)
+  claim if succeeds { was_seen_withdrawn(target) }
+
+  files = files_of(target, packages)
   if files.is_empty() { fail Stop(:not_found, "the index lists no file of {target}") }
 
   // The site goes first, so that a publish that's under way can't move the stable link here after
   // the index has changed. But the index matters more, so trouble with the site doesn't hold it up.
   marked: Site? = documenting.withdraw(target, packages, server) catch _ { none }
   if not files.all(listed => listed.is_withdrawn) { packages.withdraw(target, reason) }
+  wait_for_marks(target, packages)
   if marked is some(site) { return site }
 
   Console.print("The index has {target} marked as withdrawn.")
-  documenting.withdraw(target, packages, server) catch e {
+  site = documenting.withdraw(target, packages, server) catch e {
     fail match e {
       Trouble(trouble) => Stop(:half_withdrawn, trouble.reason)
       Stop(stop) => unfinished(stop)
     }
   }
+
+  wait_for_marks(target, packages)  // The site's retries can take minutes.
+  site
+}
+
+pub spec fn was_seen_withdrawn(target: Target) -> Bool {
+  last Index.list(_, project) returned listing
+    and project == target.project
+    and (any listed in listing { listed.version == target.version })
+    and every listed in listing { listed.is_withdrawn or listed.version != target.version }
+}
+
+// An index that doesn't know the call may still answer 200, so only its listing is believed.
+fn wait_for_marks(target: Target, packages: Index) {
+  var patience = Backoff.new(max_attempts: 12, first_delay: 1s, max_delay: 1m)
+  loop {
+    files = files_of(target, packages)
+    unmarked = files.first_where(listed => not listed.is_withdrawn)
+    if unmarked is none and not files.is_empty() { return }
+    if patience.wait() { continue }
+
+    name = unmarked?.name else "{target}"
+    fail Stop {
+      outcome: :half_withdrawn,
+      reasons: ["the index doesn't list {name} as withdrawn", index.withdraw_by_hand],
+    }
+  }
+}
+
+fn files_of(target: Target, packages: Index) -> List<Listed> {
+  listing = packages.list(target.project) catch Stop(stop) { fail unfinished(stop) }
+  listing.filter(listed => listed.version == target.version)
 }
 
 fn unfinished(stop: Stop) -> Stop { Stop { ..stop, outcome: :half_withdrawn } }
