@@ -5,7 +5,7 @@ import server/scenarios {
   set_peer_behavior, start_command, wait, write_file,
 }
 import tasks
-import ./fake_servers { Servers }
+import ./fake_servers { Servers, Stored }
 import ./samples { linux, promised, source, windows }
 
 with scenarios
@@ -241,6 +241,30 @@ test "a file that exists but isn't listed doesn't count as done" {
     expect_stop("publish new", 3, "accepted {linux}, but doesn't list it yet")
     expect_stop("publish new", 6, "says that it has {linux}, but doesn't list it")
     expect Peers.names() == [linux]
+  })
+}
+
+test "a name that's taken leaves the release undecided, even if the listing then goes stale" {
+  scene(() => {
+    Peers.files = [Stored { name: windows, sha256: "another hash", listed_from: Clock.now() + 24h }]
+    running = start_command("publish new")
+    wait(5s)
+    set_peer("index", :status(404))
+    expect running.wait_for_exit(1h) == 6
+    expect running.stderr().contains("says that it has {windows}, but doesn't list it")
+  })
+}
+
+test "a name that's said to be used up doesn't condemn a release if it's listed with our bytes" {
+  scene(() => {
+    // Another volunteer's upload of the same file arrives just before ours.
+    Peers.preload(linux)
+    Peers.deleted = [windows]
+    set_peer_behavior("upload", Behavior { delay: 10s })
+    running = start_command("publish new")
+    wait(5s)
+    Peers.preload(windows)
+    expect running.wait_for_exit(1h) == 0 and Peers.names() == [linux, windows, source]
   })
 }
 

@@ -30,21 +30,33 @@ pub fn upload_all(folder: Folder, packages: Index) {
       or (last Index.list returned listing and verdicts.is_spoiled(folder.release, listing))
   }
 
+  // It can't be called finishable while a name is in use, and may hold someone else's bytes.
+  claim if fails Stop(stop) and stop.outcome is :can_finish {
+    last Index.list returned listing
+      and every Index.upload(_, _, file) returned answer {
+        answer is not (:name_taken | :name_spent) or verdicts.is_done(file, folder.release, listing)
+      }
+  }
+
   var uploads = Uploads { fewest_missing: folder.release.files.size }
   loop {
+    invariant uploads.spent.is_empty() or Index.upload returned :name_spent
+    invariant every Index.upload(_, _, file) returned answer {
+      folder.release.files.has(file)
+        and (answer is not :name_taken or uploads.taken.has(file.name))
+        and (answer is not :name_spent or uploads.spent.has(file.name))
+    }
+
     missing = missing_files(folder.release, packages.list(folder.release.target.project))
     if missing.is_empty() { return }
-    if uploads.obstacle is some(stop) { fail stop }
+    if uploads.stop(missing) is some(stop) { fail stop }
 
     uploads.note_progress(missing.size)
     match next_upload(folder.release, missing, uploads.accepted) {
-      some(file) if uploads.taken.has(file.name) => uploads.wait(
-        Stop(:undecided, "the index says that it has {file.name}, but doesn't list it")
-      )
+      some(file) if uploads.taken.has(file.name) =>
+        uploads.wait("the index was slow to list {file.name}")
       some(file) => uploads.note_answer(file, packages.upload(folder, file))
-      none => uploads.wait(
-        Stop(:can_finish, "the index accepted {missing[0].name}, but doesn't list it yet")
-      )
+      none => uploads.wait("the index accepted {missing[0].name}, but doesn't list it yet")
     }
   }
 }
@@ -66,9 +78,10 @@ fn next_upload(release: Release, missing: [File], accepted: Set<Text>) -> File? 
 type Uploads {
   accepted: Set<Text> = Set(),
   taken: Set<Text> = Set(),
+  spent: Set<Text> = Set(),
   fewest_missing: Size,
   patience: Backoff = Backoff.new(max_attempts: 12, first_delay: 1s, max_delay: 1m),
-  obstacle: Stop? = none,  // why to give up, unless the next listing says otherwise
+  obstacle: Text? = none,  // why to give up, unless the next listing says otherwise
 }
 
 fn Uploads.note_progress(edit self, missing: Size) {
@@ -86,17 +99,28 @@ fn Uploads.note_answer(edit self, file: File, answer: index.Answer) {
       @patience.reset()
     }
     :name_taken => @taken.add(file.name)
-    :name_spent => {
-      @obstacle =
-        Stop(:must_withdraw, "{file.name} was deleted from the index, and can't come back")
-    }
-    :refused(reason) => @obstacle = Stop(:can_finish, "can't upload {file.name}: {reason}")
-    :failed(reason, delay) => @wait(Stop(:can_finish, "can't upload {file.name}: {reason}"), delay)
+    :name_spent => @spent.add(file.name)
+    :refused(reason) => @obstacle = "can't upload {file.name}: {reason}"
+    :failed(reason, delay) => @wait("can't upload {file.name}: {reason}", delay)
   }
 }
 
-fn Uploads.wait(edit self, take otherwise: Stop, at_least: Duration = 0s) {
+fn Uploads.wait(edit self, take otherwise: Text, at_least: Duration = 0s) {
   if not @patience.wait(at_least) { @obstacle = otherwise }
+}
+
+// Returns none if there's still something to try.
+fn Uploads.stop(self, missing: [File]) -> Stop? {
+  if missing.first_where(file => @spent.has(file.name)) is some(file) {
+    return Stop(:must_withdraw, "{file.name} was deleted from the index, and can't come back")
+  }
+
+  reason = try @obstacle
+  if missing.first_where(file => @taken.has(file.name)) is some(file) {
+    return Stop(:undecided, "the index says that it has {file.name}, but doesn't list it")
+  }
+
+  Stop(:can_finish, reason)
 }
 
 // Fails unless the release is finished or can be.
