@@ -2,17 +2,20 @@
 import backoff { Backoff }
 import ./docs { Docs, Snapshot, Trouble }
 import ./folders { Folder }
+import ./grounds
 import ./index { Index }
 import ./publishing
 import ./releases { Target }
 import ./sites { Site }
-import ./stops { Stop }
+import ./stops { Outcome, Stop }
 import ./verdicts { Listed }
 
 // Adds the documentation of a release that's finished on the index.
 pub fn publish(folder: Folder, packages: Index, server: Docs) {
   claim before Docs.store_bundle(_, _) { was_seen_finished(folder) }
   claim before Docs.save(_, seen, site) { may_document(folder, seen, site) }
+  claim if succeeds { was_seen_finished(folder) }
+  claim if fails Stop(stop) { may_stop(stop.outcome, folder) }
 
   {
     if patiently(() => draft_for(folder, packages, server)).is_done() { return }
@@ -31,6 +34,12 @@ pub spec fn may_document(folder: Folder, seen: Snapshot, site: Site) -> Bool {
     and sites.changes_only(seen.site, site, target.version, :document(folder.docs.sha256))
 }
 
+// If the index wasn't asked again, then its caller's listing is the last one.
+spec fn may_stop(outcome: Outcome, folder: Folder) -> Bool {
+  grounds.warrant(outcome, folder.release)
+    or (Index.list never called and outcome is :can_finish | :undecided)
+}
+
 spec fn was_seen_finished(folder: Folder) -> Bool {
   last Index.list(_, project) returned listing
     and project == folder.release.target.project
@@ -39,6 +48,9 @@ spec fn was_seen_finished(folder: Folder) -> Bool {
 
 // Succeeds only if `publish` would have nothing to do. It changes nothing.
 pub fn status(folder: Folder, packages: Index, server: Docs) {
+  claim if succeeds { was_seen_finished(folder) }
+  claim if fails Stop(stop) { may_stop(stop.outcome, folder) }
+
   draft = patiently(() => draft_for(folder, packages, server)) catch Trouble(trouble) {
     fail Stop(:undecided, trouble.reason)
   }

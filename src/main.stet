@@ -4,6 +4,7 @@ import io
 import ./docs { Docs }
 import ./documenting
 import ./folders
+import ./grounds
 import ./index { Index }
 import ./names
 import ./publishing
@@ -83,6 +84,10 @@ fn connect() -> (Index, Docs) {
   (index.from_env(), docs.from_env()) catch e { fail Stop(:bad_setting, "{e}") }
 }
 
+spec fn added_nothing() -> Bool {
+  Index.upload never called and Docs.store_bundle never called and Docs.save never called
+}
+
 fn run(command: Command) {
   claim if succeeds and command is :status(_) | :publish(_) {
     last folders.read returned folder
@@ -98,6 +103,26 @@ fn run(command: Command) {
         and verdicts.is_spoiled(folder.release, listing))
   }
 
+  // Whatever else a release is told, the servers have given grounds for it.
+  claim if fails Stop(stop) and command is :status(_) | :publish(_) {
+    stop.outcome is :not_ready | :bad_setting
+      or (last folders.read returned folder and grounds.warrant(stop.outcome, folder.release))
+  }
+
+  claim if fails Stop(stop) and command is :withdraw(_, _, _) {
+    stop.outcome is :half_withdrawn | :bad_setting
+      or (stop.outcome is :not_found
+        and last parse_target returned target
+        and last Index.list(_, project) returned listing
+        and project == target.project
+        and every listed in listing { listed.version != target.version })
+  }
+
+  // "Nothing was sent" is true.
+  claim if fails Stop(stop) and stop.outcome is :not_ready | :bad_setting | :not_found {
+    added_nothing() and Index.withdraw never called
+  }
+
   claim if succeeds and command is :withdraw(_, _, _) {
     last parse_target returned target and withdrawing.was_seen_withdrawn(target)
   }
@@ -107,9 +132,7 @@ fn run(command: Command) {
     Index.withdraw never called and documenting.withdraw never called
   }
 
-  claim if command is :check(_) | :status(_) {
-    Index.upload never called and Docs.store_bundle never called and Docs.save never called
-  }
+  claim if command is :check(_) | :status(_) { added_nothing() }
 
   match command {
     :check(folder) => {

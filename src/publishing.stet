@@ -1,6 +1,7 @@
 // Takes a release to the index.
 import backoff { Backoff }
 import ./folders { Folder }
+import ./grounds
 import ./index { Index }
 import ./releases { File, Release }
 import ./stops { Stop }
@@ -23,6 +24,8 @@ pub fn upload_all(folder: Folder, packages: Index) {
       and project == folder.release.target.project
       and verdicts.is_finished(folder.release, listing)
   }
+
+  claim if fails Stop(stop) { grounds.warrant(stop.outcome, folder.release) }
 
   // Only the index's own word can condemn a release. An outage can't.
   claim if fails Stop(stop) and stop.outcome is :must_withdraw {

@@ -55,7 +55,11 @@ spec fn is_recommended(version: Version, site: Site, listing: [Listed]) -> Bool 
     and version.dev is none
     and (any listed in listing { listed.version == version and listed.is_source })
     and (every listed in listing { not (listed.version == version and listed.is_withdrawn) })
-    and every entry in site.versions { not (entry.version.number == version and entry.withdrawn) }
+    and not is_marked(version, site)
+}
+
+pub spec fn is_marked(version: Version, site: Site) -> Bool {
+  any entry in site.versions { entry.version.number == version and entry.withdrawn }
 }
 
 spec fn is_at_least(a: Series, b: Series) -> Bool {
