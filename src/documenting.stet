@@ -12,9 +12,9 @@ import ./verdicts { Listed }
 
 // Adds the documentation of a release that's finished on the index.
 pub fn publish(folder: Folder, packages: Index, server: Docs) {
-  claim before Docs.store_bundle(_, _) { was_seen_finished(folder) }
+  claim before Docs.store_bundle(_, _) { grounds.index_has_finished(folder.release) }
   claim before Docs.save(_, seen, site) { may_document(folder, seen, site) }
-  claim if succeeds { was_seen_finished(folder) }
+  claim if succeeds { grounds.is_published(folder) }
   claim if fails Stop(stop) { may_stop(stop.outcome, folder) }
 
   {
@@ -28,7 +28,7 @@ pub fn publish(folder: Folder, packages: Index, server: Docs) {
 
 pub spec fn may_document(folder: Folder, seen: Snapshot, site: Site) -> Bool {
   target = folder.release.target
-  was_seen_finished(folder)
+  grounds.index_has_finished(folder.release)
     and Docs.store_bundle(_, folder) returned _
     and seen.project == target.project
     and sites.changes_only(seen.site, site, target.version, :document(folder.docs.sha256))
@@ -40,15 +40,9 @@ spec fn may_stop(outcome: Outcome, folder: Folder) -> Bool {
     or (Index.list never called and outcome is :can_finish | :undecided)
 }
 
-spec fn was_seen_finished(folder: Folder) -> Bool {
-  last Index.list(_, project) returned listing
-    and project == folder.release.target.project
-    and verdicts.is_finished(folder.release, listing)
-}
-
 // Succeeds only if `publish` would have nothing to do. It changes nothing.
 pub fn status(folder: Folder, packages: Index, server: Docs) {
-  claim if succeeds { was_seen_finished(folder) }
+  claim if succeeds { grounds.is_published(folder) }
   claim if fails Stop(stop) { may_stop(stop.outcome, folder) }
 
   draft = patiently(() => draft_for(folder, packages, server)) catch Trouble(trouble) {
@@ -62,6 +56,8 @@ pub fn status(folder: Folder, packages: Index, server: Docs) {
 
 // Marks the release's documentation, and returns the site as it was left.
 pub fn withdraw(target: Target, packages: Index, server: Docs) -> Site {
+  claim if succeeds { grounds.site_shows(target, :withdraw) }
+
   patiently(() => {
     (seen, listing) = read_both(target.project, packages, server)
     draft = Draft { seen, wanted: seen.site.changed(target, :withdraw, listing) }

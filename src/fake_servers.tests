@@ -24,6 +24,8 @@ pub shared data Servers {
   bundles: Set<Text> = Set(),
   site: Text? = none,
   revision: Int = 0,
+  has_weak_etags: Bool = false,
+  refused_puts: Text? = none,  // "bundles" or "versions.json"
 }
 
 pub Servers is Peers {
@@ -37,6 +39,7 @@ pub Servers is Peers {
       ["GET", "simple", "numlib"] => @listing(request.at)
       ["POST", "legacy"] => @post(request)
       ["GET", "numlib", "versions.json"] => @read_site()
+      ["PUT", "numlib", part, ..] if @refused_puts == part => FakeResponse { status: 403 }
       ["PUT", "numlib", "versions.json"] => @save_site(request)
       ["PUT", "numlib", "bundles", name] => @store_bundle(name, request)
       else => FakeResponse { status: 404 }
@@ -151,7 +154,7 @@ pub fn Servers.marked(self) -> List<Text> {
 
 fn Servers.entries(self) -> List<Entry> { parse_site(@site else return []).versions }
 
-fn Servers.etag(self) -> Text { "\"{@revision}\"" }
+fn Servers.etag(self) -> Text { "{if @has_weak_etags { "W/" } else { "" }}\"{@revision}\"" }
 
 fn Servers.read_site(self) -> FakeResponse {
   body = @site else return FakeResponse { status: 404 }

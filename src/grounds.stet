@@ -1,10 +1,47 @@
 // What the servers must have said before a command may report each result. Only claims use this.
 import ./docs { Docs }
+import ./folders { Folder }
 import ./index { Index }
-import ./releases { Release }
-import ./sites
+import ./releases { Release, Target }
+import ./sites { Change }
 import ./stops { Outcome }
 import ./verdicts { Listed }
+
+pub spec fn is_published(folder: Folder) -> Bool {
+  target = folder.release.target
+  index_has_finished(folder.release)
+    and site_shows(target, :document(folder.docs.sha256))
+    and last Docs.read returned seen
+    and not sites.is_marked(target.version, seen.site)
+}
+
+pub spec fn is_withdrawn(target: Target) -> Bool {
+  index_has_withdrawn(target) and site_shows(target, :withdraw)
+}
+
+pub spec fn index_has_finished(release: Release) -> Bool {
+  last Index.list(_, project) returned listing
+    and project == release.target.project
+    and verdicts.is_finished(release, listing)
+}
+
+spec fn index_has_withdrawn(target: Target) -> Bool {
+  last Index.list(_, project) returned listing
+    and project == target.project
+    and (any listed in listing { listed.version == target.version })
+    and every listed in listing { listed.is_withdrawn or listed.version != target.version }
+}
+
+// The site had the change when it was last read, or its server accepted the last save, which has
+// it.
+pub spec fn site_shows(target: Target, change: Change) -> Bool {
+  (last Docs.read returned seen
+      and seen.project == target.project
+      and sites.shows(seen.site, target.version, change))
+    or (last Docs.save(_, base, saved) returned _
+      and base.project == target.project
+      and sites.shows(saved, target.version, change))
+}
 
 // Says when `status` or `publish` may stop with this outcome, once it has called the index.
 pub spec fn warrant(outcome: Outcome, release: Release) -> Bool {
@@ -16,15 +53,15 @@ pub spec fn warrant(outcome: Outcome, release: Release) -> Bool {
 
 spec fn fits_listing(outcome: Outcome, release: Release, listing: [Listed]) -> Bool {
   version = release.target.version
-  is_withdrawn = any listed in listing { listed.version == version and listed.is_withdrawn }
+  is_yanked = any listed in listing { listed.version == version and listed.is_withdrawn }
   is_spoiled = verdicts.is_spoiled(release, listing)
   match outcome {
     :can_finish => verdicts.is_sound(release, listing)
-    :must_withdraw => not is_withdrawn and (is_spoiled or Index.upload returned :name_spent)
-    :withdrawn => is_withdrawn
-    :undecided => not is_withdrawn and not is_spoiled
+    :must_withdraw => not is_yanked and (is_spoiled or Index.upload returned :name_spent)
+    :withdrawn => is_yanked
+    :undecided => not is_yanked and not is_spoiled
     :half_withdrawn =>
-      not is_withdrawn and last Docs.read returned seen and sites.is_marked(version, seen.site)
+      not is_yanked and last Docs.read returned seen and sites.is_marked(version, seen.site)
     :not_ready | :not_found | :bad_setting => false
   }
 }

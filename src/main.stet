@@ -90,10 +90,7 @@ spec fn added_nothing() -> Bool {
 
 fn run(command: Command) {
   claim if succeeds and command is :status(_) | :publish(_) {
-    last folders.read returned folder
-      and last Index.list(_, project) returned listing
-      and project == folder.release.target.project
-      and verdicts.is_finished(folder.release, listing)
+    last folders.read returned folder and grounds.is_published(folder)
   }
 
   claim if fails Stop(stop) and stop.outcome is :must_withdraw {
@@ -124,7 +121,7 @@ fn run(command: Command) {
   }
 
   claim if succeeds and command is :withdraw(_, _, _) {
-    last parse_target returned target and withdrawing.was_seen_withdrawn(target)
+    last parse_target returned target and grounds.is_withdrawn(target)
   }
 
   // Only a person decides to withdraw.
@@ -179,6 +176,10 @@ fn withdraw(target: Target, reason: Str) {
 }
 
 fn main() -> u8 {
+  // The exit code is the outcome's, so the claims on `run` are about what a script sees.
+  claim if run returned _ { result == 0 }
+  claim every run failed stop { result != 0 and result == stop.outcome.exit_code }
+
   options = cli.read<Options>("release") catch e { return cli.report(e) }
   run(options.command) catch Stop(stop) {
     for reason in stop.reasons { io.print_error("release: {reason}") }

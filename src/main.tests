@@ -332,6 +332,7 @@ test "documentation can be corrected after the release" {
     expect run_command("publish new").exit_code == 0
     corrected = samples.contents("corrected docs")
     write_file("new/docs.zip", corrected)
+    expect_stop("status new", 3, "the documentation doesn't match yet")
     expect run_command("publish new").exit_code == 0
     expect (Peers.site else "").contains(fake_servers.hash(corrected))
   })
@@ -346,6 +347,28 @@ test "a documentation server that fails holds up only the documentation" {
 
     set_peer("docs", :ok)
     expect run_command("publish new").exit_code == 0 and Peers.stable() == "2.1.0"
+  })
+}
+
+test "a refused bundle or save isn't a success" {
+  scene(() => {
+    Peers.refused_puts = each("bundles", "versions.json")
+    expect_stop("publish new", 3, "the documentation server answered 403")
+    expect Peers.site is none
+    expect_stop("status new", 3, "the documentation doesn't match yet")
+
+    Peers.refused_puts = none
+    expect run_command("publish new").exit_code == 0
+    expect Peers.documentation("2.1.0") == docs_hash("2.1.0")
+  })
+}
+
+test "a site with no strong ETag is left alone" {
+  scene(() => {
+    publish("2.0.0")
+    Peers.has_weak_etags = true
+    expect_stop("publish new", 3, "no strong ETag")
+    expect Peers.stable() == "2.0.0"
   })
 }
 

@@ -19,12 +19,7 @@ pub fn status(release: Release, packages: Index) {
 // Succeeds once the index lists every file. It reads the listing again before each upload, and
 // before it gives up, since a lost call or another volunteer may have changed it.
 pub fn upload_all(folder: Folder, packages: Index) {
-  claim if succeeds {
-    last Index.list(_, project) returned listing
-      and project == folder.release.target.project
-      and verdicts.is_finished(folder.release, listing)
-  }
-
+  claim if succeeds { grounds.index_has_finished(folder.release) }
   claim if fails Stop(stop) { grounds.warrant(stop.outcome, folder.release) }
 
   // Only the index's own word can condemn a release. An outage can't.

@@ -100,6 +100,19 @@ pub spec fn changes_only(before: Site, after: Site, version: Version, change: Ch
   }
 }
 
+// The version has an entry, and any that it has shows the change.
+pub spec fn shows(site: Site, version: Version, change: Change) -> Bool {
+  (any entry in site.versions { entry.version.number == version })
+    and every entry in site.versions {
+      if entry.version.number == version {
+        match change {
+          :document(bundle) => entry.bundle == bundle
+          :withdraw => entry.withdrawn
+        }
+      }
+    }
+}
+
 // ## Changes
 
 pub type Change = document(bundle: Text) | withdraw
@@ -109,6 +122,7 @@ pub fn Site.changed(self, target: Target, change: Change, listing: [Listed]) -> 
   claim is_safe_change(self, result, listing)
   claim loses_nothing(self, result)
   claim changes_only(self, result, target.version, change)
+  claim shows(result, target.version, change)
 
   site = Site { ..self, versions: changed_entries(@versions, target, change) }
   best = site.better_stable(listing) else return site

@@ -2,6 +2,7 @@
 import backoff { Backoff }
 import ./docs { Docs, Trouble }
 import ./documenting
+import ./grounds
 import ./index { Index }
 import ./releases { Target }
 import ./sites { Site }
@@ -10,7 +11,7 @@ import ./verdicts { Listed }
 
 // Succeeds once the index lists every file as withdrawn, and returns the site as it was left.
 pub fn withdraw(target: Target, reason: Str, packages: Index, server: Docs) -> Site {
-  claim if succeeds { was_seen_withdrawn(target) }
+  claim if succeeds { grounds.is_withdrawn(target) }
 
   files = files_of(target, packages)
   if files.is_empty() { fail Stop(:not_found, "the index lists no file of {target}") }
@@ -32,13 +33,6 @@ pub fn withdraw(target: Target, reason: Str, packages: Index, server: Docs) -> S
 
   wait_for_marks(target, packages)  // The site's retries can take minutes.
   site
-}
-
-pub spec fn was_seen_withdrawn(target: Target) -> Bool {
-  last Index.list(_, project) returned listing
-    and project == target.project
-    and (any listed in listing { listed.version == target.version })
-    and every listed in listing { listed.is_withdrawn or listed.version != target.version }
 }
 
 // An index that doesn't know the call may still answer 200, so only its listing is believed.
