@@ -6,7 +6,6 @@ import sha256 { Sha256 }
 import ./names
 import ./releases { File, Release, Target }
 import ./stops { Stop }
-import ./versions
 
 pub data Folder { path: Path, release: Release, metadata: Metadata, docs: Archive }
 pub data Archive { size: Size, sha256: Text }
@@ -48,7 +47,7 @@ fn read_parts(path: Path) -> Folder {
   manifest = json.decode_strict<Manifest>(io.read("{path}/release.json"))
   project = names.project(manifest.project)
     else fail Mistake("release.json: {manifest.project} isn't a project's name")
-  version = versions.parse(manifest.version)
+  target = Target(project, manifest.version)
     else fail Mistake("release.json: {manifest.version} isn't a public version")
   promised = manifest.platforms.map(text => {
     names.platform(text)
@@ -58,7 +57,6 @@ fn read_parts(path: Path) -> Folder {
   // Build tools and desktops leave hidden files, such as .gitignore.
   visible = io.list_names("{path}/dist").filter(name => not name.starts_with("."))
   files = visible.map(name => read_file("{path}/dist/{name}", name))
-  target = Target { project, version, spelling: manifest.version }
   release = releases.assemble(target, promised, files)
   docs = read_archive("{path}/docs.zip", "docs.zip")
   Folder { path, release, metadata: manifest.metadata, docs }
@@ -67,7 +65,7 @@ fn read_parts(path: Path) -> Folder {
 fn read_file(path: Path, name: Str) -> File {
   says = names.parse(name) else fail Mistake("{name} isn't named like a wheel or a source bundle")
   archive = read_archive(path, name)
-  File { name, says, size: archive.size, sha256: archive.sha256 }
+  File(name, says, archive.size, archive.sha256)
 }
 
 fn read_archive(path: Path, name: Str) -> Archive {

@@ -12,7 +12,6 @@ import ./releases { Target }
 import ./sites
 import ./stops { Stop }
 import ./verdicts
-import ./versions
 import ./withdrawing
 
 // Every upload is of a release that's fit, and is allowed by the latest listing of its project.
@@ -155,13 +154,8 @@ fn run(command: Command) {
 }
 
 fn parse_target(project: Str, spelling: Str) -> Target {
-  Target {
-    project: names.project(project)
-      else fail Stop(:bad_setting, "{project} isn't a project's name"),
-    version: versions.parse(spelling)
-      else fail Stop(:bad_setting, "{spelling} isn't a public version"),
-    spelling,
-  }
+  name = names.project(project) else fail Stop(:bad_setting, "{project} isn't a project's name")
+  Target(name, spelling) else fail Stop(:bad_setting, "{spelling} isn't a public version")
 }
 
 fn withdraw(target: Target, reason: Str) {

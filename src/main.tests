@@ -499,6 +499,8 @@ test "a mistyped version changes nothing" {
     since = checkpoint()
     expect_stop(withdrawal("2.10"), 1, "the index lists no file of numlib 2.10")
     expect_stop(withdrawal("two"), 2, "two isn't a public version")
+    expect_stop("withdraw num/lib 2.1.0 --reason none", 2, "num/lib isn't a project's name")
+    expect_stop("withdraw numlib 2.1.0", 2, "--reason")
     expect since.outgoing_calls("POST").is_empty() and since.outgoing_calls("PUT").is_empty()
   })
 }

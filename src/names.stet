@@ -26,6 +26,11 @@ pub fn platform(text: Str) -> Platform? {
   only
 }
 
+pub spec fn reads_as(name: Str, says: FileName) -> Bool {
+  opaque
+  parse(name) is some(found) and found == says
+}
+
 // Reads the name of a wheel or of a source bundle.
 pub fn parse(name: Str) -> FileName? {
   if not is_made_of(name, "-_.!") { return none }

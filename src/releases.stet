@@ -3,14 +3,38 @@ import ./names { FileName, Platform }
 import ./versions { Version }
 
 // Which release is meant. `spelling` is the version as its author wrote it.
-pub data Target { project: Text, version: Version, spelling: Text }
+pub type Target {
+  pub readonly project: Text,
+  pub readonly version: Version,
+  pub readonly spelling: Text,
+}
+  // The rules go by `version`, and the servers are sent `spelling`.
+  claim versions.reads_as(@spelling, @version)
+
+// Returns none unless the spelling is a public version's.
+pub fn Target.new(take project: Text, spelling: Str) -> Target? {
+  Target { project, version: try versions.parse(spelling), spelling }
+}
 
 pub Target is Shown {
   fn text(self) -> Text { "{@project} {@spelling}" }
 }
 
 // A file on this machine. `sha256` is in lower-case hex.
-pub data File { name: Text, says: FileName, size: Size, sha256: Text }
+pub type File {
+  pub readonly name: Text,
+  pub readonly says: FileName,
+  pub readonly size: Size,
+  pub readonly sha256: Text,
+}
+  // The rules go by `says`, and the index and its installers by `name`.
+  claim names.reads_as(@name, @says)
+
+pub fn File.new(take name: Text, take says: FileName, size: Size, take sha256: Text) -> File {
+  proved require names.reads_as(name, says)
+
+  File { name, says, size, sha256 }
+}
 
 pub fn File.is_source(self) -> Bool { @says.kind is :source }
 

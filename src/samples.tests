@@ -11,13 +11,11 @@ pub const promised: List<Text> = ["cp313-cp313-manylinux_2_28_x86_64", "cp313-cp
 
 pub fn version(text: Str) -> Version { versions.parse(text) else panic("not a version") }
 
-pub fn target(spelling: Str) -> Target {
-  Target { project: "numlib", version: version(spelling), spelling }
-}
+pub fn target(spelling: Str) -> Target { Target("numlib", spelling) else panic("not a version") }
 
 pub fn file(name: Str) -> File {
   says = names.parse(name) else panic("not a release's file")
-  File { name, says, size: 1, sha256: "hash of {name}" }
+  File(name, says, 1, "hash of {name}")
 }
 
 // How the index lists `file(name)`.

@@ -20,7 +20,9 @@ pub data Entry {
 }
 
 // A name on the site. One such as "nightly" has no `number`.
-pub data Label { spelling: Text, number: Version? }
+pub type Label { pub readonly spelling: Text, pub readonly number: Version? }
+  // The rules go by `number`, and only `spelling` is saved.
+  claim versions.reads_as(@spelling, @number)
 
 pub Label is Shown {
   fn text(self) -> Text { @spelling }

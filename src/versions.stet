@@ -27,6 +27,11 @@ pub fn Version.is_older_than(self, other: Version) -> Bool {
   (@post else -1) < (other.post else -1)
 }
 
+pub spec fn reads_as(text: Str, version: Version?) -> Bool {
+  opaque
+  parse(text) == version
+}
+
 // Returns none for anything but a public version. An index takes no local one, such as 2.1+cpu.
 pub fn parse(text: Str) -> Version? {
   lower = text.lower_ascii()
