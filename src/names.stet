@@ -33,6 +33,9 @@ pub spec fn reads_as(name: Str, says: FileName) -> Bool {
 
 // Reads the name of a wheel or of a source bundle.
 pub fn parse(name: Str) -> FileName? {
+  claim never panics
+  claim terminates
+
   if not is_made_of(name, "-_.!") { return none }
   if name.strip_suffix(".whl") is some(stem) { return parse_wheel(stem) }
 

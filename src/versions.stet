@@ -34,6 +34,9 @@ pub spec fn reads_as(text: Str, version: Version?) -> Bool {
 
 // Returns none for anything but a public version. An index takes no local one, such as 2.1+cpu.
 pub fn parse(text: Str) -> Version? {
+  claim never panics
+  claim terminates
+
   lower = text.lower_ascii()
   var reader = Reader { rest: lower.trim_prefix("v") }
   var epoch = 0, numbers: List<Int> = [try reader.number()]
