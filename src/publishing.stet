@@ -90,6 +90,12 @@ fn Uploads.note_progress(edit self, missing: Size) {
 }
 
 fn Uploads.note_answer(edit self, file: File, answer: index.Answer) {
+  claim answer is :name_spent or identical(@spent, old @spent)
+  claim every name in old @taken { @taken.has(name) }
+  claim every name in old @spent { @spent.has(name) }
+  claim if answer is :name_taken { @taken.has(file.name) }
+  claim if answer is :name_spent { @spent.has(file.name) }
+
   match answer {
     :accepted => {
       Console.print("Uploaded {file.name}")
