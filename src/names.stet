@@ -35,6 +35,12 @@ pub spec fn reads_as(name: Str, says: FileName) -> Bool {
 pub fn parse(name: Str) -> FileName? {
   claim never panics
   claim terminates
+  claim if result is some(says) {
+    match says.kind {
+      :build(_) => name.ends_with(".whl")
+      :source => name.ends_with(".tar.gz") or name.ends_with(".zip")
+    }
+  }
 
   if not is_made_of(name, "-_.!") { return none }
   if name.strip_suffix(".whl") is some(stem) { return parse_wheel(stem) }
@@ -45,6 +51,17 @@ pub fn parse(name: Str) -> FileName? {
 }
 
 fn parse_wheel(stem: Str) -> FileName? {
+  // The project and the version are its first two parts, and its platforms the last three.
+  claim if result is some(says) {
+    fields = stem.split('-').list()
+    end = fields.size
+    5 <= end <= 6
+      and project(fields[0]) == says.project
+      and versions.parse(fields[1]) == says.version
+      and says.kind is :build(found)
+      and platforms(fields[end - 3], fields[end - 2], fields[end - 1]) == found
+  }
+
   var parts = stem.split('-').list()
 
   // A build number may follow the version. It doesn't change where the wheel runs.

@@ -48,3 +48,74 @@ test "other names are refused" {
 }
 
 test "no name makes the parser panic" (text: Text) { _ = parse(text + each(".whl", ".zip")) }
+
+// ## Generated names
+
+// The parts are chosen to look like each other's, or like the start of another.
+const words: List<Text> = ["num", "lib2", "3", "whl"]
+const numbers: List<Text> = ["2.1.0", "2.10", "3", "1!2.1rc1", "2.1.post1.dev2"]
+const pythons: List<Text> = ["cp313", "cp31", "py3"]
+const abis: List<Text> = ["cp313", "cp313t", "abi3", "none"]
+
+// Each has a name that a wheel may give, and the system that it means.
+const systems: List<(Text, Text)> = [
+  ("win32", "win32"),
+  ("win_amd64", "win_amd64"),
+  ("macosx_14_0_universal2", "macosx_14_0_universal2"),
+  ("manylinux_2_17_x86_64", "manylinux_2_17_x86_64"),
+  ("manylinux2014_x86_64", "manylinux_2_17_x86_64"),
+  ("manylinux2014_aarch64", "manylinux_2_17_aarch64"),
+  ("manylinux2010_x86_64", "manylinux_2_12_x86_64"),
+  ("manylinux1_i686", "manylinux_2_5_i686"),
+  ("musllinux_1_2_x86_64", "musllinux_1_2_x86_64"),
+  ("any", "any"),
+]
+
+type Picks = List<u8> where 1 <= it.size <= 3
+
+fn pick<T: Copy>(choices: [T], choice: u8) -> T { choices[Int(choice) % choices.size] }
+
+fn picked(choices: [Text], picks: Picks) -> List<Text> {
+  picks.map(choice => pick(choices, choice))
+}
+
+data Wheel { pythons: Picks, abis: Picks, systems: Picks, build: u8, is_upper: Bool }
+
+test "a wheel's name gives back what it was made from" (
+  project_words: Picks,
+  number: u8,
+  wheel: Wheel,
+) {
+  (name, version) = (picked(words, project_words), pick(numbers, number))
+  (its_pythons, its_abis) = (picked(pythons, wheel.pythons), picked(abis, wheel.abis))
+  its_systems = wheel.systems.map(choice => pick(systems, choice))
+  tags = [its_pythons, its_abis, its_systems.map(system => system.0)].map(part => part.join("."))
+  build = ["", "-1", "-7b", "-0_cp313"][wheel.build % 4]
+  stem = "{name.join("_")}-{version}{build}-{tags.join("-")}"
+
+  says = parse("{if wheel.is_upper { stem.upper_ascii() } else { stem }}.whl") else panic("refused")
+  expect says.project == name.join("-") and says.version == versions.parse(version)
+  :build(found) = says.kind else panic("not a wheel")
+  var expected = Set<Platform>()
+  for python in its_pythons {
+    for abi in its_abis {
+      for (_, system) in its_systems { expected.add(Platform { python, abi, system }) }
+    }
+  }
+
+  expect Set.of(found) == expected and found.size == expected.size
+}
+
+test "a source bundle's name gives back what it was made from" (project_words: Picks, number: u8) {
+  (name, version) = (picked(words, project_words), pick(numbers, number))
+  stem = "{name.join(each("_", "-", ".", "_-"))}-{version}"
+  expect parse("{stem}{each(".tar.gz", ".zip")}") is some(says)
+    and says.project == name.join("-")
+    and says.version == versions.parse(version)
+    and says.kind is :source
+}
+
+test "a promised platform is read as a wheel's is" {
+  (python, abi, (written, system)) = (each(pythons), each(abis), each(systems))
+  expect platform("{python}-{abi}-{written}") == Platform { python, abi, system }
+}

@@ -55,12 +55,17 @@ pub type Release {
 
 pub spec fn is_fit(target: Target, promised: [Platform], files: [File]) -> Bool {
   promised.size > 0
-    and (every platform in promised { files.count(file => file.runs_on(platform)) == 1 })
-    and files.count(file => file.is_source()) == 1
+    and (every platform in promised { files.count(file => is_build_for(file, platform)) == 1 })
+    and files.count(file => file.says.kind is :source) == 1
     and every file in files {
-      file.belongs_to(target)
-        and (file.is_source() or any platform in promised { file.runs_on(platform) })
+      file.says.project == target.project
+        and file.says.version == target.version
+        and (file.says.kind is :source or any platform in promised { is_build_for(file, platform) })
     }
+}
+
+spec fn is_build_for(file: File, platform: Platform) -> Bool {
+  file.says.kind is :build(platforms) and any listed in platforms { listed == platform }
 }
 
 pub type Problem =

@@ -41,8 +41,10 @@ pub spec fn may_upload(file: File, release: Release, listing: [Listed]) -> Bool 
   is_sound(release, listing)
     and release.files.has(file)
     and not is_done(file, release, listing)
-    and if file.is_source() {
-      every build in release.files { build.is_source() or is_done(build, release, listing) }
+    and if file.says.kind is :source {
+      every build in release.files {
+        build.says.kind is :source or is_done(build, release, listing)
+      }
     }
 }
 
