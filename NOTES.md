@@ -27,6 +27,8 @@
 - Versions follow PEP 440, so 2.1 is 2.1.0. A preview is an alpha, a beta, a candidate or a
   development build. A series is the epoch and the first two numbers.
 - Files on the index that aren't wheels or source bundles, such as eggs, are ignored.
+- In a listing, a source bundle's version is all that follows the project's name, so
+  numlib-1.0-3.tar.gz is 1.0.post3. In the folder, a file's version can't have a dash.
 - A release counts as withdrawn if any one of its files is.
 - A file that the index lists without a SHA-256 hash is neither done nor a reason to withdraw.
 - A name that was deleted from the index means that the release must be withdrawn. The listing

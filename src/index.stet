@@ -41,7 +41,7 @@ pub fn Index.list(self, project: Str) -> List<Listed> fails Stop {
     fail Stop(:undecided, "can't read the index: {e.operator_message()}")
   }
 
-  page.files.filter_map(file => file.listed())
+  page.files.filter_map(file => file.listed(project))
 }
 
 fn Index.page(self, project: Str) -> Page {
@@ -50,8 +50,8 @@ fn Index.page(self, project: Str) -> Page {
   @pages.request("/{project}/", call).parse_json<Page>()
 }
 
-fn PageFile.listed(self) -> Listed? {
-  says = try names.parse(@filename)
+fn PageFile.listed(self, project: Str) -> Listed? {
+  says = try names.parse_listed(@filename, project)
   Listed {
     name: @filename,
     version: says.version,

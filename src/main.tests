@@ -158,6 +158,15 @@ test "the listing is read in each form that an index may give it" {
   })
 }
 
+test "an old file with a dash in its version isn't taken for another release's" {
+  scene(() => {
+    Peers.preload(each("numlib-1.0-3.tar.gz", "numlib-0.9.solaris-2.10.tar.gz"))
+    publish("2.1.0")
+    expect Peers.stable() == "2.1.0"
+    publish("3.0.0")
+  })
+}
+
 test "a missing setting is named" {
   scenarios.run(main, autostart: false, () => expect_stop("status new", 2, "INDEX_URL isn't set"))
 }

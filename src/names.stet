@@ -45,10 +45,34 @@ pub fn parse(name: Str) -> FileName? {
   if not is_made_of(name, "-_.!") { return none }
   if name.strip_suffix(".whl") is some(stem) { return parse_wheel(stem) }
 
-  stem = try (name.strip_suffix(".tar.gz") else name.strip_suffix(".zip"))
-  (before, version) = stem.cut_last('-')
+  (before, version) = (try source_stem(name)).cut_last('-')
   FileName { project: try project(before), version: try versions.parse(try version), kind: :source }
 }
+
+// Reads a name in this project's listing. An old source bundle may have a dash in its version, so
+// numlib-1.0-3.tar.gz is a post-release of 1.0 there, and not version 3.
+pub fn parse_listed(name: Str, listed_project: Str) -> FileName? {
+  claim never panics
+  claim terminates
+
+  // A release's own files are read just as they were in its folder.
+  claim if parse(name) is some(says) and says.project == listed_project { result == says }
+
+  plain = parse(name)
+  if plain?.project == listed_project { return plain }
+
+  stem = source_stem(name) else return plain
+  for at, c in stem.bytes {
+    if c == '-' and project(stem[..at]) == listed_project {
+      version = try versions.parse(stem[at + 1..])
+      return FileName { project: listed_project, version, kind: :source }
+    }
+  }
+
+  plain
+}
+
+fn source_stem(name: Str) -> Str? { name.strip_suffix(".tar.gz") else name.strip_suffix(".zip") }
 
 fn parse_wheel(stem: Str) -> FileName? {
   // The project and the version are its first two parts, and its platforms the last three.

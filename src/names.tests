@@ -47,6 +47,18 @@ test "other names are refused" {
   expect parse(name) is none
 }
 
+test "in a listing, the version is all that follows the project's name" {
+  (name, version) = each(
+    ("num-lib-1.0-3.tar.gz", "1.0.post3"),
+    ("Num_Lib-2.1-rc1.zip", "2.1rc1"),
+    ("num-lib-2.1.tar.gz", "2.1"),
+    ("other-2.1.tar.gz", "2.1"),
+    ("num_lib-2.1-3-py3-none-any.whl", "2.1"),
+  )
+  expect parse_listed(name, "num-lib") is some(says) and says.version == versions.parse(version)
+  expect parse_listed(each("num-lib-0.9.solaris-2.10.tar.gz", "num-lib-é.zip"), "num-lib") is none
+}
+
 test "no name makes the parser panic" (text: Text) { _ = parse(text + each(".whl", ".zip")) }
 
 // ## Generated names
