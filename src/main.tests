@@ -566,6 +566,18 @@ test "two series that are published at once both get their documentation" {
   })
 }
 
+test "two withdrawals and a publish at once lose neither a mark nor documentation" {
+  set_time_limit(120s)
+  scene(() => {
+    for version in ["2.1.0", "2.1.1", "2.1.2"] { publish(version) }
+    write_folder("old", "2.0.1")
+    commands: List<Text> = [withdrawal("2.1.1"), withdrawal("2.1.2"), "publish old"]
+    expect simulate(only: [], () => exit_codes_of(commands)) == [0, 0, 0]
+    expect Peers.marked() == ["2.1.1", "2.1.2"] and Peers.yanked().size == 6
+    expect Peers.stable() == "2.1.0" and Peers.documentation("2.0.1") == docs_hash("2.0.1")
+  })
+}
+
 test "a publish that has read the index can't move the link to what's withdrawn meanwhile" {
   scene(() => {
     publish("2.0.0")

@@ -85,3 +85,31 @@ test "the link follows the newest good release, unless that's in an older series
       == (expected.map(((minor, patch)) => "1.{minor}.{patch}") else "nowhere")
   }
 }
+
+type Verb = publish | withdraw | upload | yank
+data Move { verb: Verb, minor: Digit, patch: Digit }
+
+test "the link keeps to NOTES.md while the index changes behind the site's back" (
+  moves: List<Move>,
+) {
+  var world = World {}, link: (Int, Int)? = none
+  var uploaded = Set<(Int, Int)>(), documented = Set<(Int, Int)>(), withdrawn = Set<(Int, Int)>()
+  for move in moves {
+    release = (Int(move.minor), Int(move.patch))
+    if move.verb is :publish | :upload { uploaded.add(release) }
+    if move.verb is :publish { documented.add(release) }
+    if move.verb is :withdraw or (move.verb is :yank and uploaded.has(release)) {
+      withdrawn.add(release)
+    }
+
+    good = uploaded.difference(withdrawn).keys()
+    best = good.filter(other => other.0 == good.max()?.0 and documented.has(other)).max()
+    if move.verb is :publish | :withdraw and best is some(newest) {
+      current = link else newest
+      if newest >= current or (newest.0 == current.0 and withdrawn.has(current)) { link = newest }
+    }
+
+    expect world.play(["{move.verb.name} 1.{move.minor}.{move.patch}"])
+      == (link.map(((minor, patch)) => "1.{minor}.{patch}") else "nowhere")
+  }
+}
