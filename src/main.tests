@@ -26,16 +26,20 @@ fn write_folder(folder: Str, version: Str, edition: Str = "first") {
   }
 }
 
-// Each scene begins with numlib 2.1.0 in the folder `new`.
-fn scene(story: fn()) {
-  settings: [Str] = [
+fn server_settings() -> List<Text> {
+  [
     "INDEX_URL={peer_address("index")}/simple",
     "UPLOAD_URL={peer_address("upload")}/legacy/",
     "UPLOAD_TOKEN=index-secret",
     "DOCS_URL={peer_address("docs")}",
     "DOCS_TOKEN=docs-secret",
   ]
-  scenarios.run(main, autostart: false, settings: settings, () => {
+}
+
+// Each scene begins with numlib 2.1.0 in the folder `new`.
+fn scene(story: fn()) {
+  settings = server_settings()
+  scenarios.run(main, autostart: false, settings: settings.map(setting => setting[..]), () => {
     write_folder("new", "2.1.0")
     story()
   })
@@ -168,7 +172,11 @@ test "an old file with a dash in its version isn't taken for another release's" 
 }
 
 test "a missing setting is named" {
-  scenarios.run(main, autostart: false, () => expect_stop("status new", 2, "INDEX_URL isn't set"))
+  name = each("INDEX_URL", "UPLOAD_URL", "DOCS_URL")
+  others = server_settings().filter(setting => not setting.starts_with(name))
+  scenarios.run(main, autostart: false, settings: others.map(setting => setting[..]), () => {
+    expect_stop("status new", 2, "{name} isn't set")
+  })
 }
 
 // ## Uploading
@@ -193,6 +201,26 @@ test "the builds go up and then the source bundle, and a second run sends nothin
     since = checkpoint()
     expect run_command("publish new") == CommandResult { stdout: "numlib 2.1.0 is published.\n" }
     expect since.outgoing_calls("POST").is_empty() and since.outgoing_calls("PUT").is_empty()
+  })
+}
+
+test "a wheel's form names its interpreter, and has the folder's metadata" {
+  scene(() => {
+    manifest =
+      json.object().put("project", "numlib").put("version", "2.1").put("platforms", promised)
+    write_file(
+      "new/release.json",
+      manifest.put("metadata", folders.Metadata { summary: "Sums" }).finish(),
+    )
+    Peers.deleted = [linux]  // The run ends at the first wheel.
+    expect run_command("publish new").exit_code == 4
+    expect Peers.last_form.filter(field => field.0 != "sha256_digest")[3..] == [
+      ("name", "numlib"),
+      ("version", "2.1"),
+      ("filetype", "bdist_wheel"),
+      ("pyversion", "cp313"),
+      ("summary", "Sums"),
+    ]
   })
 }
 
@@ -232,6 +260,15 @@ test "after a refusal or an outage, the release can be finished" {
 
     set_peer("upload", :ok)
     expect run_command("publish new").exit_code == 0
+  })
+}
+
+test "a conflict that the listing doesn't explain decides nothing" {
+  scene(() => {
+    set_peer("upload", :status(409))
+    since = checkpoint()
+    expect_stop("publish new", 6, "says that it has {linux}, but doesn't list it")
+    expect since.outgoing_calls("POST").size == 1
   })
 }
 
@@ -359,6 +396,28 @@ test "a documentation server that fails holds up only the documentation" {
   })
 }
 
+test "documentation that changes after it was checked is never stored" {
+  scene(() => {
+    set_peer_behavior("index", Behavior { delay: 10s })
+    running = start_command("publish new")
+    wait(5s)
+    write_file("new/docs.zip", samples.contents("docs for 2.1.0", each("FIRST", "longer one")))
+    expect running.wait_for_exit(1h) == 3 and running.stderr().contains("changed")
+    expect Peers.bundles.is_empty() and Peers.site is none
+  })
+}
+
+test "a release that the index stops listing gets no documentation" {
+  scene(() => {
+    set_peer_behavior("docs", Behavior { delay: 10s })
+    running = start_command("publish new")
+    wait(5s + 10s * each(0..3))
+    set_peer("index", :status(404))
+    expect running.wait_for_exit(1h) == 3 and running.stderr().contains("has stopped listing")
+    expect Peers.site is none
+  })
+}
+
 test "a refused bundle or save isn't a success" {
   scene(() => {
     Peers.refused_puts = each("bundles", "versions.json")
@@ -435,6 +494,19 @@ test "the index is marked even while the documentation server is down" {
 
     set_peer("docs", :ok)
     expect run_command(withdrawal("2.1.1")).exit_code == 0 and Peers.stable() == "2.1.0"
+  })
+}
+
+test "a site that comes back after the index is marked is marked in the same run" {
+  scene(() => {
+    for version in ["2.1.0", "2.1.1"] { publish(version) }
+    set_peer("docs", :status(403))
+    set_peer_behavior("upload", Behavior { delay: 10s })
+    running = start_command(withdrawal("2.1.1"))
+    wait(5s)
+    set_peer("docs", :ok)
+    expect running.wait_for_exit(1h) == 0
+    expect Peers.marked() == ["2.1.1"] and Peers.stable() == "2.1.0"
   })
 }
 
