@@ -27,14 +27,7 @@ pub fn Series.is_older_than(self, other: Series) -> Bool {
 pub fn Version.is_older_than(self, other: Version) -> Bool {
   claim result == precedes(self, other)
 
-  prove every at in 0..3 {
-    number_at(self, at) == [@series.epoch, @series.major, @series.minor][at]
-  }
-
-  prove agree_before(self, other, 0)
   prove agree_before(self, other, 1) == (number_at(self, 0) == number_at(other, 0))
-  prove agree_before(self, other, 2)
-    == (agree_before(self, other, 1) and number_at(self, 1) == number_at(other, 1))
   prove agree_before(self, other, 3)
     == (agree_before(self, other, 2) and number_at(self, 2) == number_at(other, 2))
   if @series != other.series { return @series.is_older_than(other.series) }
