@@ -125,7 +125,12 @@ fn run(command: Command) {
 
   // Only a person decides to withdraw.
   claim if command is not :withdraw(_, _, _) {
-    Index.withdraw never called and documenting.withdraw never called
+    Index.withdraw never called and documenting.withdraw never called and parse_target never called
+  }
+
+  // With no folder, the rules at the top leave a save nothing to do but mark the release.
+  claim if command is :withdraw(_, _, _) {
+    folders.read never called and Index.upload never called and Docs.store_bundle never called
   }
 
   claim if command is :check(_) | :status(_) { added_nothing() }
