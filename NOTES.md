@@ -8,6 +8,9 @@
   person runs `withdraw`, because a folder of rebuilt files looks just like a spoiled release.
 - **Where does the stable link go when the only release of its series is withdrawn?** Every other
   place is a preview, withdrawn or in an older series, so it stays, and the command says so.
+- **Should a mark that's only on the site stop uploads?** We say no, so that the documentation server
+  can't hold up a release. So if a release that lacks files is half withdrawn, `status` says that it
+  can be finished, and `publish` uploads the rest before it sees the mark and says to withdraw again.
 
 ## Rules that must always hold
 1. Nothing is uploaded until every promised platform has exactly one matching build.
@@ -17,6 +20,8 @@
 5. The documentation of a release appears only once all of that release is on the index.
 6. The stable link never moves to a preview, a withdrawn release or an older series.
 7. After a failure I'm told whether to finish or withdraw, and an outage never makes me withdraw.
+8. A release is called published or withdrawn only if both servers have it so.
+9. No change to the site clears a withdrawn mark, or touches another version's documentation.
 
 ## Other rules
 - A build matches a platform only if its name lists exactly that platform. A newer glibc or macOS,
@@ -32,7 +37,9 @@
 - A release counts as withdrawn if any one of its files is.
 - A file that the index lists without a SHA-256 hash is neither done nor a reason to withdraw.
 - A name that was deleted from the index means that the release must be withdrawn. The listing
-  doesn't show such names, so `publish` finds this out and `status` can't.
+  doesn't show such names, so `publish` finds this out and `status` can't. If the next listing does
+  show the file with my bytes, it counts as done.
+- While the index says that a name is taken and doesn't list it, the release is undecided.
 - A file that the index refuses for any other reason hasn't used its name, and may be rebuilt.
 - Builds go up one at a time in order of name, and the first has to be listed before the rest go.
 - `publish` gives up after 12 tries with no progress, which wait for up to 6 minutes in all, or
@@ -41,7 +48,7 @@
 - Documentation can be replaced: publish again with another docs.zip.
 - Each update moves the stable link to the newest release that may have it. Within a series, it goes
   back only from a withdrawn release or a preview. A link to a name such as "nightly" is left alone.
-- `withdraw` marks the documentation before the index, and the command never removes that mark.
+- `withdraw` marks the documentation before the index.
 - `withdraw` is done only when the index lists every file of the release as withdrawn. It reads the
   listing up to 12 times for that, over up to 6 minutes.
 - A release that's yanked by hand keeps its documentation unmarked until `withdraw` is run.

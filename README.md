@@ -63,26 +63,65 @@ The documentation server takes a bearer token, and these calls:
 
 ## What's proved
 
-"The index" here means the last listing that the command read.
+"The index" here means the last listing that the command read, and "the site" the versions.json that
+it last read or saved. Either may have changed since.
 
+Uploads
 - Nothing is uploaded unless every promised platform has exactly one build, there's one source
-  bundle, all are of this project and version, and there's no other file.
+  bundle, all are of this project and version, and there's no other file. What a file is said to be
+  is always what was read from its name.
 - No file is uploaded if the index has any of that version withdrawn, or not the same as yours by
   name and hash. The source bundle goes only once the index has every build with your hash.
-- `publish` and `status` succeed only if the index has every file with your hash, and `publish`
-  changes the documentation only then.
-- They say that a release must be withdrawn only if the index has a file that isn't yours, or has
-  answered that a name is used up. Only `withdraw` withdraws, and `check` and `status` send no change.
+- `check` and `status` send no change. Only `withdraw` marks a release, and it uploads nothing.
+
+The documentation
+- No save clears a withdrawn mark, removes an entry or its documentation, or changes a field that
+  this command doesn't know.
+- `withdraw` marks only its own version, and adds or replaces no documentation. `publish` sets only
+  its own version's, once the index has every file with your hash and the server has taken docs.zip.
 - The stable link moves only to a version that has documentation and a source bundle on the index,
-  and is neither a preview nor withdrawn on either server. Its series is never older than the one
-  that the link leaves, or than that of any other such release on the index.
+  and is neither a preview nor withdrawn on either server, before or after the save. Its series is
+  never older than the one that the link leaves, or than that of any other such release on the index.
+  The listing that's used for this is read after the site.
+
+What you're told
+- `publish` and `status` succeed only if the index has every file with your hash, and the site has
+  your docs.zip's hash for that version and no withdrawn mark.
+- `withdraw` succeeds only if the index lists the release with every file withdrawn, and the site
+  has it marked.
+- "Can be finished" needs an index that has nothing of that version but your files, with your
+  hashes and none withdrawn. If an upload was told that its name is taken, the index also has to
+  have listed that file with your hash.
+- "Must be withdrawn" needs an index that has a file that isn't yours, or has answered that a name
+  is used up. An outage is never enough.
+- `publish` and `status` say "already withdrawn" exactly when the listing that they stop on has a
+  file of that version marked. Otherwise, if it has one that isn't yours, they say "must be withdrawn".
+- A run that says its folder or a setting is wrong, or that there's nothing to withdraw, has sent
+  no change. The exit code is that of the outcome.
+
+Names and versions
+- Releases that aren't previews are ordered as PEP 440 says, by the numbers that were read.
+- No file's name or version makes its reader panic or hang.
+
+## Where the proofs stop
+
+- They say what may happen, and not that it does. A command that always gave up would meet most.
+- A save counts once the server has accepted it. Neither it nor docs.zip is read back.
+- "Can be finished" doesn't look at a deleted name that this run hasn't tried, or at the site while
+  files are missing (NOTES.md).
 
 ## What's only tested
 
-- Reading names, versions, folders and the servers' answers, hashing, and writing the requests.
-- That a release does get finished or withdrawn, and that the link does move to the newest release.
+- That names and versions are read correctly, on generated names and spellings.
+- Reading the command line, folders and the servers' answers, hashing, writing the requests, the
+  messages and the numbers of the exit codes.
+- That a release does get finished or withdrawn, and that the link does move to the newest release,
+  which is compared with a model.
 - Kills, lost and late calls, a listing that lags, and several volunteers at once.
 - All of it against fake servers, and never a real index. The largest run has 60 wheels, one of them
   100 MB, and 300 earlier releases.
 
-A file's hash is checked again on every upload, so one that has changed never arrives whole.
+## What's checked as it runs
+
+- A file's hash is checked again on every upload, so one that has changed never arrives whole.
+- The documentation server is asked to refuse a save if the site has changed since it was read.
