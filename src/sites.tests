@@ -88,10 +88,9 @@ test "the link follows the newest good release, unless that's in an older series
 
 type Verb = publish | withdraw | upload | yank
 data Move { verb: Verb, minor: Digit, patch: Digit }
+type Moves = List<Move> where it.size <= 40  // There are only 36 different moves.
 
-test "the link keeps to NOTES.md while the index changes behind the site's back" (
-  moves: List<Move>,
-) {
+test "the link keeps to NOTES.md while the index changes behind the site's back" (moves: Moves) {
   var world = World {}, link: (Int, Int)? = none
   var uploaded = Set<(Int, Int)>(), documented = Set<(Int, Int)>(), withdrawn = Set<(Int, Int)>()
   for move in moves {
