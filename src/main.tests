@@ -83,6 +83,15 @@ test "a stray, empty or cut file is refused" {
   })
 }
 
+test "a source bundle whose download broke off is never uploaded" {
+  scene(() => {
+    whole = samples.contents(source)
+    write_file("new/dist/{source}", whole[..whole.size / 2])
+    expect_stop("publish new", 1, "{source} isn't an archive, or is cut short")
+    expect Peers.files.is_empty()
+  })
+}
+
 test "a mistake in release.json is named" {
   scene(() => {
     (manifest, reason) = each(

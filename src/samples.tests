@@ -1,4 +1,5 @@
 // Values that the tests of several modules share.
+import gzip
 import ./names
 import ./releases { File, Release, Target }
 import ./verdicts { Listed }
@@ -34,6 +35,6 @@ pub fn assemble(platforms: [Text], files: [Str]) -> Release {
 // Returns bytes that pass for a file of this name. Files of another `edition` have other bytes.
 pub fn contents(name: Str, edition: Str = "first") -> List<u8> {
   text = "{name}, {edition} edition"
-  if name.ends_with(".tar.gz") { return concat([[0x1f, 0x8b], text]) }
+  if name.ends_with(".tar.gz") { return gzip.compress(text) }
   concat([text, "PK", [5, 6], List.filled(18, u8(0))])
 }
