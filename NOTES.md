@@ -27,8 +27,8 @@
 - A build matches a platform only if its name lists exactly that platform. A newer glibc or macOS,
   `abi3` and `universal2` stand for nothing else. `manylinux2014` and the like equal their new names.
 - A wheel for no promised platform, or any other file in dist/, is refused. Hidden files are ignored.
-- A zip or a wheel has to end as a zip does, and a .tar.gz has to begin as one does. Nothing inside
-  them is read.
+- A zip or a wheel has to end as a zip does. A .tar.gz has to unpack with the right checksum, and
+  only zeros may follow it. The files inside them aren't looked at.
 - Versions follow PEP 440, so 2.1 is 2.1.0. A preview is an alpha, a beta, a candidate or a
   development build. A series is the epoch and the first two numbers.
 - Files on the index that aren't wheels or source bundles, such as eggs, are ignored.

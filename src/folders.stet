@@ -1,8 +1,10 @@
 // Reads the folder that a release is made from: release.json, docs.zip and the files in dist/.
 import codec
+import gzip
 import io
 import json { Json }
 import sha256 { Sha256 }
+import system
 import ./names
 import ./releases { File, Release, Target }
 import ./stops { Stop }
@@ -70,7 +72,7 @@ fn read_file(path: Path, name: Str) -> File {
 
 fn read_archive(path: Path, name: Str) -> Archive {
   file = io.open(path)
-  is_whole = if name.ends_with(".tar.gz") { starts_like_gzip(file) } else { ends_like_zip(file) }
+  is_whole = if name.ends_with(".tar.gz") { is_whole_gzip(file) } else { ends_like_zip(file) }
   if not is_whole { fail Mistake("{name} isn't an archive, or is cut short") }
 
   Archive { size: file.size(), sha256: hash(file) }
@@ -82,7 +84,14 @@ fn hash(file: io.File) -> Text {
   codec.hex(hasher.digest())
 }
 
-fn starts_like_gzip(file: io.File) -> Bool { file.read_exact(0, 2) is some([0x1f, 0x8b]) }
+// Nothing marks the end of a gzip file, so only unpacking it shows a broken download.
+fn is_whole_gzip(file: io.File) -> Bool {
+  var unpacker = gzip.Decompressor.new(:gzip, system.no_limit), at: Size = 0
+  loop {
+    chunk = unpacker.next(() => file.next_at(edit at)) catch gzip.Error(_) { return false }
+    if chunk is none { return true }
+  }
+}
 
 // A zip ends with a record of 22 bytes and then a comment, so a broken download shows there.
 fn ends_like_zip(file: io.File) -> Bool {
