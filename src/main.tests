@@ -545,6 +545,18 @@ test "an index with no call to withdraw can be marked by hand" {
   })
 }
 
+test "a release whose withdrawal has reached only the site gets no more files" {
+  scene(() => {
+    Peers.preload(linux)
+    set_peer("upload", :status(405))
+    expect run_command(withdrawal("2.1.0")).exit_code == 7
+
+    set_peer("upload", :ok)
+    expect_stop("{each("status", "publish")} new", 7, "withdrawn on the documentation site")
+    expect Peers.names() == [linux]
+  })
+}
+
 test "an index that answers 200 and leaves a file unmarked hasn't withdrawn the release" {
   scene(() => {
     publish("2.1.0")
