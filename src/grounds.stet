@@ -43,6 +43,12 @@ pub spec fn site_shows(target: Target, change: Change) -> Bool {
       and sites.shows(saved, target.version, change))
 }
 
+// The site was asked, and no answer that it gave has the release marked.
+pub spec fn site_allows(target: Target) -> Bool {
+  Docs.read(_, target.project) called
+    and every Docs.read returned seen { not sites.is_marked(target.version, seen.site) }
+}
+
 // Says when `status` or `publish` may stop with this outcome, once it has called the index.
 pub spec fn warrant(outcome: Outcome, release: Release) -> Bool {
   (last Index.list(_, project) returned listing

@@ -22,6 +22,9 @@ claim before Index.upload(_, folder, file) {
     and verdicts.may_upload(file, folder.release, listing)
 }
 
+// No upload follows a withdrawal that the site could have told of.
+claim before Index.upload(_, folder, _) { grounds.site_allows(folder.release.target) }
+
 // Every change to the site keeps the stable link's rule, by the latest listing of its project.
 claim before Docs.save(_, seen, site) {
   last Index.list(_, project) returned listing
@@ -103,6 +106,10 @@ fn run(command: Command) {
   claim if fails Stop(stop) and command is :status(_) | :publish(_) {
     stop.outcome is :not_ready | :bad_setting
       or (last folders.read returned folder and grounds.warrant(stop.outcome, folder.release))
+  }
+
+  claim if fails Stop(stop) and stop.outcome is :can_finish {
+    last folders.read returned folder and grounds.site_allows(folder.release.target)
   }
 
   claim if fails Stop(stop) and command is :withdraw(_, _, _) {
