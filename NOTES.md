@@ -8,15 +8,15 @@
   person runs `withdraw`, because a folder of rebuilt files looks just like a spoiled release.
 - **Where does the stable link go when the only release of its series is withdrawn?** Every other
   place is a preview, withdrawn or in an older series, so it stays, and the command says so.
-- **Should a mark that's only on the site stop uploads?** We say no, so that the documentation server
-  can't hold up a release. So if a release that lacks files is half withdrawn, `status` says that it
-  can be finished, and `publish` uploads the rest before it sees the mark and says to withdraw again.
+- **Should uploads wait for a documentation server that's down?** We say no. It's asked once, before
+  the first upload, whether the release is being withdrawn. If it doesn't answer, or is marked later,
+  only a mark on the index stops the uploads.
 
 ## Rules that must always hold
 1. Nothing is uploaded until every promised platform has exactly one matching build.
 2. A file that's already on the index counts as done only if its bytes match mine.
 3. The source bundle goes last, once the index lists every build with my bytes.
-4. Nothing is added to a release that's withdrawn on the index, or that has files that aren't mine.
+4. Nothing is added to a release that's known to be withdrawn, or that has files that aren't mine.
 5. The documentation of a release appears only once all of that release is on the index.
 6. The stable link never moves to a preview, a withdrawn release or an older series.
 7. After a failure I'm told whether to finish or withdraw, and an outage never makes me withdraw.
@@ -44,7 +44,6 @@
 - Builds go up one at a time in order of name, and the first has to be listed before the rest go.
 - `publish` gives up after 12 tries with no progress, which wait for up to 6 minutes in all, or
   longer if the index asks. Each step at the documentation server gets 6 tries.
-- The documentation server is first called when the index is complete, so it can't hold up a release.
 - Documentation can be replaced: publish again with another docs.zip.
 - Each update moves the stable link to the newest release that may have it. Within a series, it goes
   back only from a withdrawn release or a preview. A link to a name such as "nightly" is left alone.

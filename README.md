@@ -72,6 +72,8 @@ Uploads
   is always what was read from its name.
 - No file is uploaded if the index has any of that version withdrawn, or not the same as yours by
   name and hash. The source bundle goes only once the index has every build with your hash.
+- The site is asked first. If it has shown the release as withdrawn, nothing is uploaded, and you're
+  never told that it can be finished.
 - `check` and `status` send no change. Only `withdraw` marks a release, and it uploads nothing.
 
 The documentation
@@ -107,8 +109,8 @@ Names and versions
 
 - They say what may happen, and not that it does. A command that always gave up would meet most.
 - A save counts once the server has accepted it. Neither it nor docs.zip is read back.
-- "Can be finished" doesn't look at a deleted name that this run hasn't tried, or at the site while
-  files are missing (NOTES.md).
+- "Can be finished" doesn't look at a deleted name that this run hasn't tried, or at a site that
+  doesn't answer (NOTES.md).
 
 ## What's only tested
 

@@ -5,10 +5,27 @@ import ./folders { Folder }
 import ./grounds
 import ./index { Index }
 import ./publishing
-import ./releases { Target }
+import ./releases { Release, Target }
 import ./sites { Site }
 import ./stops { Outcome, Stop }
 import ./verdicts { Listed }
+
+// A withdrawal marks the site first, so this comes before the index is trusted. It asks only once,
+// and a site that doesn't answer holds nothing up.
+pub fn refuse_if_marked(release: Release, packages: Index, server: Docs) {
+  claim if succeeds { grounds.site_allows(release.target) }
+  claim if fails Stop(stop) { grounds.warrant(stop.outcome, release) }
+
+  seen = server.read(release.target.project) catch _ { return }
+  if seen.site.has_mark(release.target.version) {
+    _ = publishing.missing_files(release, packages.list(release.target.project))
+    fail marked_on_site(release.target)
+  }
+}
+
+fn marked_on_site(target: Target) -> Stop {
+  Stop(:half_withdrawn, "{target} is withdrawn on the documentation site, but not on the index")
+}
 
 // Adds the documentation of a release that's finished on the index.
 pub fn publish(folder: Folder, packages: Index, server: Docs) {
@@ -16,6 +33,9 @@ pub fn publish(folder: Folder, packages: Index, server: Docs) {
   claim before Docs.save(_, seen, site) { may_document(folder, seen, site) }
   claim if succeeds { grounds.is_published(folder) }
   claim if fails Stop(stop) { may_stop(stop.outcome, folder) }
+  claim if fails Stop(stop) and stop.outcome is :can_finish {
+    not grounds.site_has_shown_mark(folder.release.target)
+  }
 
   {
     if patiently(() => draft_for(folder, packages, server)).is_done() { return }
@@ -44,6 +64,9 @@ spec fn may_stop(outcome: Outcome, folder: Folder) -> Bool {
 pub fn status(folder: Folder, packages: Index, server: Docs) {
   claim if succeeds { grounds.is_published(folder) }
   claim if fails Stop(stop) { may_stop(stop.outcome, folder) }
+  claim if fails Stop(stop) and stop.outcome is :can_finish {
+    not grounds.site_has_shown_mark(folder.release.target)
+  }
 
   draft = patiently(() => draft_for(folder, packages, server)) catch Trouble(trouble) {
     fail Stop(:undecided, trouble.reason)
@@ -78,15 +101,10 @@ fn Draft.save(self, server: Docs) {
 fn draft_for(folder: Folder, packages: Index, server: Docs) -> Draft {
   target = folder.release.target
   (seen, listing) = read_both(target.project, packages, server)
-  if publishing.missing_files(folder.release, listing).first() is some(file) {
+  missing = publishing.missing_files(folder.release, listing)
+  if seen.site.has_mark(target.version) { fail marked_on_site(target) }
+  if missing.first() is some(file) {
     fail Trouble { reason: "the index has stopped listing {file.name}", may_pass: true }
-  }
-
-  if seen.site.is_withdrawn(target.version, listing) {
-    fail Stop(
-      :half_withdrawn,
-      "{target} is withdrawn on the documentation site, but not on the index",
-    )
   }
 
   wanted = seen.site.changed(target, :document(folder.docs.sha256), listing)

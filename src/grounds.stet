@@ -45,8 +45,11 @@ pub spec fn site_shows(target: Target, change: Change) -> Bool {
 
 // The site was asked, and no answer that it gave has the release marked.
 pub spec fn site_allows(target: Target) -> Bool {
-  Docs.read(_, target.project) called
-    and every Docs.read returned seen { not sites.is_marked(target.version, seen.site) }
+  Docs.read(_, target.project) called and not site_has_shown_mark(target)
+}
+
+pub spec fn site_has_shown_mark(target: Target) -> Bool {
+  any Docs.read returned seen { sites.is_marked(target.version, seen.site) }
 }
 
 // Says when `status` or `publish` may stop with this outcome, once it has called the index.

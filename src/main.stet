@@ -150,6 +150,7 @@ fn run(command: Command) {
     :status(path) => {
       (packages, server) = connect()
       folder = folders.read(path.path())
+      documenting.refuse_if_marked(folder.release, packages, server)
       publishing.status(folder.release, packages)
       documenting.status(folder, packages, server)
       Console.print("{folder.release.target} is published.")
@@ -157,6 +158,7 @@ fn run(command: Command) {
     :publish(path) => {
       (packages, server) = connect()
       folder = folders.read(path.path())
+      documenting.refuse_if_marked(folder.release, packages, server)
       publishing.upload_all(folder, packages)
       documenting.publish(folder, packages, server)
       Console.print("{folder.release.target} is published.")

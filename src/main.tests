@@ -434,7 +434,7 @@ test "a release that the index stops listing gets no documentation" {
   scene(() => {
     set_peer_behavior("docs", Behavior { delay: 10s })
     running = start_command("publish new")
-    wait(5s + 10s * each(0..3))
+    wait(15s + 10s * each(0..3))  // The first call to the site comes before the uploads.
     set_peer("index", :status(404))
     expect running.wait_for_exit(1h) == 3 and running.stderr().contains("has stopped listing")
     expect Peers.site is none

@@ -181,7 +181,10 @@ fn Site.is_sound(self, version: Version, listing: [Listed]) -> Bool {
   not version.is_preview() and not @is_withdrawn(version, listing)
 }
 
-pub fn Site.is_withdrawn(self, version: Version, listing: [Listed]) -> Bool {
-  verdicts.is_withdrawn(version, listing)
-    or @versions.any(entry => entry.version.number == version and entry.withdrawn)
+fn Site.is_withdrawn(self, version: Version, listing: [Listed]) -> Bool {
+  verdicts.is_withdrawn(version, listing) or @has_mark(version)
+}
+
+pub fn Site.has_mark(self, version: Version) -> Bool {
+  @versions.any(entry => entry.version.number == version and entry.withdrawn)
 }
