@@ -557,6 +557,26 @@ test "a release whose withdrawal has reached only the site gets no more files" {
   })
 }
 
+test "a release that's yanked by hand isn't called withdrawn while the stable link is on it" {
+  scene(() => {
+    for version in ["2.1.0", "2.1.1"] { publish(version) }
+    Peers.yank("2.1.1")
+    expect run_command("status 2.1.1").exit_code == 7
+
+    expect run_command(withdrawal("2.1.1")).exit_code == 0 and Peers.stable() == "2.1.0"
+    expect run_command("status 2.1.1").exit_code == 5
+  })
+}
+
+test "a release isn't called withdrawn while an upload that landed late can be installed" {
+  scene(() => {
+    Peers.preload(linux)
+    expect run_command(withdrawal("2.1.0")).exit_code == 0
+    Peers.preload(windows)
+    expect_stop("publish new", 7, "doesn't list {windows} as withdrawn")
+  })
+}
+
 test "an index that answers 200 and leaves a file unmarked hasn't withdrawn the release" {
   scene(() => {
     publish("2.1.0")
