@@ -112,6 +112,11 @@ fn run(command: Command) {
     last folders.read returned folder and grounds.site_allows(folder.release.target)
   }
 
+  // "Already withdrawn" needs as much as a withdrawal's own success does.
+  claim if fails Stop(stop) and stop.outcome is :withdrawn {
+    last folders.read returned folder and grounds.is_withdrawn(folder.release.target)
+  }
+
   claim if fails Stop(stop) and command is :withdraw(_, _, _) {
     stop.outcome is :half_withdrawn | :bad_setting
       or (stop.outcome is :not_found

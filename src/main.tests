@@ -577,6 +577,25 @@ test "a release isn't called withdrawn while an upload that landed late can be i
   })
 }
 
+test "any mark stops a release, and only every mark makes it withdrawn" {
+  set_time_limit(120s)
+  scene(() => {
+    files = [linux, windows, source].first_items(each(1..=3)).map(name => name)
+    for name in files { Peers.preload(name) }
+    yanks = each(0..=files.size)
+    for at in 0..yanks { Peers.files[at].is_yanked = true }
+    is_on_site = each(false, true)
+    Peers.site =
+      `{"versions": [{"version": "2.1", "withdrawn": MARK}]}`.replace("MARK", "{is_on_site}")
+    if yanks == 0 and not is_on_site { return }
+
+    since = checkpoint()
+    expected = if is_on_site and yanks == files.size { 5 } else { 7 }
+    expect run_command("{each("status", "publish")} new").exit_code == expected
+    expect since.outgoing_calls("POST").is_empty() and since.outgoing_calls("PUT").is_empty()
+  })
+}
+
 test "an index that answers 200 and leaves a file unmarked hasn't withdrawn the release" {
   scene(() => {
     publish("2.1.0")
