@@ -34,7 +34,9 @@
 - Files on the index that aren't wheels or source bundles, such as eggs, are ignored.
 - In a listing, a source bundle's version is all that follows the project's name, so
   numlib-1.0-3.tar.gz is 1.0.post3. In the folder, a file's version can't have a dash.
-- A release counts as withdrawn if any one of its files is.
+- One withdrawn file is enough to stop a release's uploads, and to keep the stable link away. Until
+  every file and the site are marked, `status` and `publish` say to run `withdraw`. They say the same
+  if the site doesn't answer, or the withdrawal began while they ran.
 - A file that the index lists without a SHA-256 hash is neither done nor a reason to withdraw.
 - A name that was deleted from the index means that the release must be withdrawn. The listing
   doesn't show such names, so `publish` finds this out and `status` can't. If the next listing does

@@ -45,9 +45,9 @@ All but `check` need these variables.
 | 2 | An argument or a variable is wrong. Nothing was sent |
 | 3 | **It can be finished.** Mend the cause, and publish again |
 | 4 | **It must be withdrawn,** unless someone has the files that the index has |
-| 5 | It's already withdrawn |
+| 5 | It's already withdrawn, on both servers |
 | 6 | The servers didn't say enough to decide. Try again later |
-| 7 | A withdrawal is unfinished. Withdraw again |
+| 7 | A withdrawal has begun, and may be unfinished. Run `withdraw` |
 
 ## What the servers have to do
 
@@ -89,15 +89,16 @@ The documentation
 What you're told
 - `publish` and `status` succeed only if the index has every file with your hash, and the site has
   your docs.zip's hash for that version and no withdrawn mark.
-- `withdraw` succeeds only if the index lists the release with every file withdrawn, and the site
-  has it marked.
+- `withdraw` succeeds, and the others say "already withdrawn", only if the index lists the release
+  with every file withdrawn, and the site has it marked.
 - "Can be finished" needs an index that has nothing of that version but your files, with your
   hashes and none withdrawn. If an upload was told that its name is taken, the index also has to
   have listed that file with your hash.
 - "Must be withdrawn" needs an index that has a file that isn't yours, or has answered that a name
   is used up. An outage is never enough.
-- `publish` and `status` say "already withdrawn" exactly when the listing that they stop on has a
-  file of that version marked. Otherwise, if it has one that isn't yours, they say "must be withdrawn".
+- If the index has a file of that version marked, `publish` and `status` exit with 5 or 7, and they
+  do so only if one of the servers has a mark. With no mark, a file that isn't yours always gives
+  "must be withdrawn".
 - A run that says its folder or a setting is wrong, or that there's nothing to withdraw, has sent
   no change. The exit code is that of the outcome.
 

@@ -5,27 +5,10 @@ import ./folders { Folder }
 import ./grounds
 import ./index { Index }
 import ./publishing
-import ./releases { Release, Target }
+import ./releases { Target }
 import ./sites { Site }
 import ./stops { Outcome, Stop }
 import ./verdicts { Listed }
-
-// A withdrawal marks the site first, so this comes before the index is trusted. It asks only once,
-// and a site that doesn't answer holds nothing up.
-pub fn refuse_if_marked(release: Release, packages: Index, server: Docs) {
-  claim if succeeds { grounds.site_allows(release.target) }
-  claim if fails Stop(stop) { grounds.warrant(stop.outcome, release) }
-
-  seen = server.read(release.target.project) catch _ { return }
-  if seen.site.has_mark(release.target.version) {
-    _ = publishing.missing_files(release, packages.list(release.target.project))
-    fail marked_on_site(release.target)
-  }
-}
-
-fn marked_on_site(target: Target) -> Stop {
-  Stop(:half_withdrawn, "{target} is withdrawn on the documentation site, but not on the index")
-}
 
 // Adds the documentation of a release that's finished on the index.
 pub fn publish(folder: Folder, packages: Index, server: Docs) {
@@ -102,13 +85,17 @@ fn draft_for(folder: Folder, packages: Index, server: Docs) -> Draft {
   target = folder.release.target
   (seen, listing) = read_both(target.project, packages, server)
   missing = publishing.missing_files(folder.release, listing)
-  if seen.site.has_mark(target.version) { fail marked_on_site(target) }
+  if seen.site.has_mark(target.version) { fail Stop(:half_withdrawn, marked_on_site(target)) }
   if missing.first() is some(file) {
     fail Trouble { reason: "the index has stopped listing {file.name}", may_pass: true }
   }
 
   wanted = seen.site.changed(target, :document(folder.docs.sha256), listing)
   Draft { seen, wanted }
+}
+
+pub fn marked_on_site(target: Target) -> Text {
+  "{target} is withdrawn on the documentation site, but not on the index"
 }
 
 // The listing is read last, since a save can only notice that the site has changed.

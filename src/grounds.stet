@@ -67,10 +67,10 @@ spec fn fits_listing(outcome: Outcome, release: Release, listing: [Listed]) -> B
   match outcome {
     :can_finish => verdicts.is_sound(release, listing)
     :must_withdraw => not is_yanked and (is_spoiled or Index.upload returned :name_spent)
-    :withdrawn => is_yanked
+    :withdrawn => is_withdrawn(release.target)
     :undecided => not is_yanked and not is_spoiled
     :half_withdrawn =>
-      not is_yanked and last Docs.read returned seen and sites.is_marked(version, seen.site)
+      is_yanked or (last Docs.read returned seen and sites.is_marked(version, seen.site))
     :not_ready | :not_found | :bad_setting => false
   }
 }

@@ -112,11 +112,6 @@ fn run(command: Command) {
     last folders.read returned folder and grounds.site_allows(folder.release.target)
   }
 
-  // "Already withdrawn" needs as much as a withdrawal's own success does.
-  claim if fails Stop(stop) and stop.outcome is :withdrawn {
-    last folders.read returned folder and grounds.is_withdrawn(folder.release.target)
-  }
-
   claim if fails Stop(stop) and command is :withdraw(_, _, _) {
     stop.outcome is :half_withdrawn | :bad_setting
       or (stop.outcome is :not_found
@@ -155,7 +150,7 @@ fn run(command: Command) {
     :status(path) => {
       (packages, server) = connect()
       folder = folders.read(path.path())
-      documenting.refuse_if_marked(folder.release, packages, server)
+      withdrawing.refuse_if_begun(folder.release, packages, server)
       publishing.status(folder.release, packages)
       documenting.status(folder, packages, server)
       Console.print("{folder.release.target} is published.")
@@ -163,7 +158,7 @@ fn run(command: Command) {
     :publish(path) => {
       (packages, server) = connect()
       folder = folders.read(path.path())
-      documenting.refuse_if_marked(folder.release, packages, server)
+      withdrawing.refuse_if_begun(folder.release, packages, server)
       publishing.upload_all(folder, packages)
       documenting.publish(folder, packages, server)
       Console.print("{folder.release.target} is published.")

@@ -173,8 +173,8 @@ test "the listing is read in each form that an index may give it" {
     (fields, exit_code) = each(
       (`"hashes": {"sha256": "HASH"}`, 3),
       (`"hashes": {"sha256": "HASH"}, "yanked": null`, 3),
-      (`"hashes": {"sha256": "HASH"}, "yanked": "wrong sums"`, 5),
-      (`"hashes": {"sha256": "HASH"}, "yanked": true`, 5),
+      (`"hashes": {"sha256": "HASH"}, "yanked": "wrong sums"`, 7),
+      (`"hashes": {"sha256": "HASH"}, "yanked": true`, 7),
       (`"hashes": {"md5": "00"}`, 6),
       (`"hashes": {"sha256": ""}`, 6),
     )
@@ -735,6 +735,6 @@ test "a publish that has read the index can't move the link to what's withdrawn 
     wait(5s + 10s * each(0..5))
     set_peer("index", :ok)
     expect run_command(withdrawal("2.1.0")).exit_code == 0
-    expect running.wait_for_exit(1h) == 5 and Peers.stable() == "2.0.0"
+    expect running.wait_for_exit(1h) == 7 and Peers.stable() == "2.0.0"
   })
 }

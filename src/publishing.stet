@@ -140,7 +140,7 @@ pub fn missing_files(release: Release, listing: [Listed]) -> List<File> {
       outcome: :must_withdraw,
       reasons: files.map(listed => describe_conflict(listed, release)),
     }
-    :withdrawn => fail Stop(:withdrawn, "the index has {release.target} marked as withdrawn")
+    :withdrawn => fail Stop(:half_withdrawn, "the index has {release.target} marked as withdrawn")
   }
 }
 

@@ -8,7 +8,7 @@ pub table Outcome | exit_code: u8 | advice: Str {
   must_withdraw   | 4             | "These files can't finish the release. Withdraw it, and use a new version."
   withdrawn       | 5             | "A withdrawn release can't be finished. Use a new version."
   undecided       | 6             | "It isn't known how the release stands. Withdraw nothing yet, and try again."
-  half_withdrawn  | 7             | "The withdrawal isn't finished. Run withdraw again."
+  half_withdrawn  | 7             | "A withdrawal has begun, and isn't known to be finished. Run withdraw."
 }
 
 // `reasons` has a line for each thing that went wrong.

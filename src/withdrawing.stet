@@ -4,7 +4,7 @@ import ./docs { Docs, Trouble }
 import ./documenting
 import ./grounds
 import ./index { Index }
-import ./releases { Target }
+import ./releases { Release, Target }
 import ./sites { Site }
 import ./stops { Stop }
 import ./verdicts { Listed }
@@ -13,7 +13,7 @@ import ./verdicts { Listed }
 pub fn withdraw(target: Target, reason: Str, packages: Index, server: Docs) -> Site {
   claim if succeeds { grounds.is_withdrawn(target) }
 
-  files = files_of(target, packages)
+  files = files_of(target, list(target, packages))
   if files.is_empty() { fail Stop(:not_found, "the index lists no file of {target}") }
 
   // The site goes first, so that a publish that's under way can't move the stable link here after
@@ -35,26 +35,55 @@ pub fn withdraw(target: Target, reason: Str, packages: Index, server: Docs) -> S
   site
 }
 
+// A withdrawal marks the site first, so the other commands begin here. It asks only once, and a
+// site that doesn't answer holds nothing up.
+pub fn refuse_if_begun(release: Release, packages: Index, server: Docs) {
+  claim if succeeds { grounds.site_allows(release.target) }
+  claim if fails Stop(stop) { grounds.warrant(stop.outcome, release) }
+
+  target = release.target
+  seen = server.read(target.project) catch _ { return }
+  if not seen.site.has_mark(target.version) { return }
+
+  listing = packages.list(target.project)
+  if lacking_mark(target, listing) is some(lack) {
+    fail Stop { outcome: :half_withdrawn, reasons: [documenting.marked_on_site(target), lack] }
+  }
+
+  if seen.site.changed(target, :withdraw, listing) != seen.site {
+    fail Stop(:half_withdrawn, "the documentation doesn't match yet")
+  }
+
+  fail Stop(:withdrawn, "both servers have {target} marked as withdrawn")
+}
+
 // An index that doesn't know the call may still answer 200, so only its listing is believed.
 fn wait_for_marks(target: Target, packages: Index) {
   var patience = Backoff.new(max_attempts: 12, first_delay: 1s, max_delay: 1m)
   loop {
-    files = files_of(target, packages)
-    unmarked = files.first_where(listed => not listed.is_withdrawn)
-    if unmarked is none and not files.is_empty() { return }
-    if patience.wait() { continue }
-
-    name = unmarked?.name else "{target}"
-    fail Stop {
-      outcome: :half_withdrawn,
-      reasons: ["the index doesn't list {name} as withdrawn", index.withdraw_by_hand],
+    lack = lacking_mark(target, list(target, packages)) else return
+    if not patience.wait() {
+      fail Stop { outcome: :half_withdrawn, reasons: [lack, index.withdraw_by_hand] }
     }
   }
 }
 
-fn files_of(target: Target, packages: Index) -> List<Listed> {
-  listing = packages.list(target.project) catch Stop(stop) { fail unfinished(stop) }
+// Says what's left to mark, or returns none if the listing has the whole release as withdrawn.
+fn lacking_mark(target: Target, listing: [Listed]) -> Text? {
+  files = files_of(target, listing)
+  unmarked = files.first_where(listed => not listed.is_withdrawn)
+  if unmarked is none and not files.is_empty() { return none }
+
+  name = unmarked?.name else "{target}"
+  "the index doesn't list {name} as withdrawn"
+}
+
+fn files_of(target: Target, listing: [Listed]) -> List<Listed> {
   listing.filter(listed => listed.version == target.version)
+}
+
+fn list(target: Target, packages: Index) -> List<Listed> {
+  packages.list(target.project) catch Stop(stop) { fail unfinished(stop) }
 }
 
 fn unfinished(stop: Stop) -> Stop { Stop { ..stop, outcome: :half_withdrawn } }
