@@ -20,6 +20,7 @@ pub shared data Servers {
   deleted: List<Text> = [],
   unyankable: List<Text> = [],  // a withdrawal skips these files, and doesn't say so
   listing_delay: Duration = 0s,
+  blanks: List<Bool> = [],  // for each of the next listings, whether it's a 404 from a bad cache
   last_form: List<(Text, Text)> = [],
   bundles: Set<Text> = Set(),
   site: Text? = none,
@@ -62,7 +63,9 @@ pub fn Servers.yanked(self) -> List<Text> {
 
 pub fn Servers.names(self) -> List<Text> { @files.map(file => file.name) }
 
-fn Servers.listing(self, now: Moment) -> FakeResponse {
+fn Servers.listing(edit self, now: Moment) -> FakeResponse {
+  if not @blanks.is_empty() and @blanks.remove(0) { return FakeResponse { status: 404 } }
+
   listed = @files.filter(file => file.listed_from <= now)
   if listed.is_empty() { return FakeResponse { status: 404 } }
   entries = listed.map(file => {

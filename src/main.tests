@@ -633,6 +633,14 @@ test "a listing that goes missing or down doesn't confirm a withdrawal" {
   })
 }
 
+test "one listing that goes missing doesn't leave the stable link on a withdrawn release" {
+  scene(() => {
+    for version in ["2.1.0", "2.1.1"] { publish(version) }
+    Peers.blanks = [false, true]
+    expect run_command(withdrawal("2.1.1")).exit_code == 0 and Peers.stable() == "2.1.0"
+  })
+}
+
 test "a mark that's only on the site outlasts later changes, and keeps the link away" {
   scene(() => {
     for version in ["2.1.0", "2.1.1"] { publish(version) }
