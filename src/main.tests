@@ -697,6 +697,20 @@ test "whatever fails, a withdrawal can be finished" {
   })
 }
 
+test "whichever listings go missing for a moment, the stable link ends up in the right place" {
+  set_time_limit(120s)
+  scene(() => {
+    for version in ["2.1.0", "2.1.1"] { publish(version) }
+    write_folder("next", "2.1.2")
+    (command, stable) = each((withdrawal("2.1.1"), "2.1.0"), ("publish next", "2.1.2"))
+
+    // The first listing is there, since a run that starts with a 404 can only believe it.
+    Peers.blanks = [false]
+    for _ in 0..5 { Peers.blanks.push(each(false, true)) }
+    expect run_command(command).exit_code == 0 and Peers.stable() == stable
+  })
+}
+
 test "of two volunteers with different builds, one publishes and the other adds nothing" {
   set_time_limit(120s)
   scene(() => {
