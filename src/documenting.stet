@@ -66,6 +66,10 @@ pub fn withdraw(target: Target, packages: Index, server: Docs) -> Site {
 
   patiently(() => {
     (seen, listing) = read_both(target.project, packages, server)
+    if not listing.any(listed => listed.version == target.version) {
+      fail Trouble { reason: "the index has stopped listing {target}", may_pass: true }
+    }
+
     draft = Draft { seen, wanted: seen.site.changed(target, :withdraw, listing) }
     draft.save(server)
     draft.wanted
