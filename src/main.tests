@@ -337,6 +337,16 @@ test "a name that's said to be used up doesn't condemn a release if it's listed 
   })
 }
 
+test "a name that's said to be used up doesn't condemn a release whose listing lags" {
+  scene(() => {
+    Peers.preload(linux)
+    Peers.preload(windows)
+    Peers.files[1].listed_from = Clock.now() + 10s
+    Peers.deleted = [windows]
+    expect run_command("publish new").exit_code == 0
+  })
+}
+
 test "a wrong INDEX_URL costs one file, and not all of them" {
   scene(() => {
     set_peer("index", :status(404))
