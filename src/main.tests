@@ -347,6 +347,27 @@ test "a name that's said to be used up doesn't condemn a release whose listing l
   })
 }
 
+test "a file that's listed late is judged by its bytes, however the index refused its name" {
+  set_time_limit(120s)
+  scene(() => {
+    (files, late) = ([linux, windows, source], each(0..3))
+    (edition, exit_code) = each(("first", 0), ("rebuilt", 4))
+    for name in files[..late] { Peers.preload(name) }
+    Peers.preload(files[late], edition)
+    if each(false, true) { Peers.deleted = [files[late]] }
+
+    // An outage comes first, and may use up most of the run's tries.
+    outage = each(0s, 2m)
+    Peers.files[late].listed_from = Clock.now() + outage + each(1s, 3m)
+    set_peer("upload", :status(503), optional: true)
+    running = start_command("publish new")
+    wait(outage)
+    set_peer("upload", :ok, optional: true)
+    expect running.wait_for_exit(1h) == exit_code
+    expect exit_code == 0 or running.stderr().contains("with other bytes")
+  })
+}
+
 test "a wrong INDEX_URL costs one file, and not all of them" {
   scene(() => {
     set_peer("index", :status(404))
