@@ -39,8 +39,8 @@
   if the site doesn't answer, or the withdrawal began while they ran.
 - A file that the index lists without a SHA-256 hash is neither done nor a reason to withdraw.
 - A name that was deleted from the index means that the release must be withdrawn. The listing
-  doesn't show such names, so `publish` finds this out and `status` can't. If the next listing does
-  show the file with my bytes, it counts as done.
+  doesn't show such names, so `publish` finds this out and `status` can't. It first waits 3 to 6
+  minutes for the listing, and if that shows the file with my bytes, it counts as done.
 - While the index says that a name is taken and doesn't list it, the release is undecided.
 - A file that the index refuses for any other reason hasn't used its name, and may be rebuilt.
 - Builds go up one at a time in order of name, and the first has to be listed before the rest go.

@@ -51,7 +51,7 @@ pub fn upload_all(folder: Folder, packages: Index) {
 
     uploads.note_progress(missing.size)
     match next_upload(folder.release, missing, uploads.accepted) {
-      some(file) if uploads.taken.has(file.name) =>
+      some(file) if uploads.taken.has(file.name) or uploads.spent.has(file.name) =>
         uploads.wait("the index was slow to list {file.name}")
       some(file) => uploads.note_answer(file, packages.upload(folder, file))
       none => uploads.wait("the index accepted {missing[0].name}, but doesn't list it yet")
@@ -96,11 +96,13 @@ fn Uploads.note_answer(edit self, file: File, answer: index.Answer) {
   claim if answer is :name_taken { @taken.has(file.name) }
   claim if answer is :name_spent { @spent.has(file.name) }
 
+  // The index may have our file now, so the listing gets its full time.
+  if answer is :accepted | :name_taken | :name_spent { @patience.reset() }
+
   match answer {
     :accepted => {
       Console.print("Uploaded {file.name}")
       @accepted.add(file.name)
-      @patience.reset()
     }
     :name_taken => @taken.add(file.name)
     :name_spent => @spent.add(file.name)
@@ -115,11 +117,11 @@ fn Uploads.wait(edit self, take otherwise: Text, at_least: Duration = 0s) {
 
 // Returns none if there's still something to try.
 fn Uploads.stop(self, missing: [File]) -> Stop? {
+  reason = try @obstacle
   if missing.first_where(file => @spent.has(file.name)) is some(file) {
     return Stop(:must_withdraw, "{file.name} was deleted from the index, and can't come back")
   }
 
-  reason = try @obstacle
   if missing.first_where(file => @taken.has(file.name)) is some(file) {
     return Stop(:undecided, "the index says that it has {file.name}, but doesn't list it")
   }
