@@ -539,6 +539,16 @@ test "the stable link falls back within its series, and no further" {
   })
 }
 
+test "withdraw says why the link stays, when a newer series lacks its documentation" {
+  scene(() => {
+    for version in ["2.1.0", "2.1.1"] { publish(version) }
+    Peers.preload("numlib-2.2.0.tar.gz")
+    ran = run_command(withdrawal("2.1.1"))
+    expect ran.exit_code == 0 and Peers.stable() == "2.1.1"
+    expect ran.stdout.contains("until the newest series has a good release with documentation")
+  })
+}
+
 test "the index is marked even while the documentation server is down" {
   scene(() => {
     for version in ["2.1.0", "2.1.1"] { publish(version) }
