@@ -178,7 +178,7 @@ fn withdraw(target: Target, reason: Str) {
   Console.print("{target} is withdrawn.")
   if site.stable?.number == target.version {
     Console.print(
-      "The stable link stays on it, until its series or a newer one has a good release."
+      "The stable link stays on it, until the newest series has a good release with documentation."
     )
   }
 }
