@@ -22,7 +22,7 @@ claim before Index.upload(_, folder, file) {
     and verdicts.may_upload(file, folder.release, listing)
 }
 
-// No upload follows a withdrawal that the site could have told of.
+// The site is asked before any upload, and none follows an answer that has the release marked.
 claim before Index.upload(_, folder, _) { grounds.site_allows(folder.release.target) }
 
 // Every change to the site keeps the stable link's rule, by the latest listing of its project.

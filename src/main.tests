@@ -621,14 +621,14 @@ test "a release isn't called withdrawn while an upload that landed late can be i
 test "any mark stops a release, and only every mark makes it withdrawn" {
   set_time_limit(120s)
   scene(() => {
-    files = [linux, windows, source].first_items(each(1..=3)).map(name => name)
+    files = [linux, windows, source].first_items(each(1..=3))
     for name in files { Peers.preload(name) }
     yanks = each(0..=files.size)
     for at in 0..yanks { Peers.files[at].is_yanked = true }
     is_on_site = each(false, true)
     Peers.site =
       `{"versions": [{"version": "2.1", "withdrawn": MARK}]}`.replace("MARK", "{is_on_site}")
-    if yanks == 0 and not is_on_site { return }
+    if yanks == 0 and not is_on_site { return }  // That's no withdrawal.
 
     since = checkpoint()
     expected = if is_on_site and yanks == files.size { 5 } else { 7 }
