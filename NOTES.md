@@ -5,9 +5,23 @@
   upload form and the JSON listing of PEP 691. No standard has a call that withdraws a release, or
   one for a documentation server, so those are our own.
 - **Should a failed release be withdrawn without asking?** We say no. The command decides, and a
-  person runs `withdraw`, because a folder of rebuilt files looks just like a spoiled release.
+  person runs `withdraw`, because a folder of rebuilt files looks just like a spoiled release. Such
+  a folder is told "Withdraw it" even if the index has a good, complete release from someone else's.
 - **Where does the stable link go when the only release of its series is withdrawn?** Every other
   place is a preview, withdrawn or in an older series, so it stays, and the command says so.
+- **May the link fall back within its series, while a newer one lacks documentation?** We say no, and
+  count "older series" from the newest good release on the index. So with 2.2.0 not yet on the site,
+  the link stays on a withdrawn 2.1.1, though 2.1.0 is good.
+- **Should wheels be opened?** They aren't. One that's damaged in the middle, or is a copy of another
+  platform's under a new name, is uploaded for good. Catching that needs a zip reader.
+- **What about files that someone deletes from the index?** SPEC.md has no deleting, so little is done
+  for it. `status` calls a release finishable after `publish` has found one of its names used up. If
+  the whole release is deleted, `withdraw` finds nothing to do, and the stable link stays on it.
+- **How far behind can the listing be?** We allow 3 minutes. Beyond that, an index that answers
+  "already been used" for a file that it has can get a good release condemned. And `withdraw` doesn't
+  wait for a release to be listed at all: it says that there's nothing to withdraw.
+- **Should a save be read back?** We trust the documentation server's answer. If it says 200 and
+  stores nothing, `publish` and `withdraw` succeed, and only a later `status` shows it.
 - **Should uploads wait for a documentation server that's down?** We say no. It's asked once, before
   the first upload, whether the release is being withdrawn. If it doesn't answer, or is marked later,
   only a mark on the index stops the uploads.
@@ -45,7 +59,7 @@
 - A file that the index refuses for any other reason hasn't used its name, and may be rebuilt.
 - Builds go up one at a time in order of name, and the first has to be listed before the rest go.
 - `publish` gives up after 12 tries with no progress, which wait for up to 6 minutes in all, or
-  longer if the index asks. Each step at the documentation server gets 6 tries.
+  longer if the index asks. Each listing gets 4 tries, and each step at the documentation server 6.
 - Documentation can be replaced: publish again with another docs.zip.
 - Each update moves the stable link to the newest release that may have it. Within a series, it goes
   back only from a withdrawn release or a preview. A link to a name such as "nightly" is left alone.

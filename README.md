@@ -108,7 +108,9 @@ Names and versions
 
 ## Where the proofs stop
 
-- They say what may happen, and not that it does. A command that always gave up would meet most.
+- A file is judged by its name and hash, and never by the files inside it.
+- The proofs say what may happen, and not that it does. A command that always gave up would meet
+  most.
 - A save counts once the server has accepted it. Neither it nor docs.zip is read back.
 - "Can be finished" doesn't look at a deleted name that this run hasn't tried, or at a site that
   doesn't answer (NOTES.md).
@@ -116,10 +118,13 @@ Names and versions
 ## What's only tested
 
 - That names and versions are read correctly, on generated names and spellings.
+- That a file that's cut short is refused, at every length of a small one.
 - Reading the command line, folders and the servers' answers, hashing, writing the requests, the
   messages and the numbers of the exit codes.
 - That a release does get finished or withdrawn, and that the link does move to the newest release,
   which is compared with a model.
+- That a finished withdrawal is reported as one, and that a used-up name is believed only after a
+  wait for the listing.
 - Kills, lost and late calls, a listing that lags, and several volunteers at once.
 - All of it against fake servers, and never a real index. The largest run has 60 wheels, one of them
   100 MB, and 300 earlier releases.
