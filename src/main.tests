@@ -95,7 +95,7 @@ test "a source bundle whose download broke off is never uploaded" {
 test "no file of the folder passes if it's cut short, wherever the cut is" {
   scene(() => {
     path = each("dist/{windows}", "dist/{source}", "docs.zip")
-    whole = samples.contents(path)
+    whole = samples.contents(path.trim_prefix("dist/"))
     for size in 0..whole.size {
       write_file("new/{path}", whole[..size])
       expect_stop("check new", 1, "isn't an archive, or is cut short")

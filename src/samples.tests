@@ -1,6 +1,7 @@
 // Values that the tests of several modules share.
 import gzip
 import ./names
+import ./packing
 import ./releases { File, Release, Target }
 import ./verdicts { Listed }
 import ./versions { Version }
@@ -36,5 +37,12 @@ pub fn assemble(platforms: [Text], files: [Str]) -> Release {
 pub fn contents(name: Str, edition: Str = "first") -> List<u8> {
   text = "{name}, {edition} edition"
   if name.ends_with(".tar.gz") { return gzip.compress(text) }
-  concat([text, "PK", [5, 6], List.filled(18, u8(0))])
+
+  var files: List<(Text, Text)> = [("text", text)]
+  if name.strip_suffix(".whl") is some(stem) {
+    parts = stem.split('-').list()
+    files.push(("{parts[0]}-{parts[1]}.dist-info/WHEEL", "Tag: {parts.last_items(3).join("-")}\n"))
+  }
+
+  packing.zip(files)
 }

@@ -33,6 +33,9 @@ def sha256(data):
 def write_zip(path, size):
     with zipfile.ZipFile(path, "w") as archive:
         archive.writestr("contents", os.urandom(size))
+        if str(path).endswith(".whl"):
+            project, version, tag = path.stem.split("-", 2)
+            archive.writestr(f"{project}-{version}.dist-info/WHEEL", f"Wheel-Version: 1.0\nTag: {tag}\n")
         archive.comment = b"a comment follows the last record"
 
 
