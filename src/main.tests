@@ -106,6 +106,46 @@ test "no file of the folder passes if it's cut short, wherever the cut is" {
   })
 }
 
+// Changes one letter of a stored entry, and leaves the zip's records as they were.
+fn damaged(name: Str) -> List<u8> { samples.contents(name).replace("edition", "editiom") }
+
+test "a zip that's damaged in the middle is never sent" {
+  scene(() => {
+    (folder, name) = each(("dist/", windows), ("dist/", "numlib-2.1.0.zip"), ("", "docs.zip"))
+    if name == "numlib-2.1.0.zip" { remove_file("new/dist/{source}") }
+    write_file("new/{folder}{name}", samples.contents(name))
+    expect run_command("check new").exit_code == 0
+
+    write_file("new/{folder}{name}", damaged(name))
+    since = checkpoint()
+    expect run_command("{each("check", "status", "publish")} new") == CommandResult {
+      exit_code: 1,
+      stderr: "release: {name} is damaged: text doesn't unpack to its recorded size and checksum\n"
+        + "The folder isn't ready, so this run sent nothing.\n",
+    }
+
+    expect since.outgoing_calls("").is_empty()
+  })
+}
+
+test "every bad file is named at once" {
+  scene(() => {
+    leftover = windows.replace("2.1.0", "2.0.0")
+    for name in [linux, windows] { write_file("new/dist/{name}", damaged(name)) }
+    write_file("new/dist/{source}", "")
+    write_file("new/dist/build.log", "")
+    write_file("new/dist/{leftover}", samples.contents(leftover))
+    write_file("new/docs.zip", damaged("docs.zip"))
+    if each(false, true) { remove_file("new/docs.zip") }
+
+    ran = run_command("publish new")
+    expect ran.exit_code == 1 and ran.stderr.count("release: ") == 6
+    for name in [linux, windows, source, "build.log", leftover, "docs.zip"] {
+      expect ran.stderr.contains(name)
+    }
+  })
+}
+
 test "a mistake in release.json is named" {
   scene(() => {
     (manifest, reason) = each(
