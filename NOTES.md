@@ -12,8 +12,8 @@
 - **May the link fall back within its series, while a newer one lacks documentation?** We say no, and
   count "older series" from the newest good release on the index. So with 2.2.0 not yet on the site,
   the link stays on a withdrawn 2.1.1, though 2.1.0 is good.
-- **Should wheels be opened?** They aren't. One that's damaged in the middle, or is a copy of another
-  platform's under a new name, is uploaded for good. Catching that needs a zip reader.
+- **Should a wheel be checked against its name?** It isn't. A copy of another platform's under a new
+  name is uploaded for good.
 - **What about files that someone deletes from the index?** SPEC.md has no deleting, so little is done
   for it. `status` calls a release finishable after `publish` has found one of its names used up. If
   the whole release is deleted, `withdraw` finds nothing to do, and the stable link stays on it.
@@ -36,13 +36,19 @@
 7. After a failure I'm told whether to finish or withdraw, and an outage never makes me withdraw.
 8. A release is called published or withdrawn only if both servers have it so.
 9. No change to the site clears a withdrawn mark, or touches another version's documentation.
+10. Nothing is uploaded unless every archive unpacks.
 
 ## Other rules
 - A build matches a platform only if its name lists exactly that platform. A newer glibc or macOS,
   `abi3` and `universal2` stand for nothing else. `manylinux2014` and the like equal their new names.
 - A wheel for no promised platform, or any other file in dist/, is refused. Hidden files are ignored.
-- A zip or a wheel has to end as a zip does. A .tar.gz has to unpack with the right checksum, and
-  only zeros may follow it. The files inside them aren't looked at.
+- Every entry of a wheel, a .zip source bundle and docs.zip has to unpack to its recorded size and
+  checksum. It may be stored or deflated, in Zip64 too, and not encrypted.
+- A zip is refused too if its records disagree with each other, its entries overlap, or bytes were
+  put before or after it, though some tools would unpack it.
+- A .tar.gz has to unpack with the right checksum, and only zeros may follow it. The files inside it
+  aren't looked at.
+- One run names every file that's refused.
 - Versions follow PEP 440, so 2.1 is 2.1.0. A preview is an alpha, a beta, a candidate or a
   development build. A series is the epoch and the first two numbers.
 - Files on the index that aren't wheels or source bundles, such as eggs, are ignored.

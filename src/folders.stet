@@ -8,6 +8,7 @@ import system
 import ./names
 import ./releases { File, Release, Target }
 import ./stops { Stop }
+import ./zips
 
 pub data Folder { path: Path, release: Release, metadata: Metadata, docs: Archive }
 pub data Archive { size: Size, sha256: Text }
@@ -31,19 +32,18 @@ pub fn read(path: Path) -> Folder fails Stop {
 
   read_parts(path) catch e {
     reasons: List<Text> = match e {
-      Mistake(mistake) => [mistake.reason]
+      Mistake(mistake) => mistake.reasons
       io.Error(problem) => ["{problem}"]
       json.Error(problem) => ["release.json: {problem}"]
-      releases.Unfit(unfit) => unfit.problems.map(problem => "{problem}")
     }
 
     fail Stop { outcome: :not_ready, reasons }
   }
 }
 
-type Mistake { reason: Text }
+type Mistake { reasons: List<Text> }
 
-fn Mistake.new(take reason: Text) -> Mistake { Mistake { reason } }
+fn Mistake.new(take reason: Text) -> Mistake { Mistake { reasons: [reason] } }
 
 fn read_parts(path: Path) -> Folder {
   manifest = json.decode_strict<Manifest>(io.read("{path}/release.json"))
@@ -58,10 +58,37 @@ fn read_parts(path: Path) -> Folder {
 
   // Build tools and desktops leave hidden files, such as .gitignore.
   visible = io.list_names("{path}/dist").filter(name => not name.starts_with("."))
-  files = visible.map(name => read_file("{path}/dist/{name}", name))
-  release = releases.assemble(target, promised, files)
-  docs = read_archive("{path}/docs.zip", "docs.zip")
-  Folder { path, release, metadata: manifest.metadata, docs }
+  var reasons = List<Text>()
+  files =
+    visible.filter_map(name => noting(edit reasons, () => read_file("{path}/dist/{name}", name)))
+  is_any_refused = files.size < visible.size
+  release: Release? = releases.assemble(target, promised, files) catch unfit {
+    // A file that seems to be missing may be one that was just refused.
+    problems = unfit.problems.filter(
+      problem => not (is_any_refused and problem is :no_build(_) | :no_source)
+    )
+    reasons.append(problems.map(problem => "{problem}"))
+    none
+  }
+
+  docs = noting(edit reasons, () => read_archive("{path}/docs.zip", "docs.zip"))
+  if reasons.is_empty() and release is some(fit) and docs is some(bundle) {
+    return Folder { path, release: fit, metadata: manifest.metadata, docs: bundle }
+  }
+
+  fail Mistake { reasons }
+}
+
+// Notes a failure and carries on, so that one run names every bad file.
+fn noting<T>(edit reasons: List<Text>, step: fn() -> T fails Mistake | io.Error) -> T? {
+  step() catch e {
+    match e {
+      Mistake(mistake) => reasons.extend(mistake.reasons)
+      io.Error(problem) => reasons.push("{problem}")
+    }
+
+    return none
+  }
 }
 
 fn read_file(path: Path, name: Str) -> File {
@@ -72,10 +99,17 @@ fn read_file(path: Path, name: Str) -> File {
 
 fn read_archive(path: Path, name: Str) -> Archive {
   file = io.open(path)
-  is_whole = if name.ends_with(".tar.gz") { is_whole_gzip(file) } else { ends_like_zip(file) }
-  if not is_whole { fail Mistake("{name} isn't an archive, or is cut short") }
 
-  Archive { size: file.size(), sha256: hash(file) }
+  // The hash has to be of the bytes that were unpacked.
+  file.fail_if_changed(() => {
+    if name.ends_with(".tar.gz") {
+      if not is_whole_gzip(file) { fail Mistake("{name} isn't an archive, or is cut short") }
+    } else {
+      _ = zips.check(file) catch zips.Flaw(flaw) { fail Mistake("{name} {flaw}") }
+    }
+
+    Archive { size: file.size(), sha256: hash(file) }
+  })
 }
 
 fn hash(file: io.File) -> Text {
@@ -91,22 +125,6 @@ fn is_whole_gzip(file: io.File) -> Bool {
     chunk = unpacker.next(() => file.next_at(edit at)) catch gzip.Error(_) { return false }
     if chunk is none { return true }
   }
-}
-
-// A zip ends with a record of 22 bytes and then a comment, so a broken download shows there.
-fn ends_like_zip(file: io.File) -> Bool {
-  record_size = 22
-  size = file.size()
-  tail_size = min(size, record_size + 0xffff)
-  tail = file.read_exact(size - tail_size, tail_size) else return false
-  for at in 0..tail.size {
-    is_record = tail.be32(at) == 0x504b0506
-    if is_record and tail.le16(at + 20) is some(comment_size) {
-      if at + record_size + comment_size == tail.size { return true }
-    }
-  }
-
-  false
 }
 
 // ## Reading a file again, to send it
