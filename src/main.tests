@@ -128,6 +128,27 @@ test "a zip that's damaged in the middle is never sent" {
   })
 }
 
+test "a wheel that's a copy of another under a new name is never sent" {
+  scene(() => {
+    (original, reason) = each(
+      (linux, "has no Tag line for cp313-cp313-win_amd64 in its WHEEL file"),
+      (
+        windows.replace("2.1.0", "2.0.0"),
+        "has numlib-2.0.0.dist-info, which doesn't match its name",
+      ),
+      ("docs.zip", "has no .dist-info folder at its top"),
+    )
+    write_file("new/dist/{windows}", samples.contents(original))
+    since = checkpoint()
+    expect run_command("{each("check", "status", "publish")} new") == CommandResult {
+      exit_code: 1,
+      stderr: "release: {windows} {reason}\nThe folder isn't ready, so this run sent nothing.\n",
+    }
+
+    expect since.outgoing_calls("").is_empty()
+  })
+}
+
 test "every bad file is named at once" {
   scene(() => {
     leftover = windows.replace("2.1.0", "2.0.0")
