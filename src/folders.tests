@@ -1,14 +1,17 @@
 import system { FakeDisk }
 import ./packing { Packed, Style }
-import ./samples { linux, source, windows }
+import ./samples { source, windows }
 
 with Fs, Disk, FileInfo = FakeDisk.new()
 
-// Says why a folder isn't ready, when these bytes stand in for one of its files.
+// Says why a folder isn't ready, when these bytes are its docs.zip or its only wheel.
 fn reasons(name: Str, bytes: [u8]) -> List<Text> {
+  wheel = if name == "docs.zip" { windows } else { name }
+  :build(platforms) = samples.file(wheel).says.kind else panic("not a wheel")
   manifest = json.object().put("project", "numlib").put("version", "2.1.0")
-  Fs.files["new/release.json"] = manifest.put("platforms", samples.promised).finish().into_bytes()
-  for each_name in [linux, windows, source, "docs.zip"] {
+  Fs.files.clear()
+  Fs.files["new/release.json"] = manifest.put("platforms", ["{platforms[0]}"]).finish().into_bytes()
+  for each_name in [wheel, source, "docs.zip"] {
     path = if each_name == "docs.zip" { "new/docs.zip" } else { "new/dist/{each_name}" }
     Fs.files[path] = if each_name == name { copy bytes } else { samples.contents(each_name) }
   }
@@ -64,4 +67,90 @@ test "a zip that's cut short doesn't pass for a zip that's stored inside it" {
   outer = packing.join([packing.pack("inner.zip", inner)])
   end = (outer.find_bytes(inner) else panic("not stored")) + inner.size
   expect reasons("docs.zip", outer) == [] and is_refused("docs.zip", outer[..end])
+}
+
+// ## Wheels
+
+const windows_tag = "Tag: cp313-cp313-win_amd64\n"
+
+// Each has a path in a wheel, the .dist-info folder that it makes at the top, and whether it's a
+// WHEEL file for numlib 2.1.0.
+const paths: List<(Text, Text?, Bool)> = [
+  ("numlib-2.1.0.dist-info/WHEEL", "numlib-2.1.0", true),
+  ("numlib-2.1.0.dist-info/", "numlib-2.1.0", false),
+  ("numlib-2.1.0.dist-info/licenses/WHEEL", "numlib-2.1.0", false),
+  ("NumLib-2.1.dist-info/WHEEL", "NumLib-2.1", true),
+  ("numlib-2.0.0.dist-info/WHEEL", "numlib-2.0.0", false),
+  ("numlib-2.1.0-1.dist-info/WHEEL", "numlib-2.1.0-1", false),
+  ("num_lib-2.1.0.dist-info/WHEEL", "num_lib-2.1.0", false),
+  ("numlib.dist-info/WHEEL", "numlib", false),
+  ("numlib/_vendor/blas-1.0.dist-info/WHEEL", none, false),
+  ("numlib/numlib-2.1.0.dist-info/WHEEL", none, false),
+  ("numlib-2.1.0.data/WHEEL", none, false),
+  ("WHEEL", none, false),
+]
+
+test "a wheel needs one .dist-info folder at its top, which is its release's and has one WHEEL file" {
+  chosen = [each(paths), each(paths)].first_items(each(1, 2))
+  wheel = packing.zip(chosen.map(path => (path.0, windows_tag)))
+  is_right =
+    Set.of(chosen.filter_map(path => path.1)).size == 1 and chosen.count(path => path.2) == 1
+  expect if is_right { reasons(windows, wheel) == [] } else { is_refused(windows, wheel) }
+}
+
+// Each has a way to write some systems, and which ones those are.
+const systems: List<(Text, List<Text>)> = [
+  ("win_amd64", ["windows"]),
+  ("WIN_AMD64", ["windows"]),
+  ("win32", ["old windows"]),
+  ("win32.win_amd64", ["old windows", "windows"]),
+  ("manylinux_2_17_x86_64", ["linux"]),
+  ("manylinux2014_x86_64", ["linux"]),
+  ("manylinux1_x86_64.manylinux2014_x86_64", ["old linux", "linux"]),
+  ("any", ["any"]),
+]
+
+const pythons: List<Text> = ["cp313", "cp31", "cp313.cp31"]
+
+data Tag { python: u8, system: u8 }
+
+fn Tag.spelling(self) -> Text { "{pythons[@python % 3]}-abi3-{systems[@system % 8].0}" }
+
+fn Tag.meaning(self) -> List<Text> {
+  pythons[@python % 3].split('.')
+    .list()
+    .flat_map(python => { systems[@system % 8].1.map(system => "{python} on {system}") })
+}
+
+test "a wheel passes only if its Tag lines cover every platform in its name" (
+  named: Tag,
+  tags: List<Tag>,
+  style: Style,
+  is_from_windows: Bool,
+) {
+  name = "numlib-2.1.0-{named.spelling()}.whl"
+  lines = ["Wheel-Version: 1.0", "Old-Tag: {named.spelling()}", "Tag: garbled"]
+    + tags.map(tag => "Tag: {tag.spelling()}")
+  text = lines.join(if is_from_windows { "\r\n" } else { "\n" })
+  vendored = ("numlib/blas-1.0.dist-info/WHEEL", "Tag: {named.spelling()}")
+  wheel = packing.zip([vendored, ("numlib-2.1.0.dist-info/WHEEL", text)], style)
+
+  covered = tags.flat_map(tag => tag.meaning())
+  is_right = named.meaning().all(platform => covered.has(platform))
+  expect if is_right { reasons(name, wheel) == [] } else { is_refused(name, wheel) }
+}
+
+test "a wheel may spell its release and its platforms in other ways than its name does" {
+  folder = each("NumLib-2.1", "numlib-v2.1.0.0", "NUMLIB-0!2.01")
+  text = each(
+    "Tag: cp313-cp313-manylinux1_x86_64.manylinux2014_x86_64\n\n\n",
+    "Wheel-Version: 1.0\r\nTag: cp313-cp313-manylinux_2_17_x86_64\r\n\n\n",
+    "Generator: é\nTag:cp313-cp313-manylinux_2_17_x86_64 ",
+  )
+  wheel = packing.zip([
+    ("numlib/_vendor/blas-1.0.dist-info/WHEEL", "Tag: py3-none-any\n"),
+    ("{folder}.dist-info/METADATA", "Name: NumLib\nVersion: 2.1\n"),
+    ("{folder}.dist-info/WHEEL", text),
+  ])
+  expect reasons("numlib-2.1.0-cp313-cp313-manylinux_2_17_x86_64.whl", wheel) == []
 }
