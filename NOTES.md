@@ -12,8 +12,6 @@
 - **May the link fall back within its series, while a newer one lacks documentation?** We say no, and
   count "older series" from the newest good release on the index. So with 2.2.0 not yet on the site,
   the link stays on a withdrawn 2.1.1, though 2.1.0 is good.
-- **Should a wheel be checked against its name?** It isn't. A copy of another platform's under a new
-  name is uploaded for good.
 - **What about files that someone deletes from the index?** SPEC.md has no deleting, so little is done
   for it. `status` calls a release finishable after `publish` has found one of its names used up. If
   the whole release is deleted, `withdraw` finds nothing to do, and the stable link stays on it.
@@ -36,7 +34,8 @@
 7. After a failure I'm told whether to finish or withdraw, and an outage never makes me withdraw.
 8. A release is called published or withdrawn only if both servers have it so.
 9. No change to the site clears a withdrawn mark, or touches another version's documentation.
-10. Nothing is uploaded unless every archive unpacks.
+10. Nothing is uploaded unless every archive unpacks, and every wheel says inside that it's for the
+    project, version and platforms in its name.
 
 ## Other rules
 - A build matches a platform only if its name lists exactly that platform. A newer glibc or macOS,
@@ -48,6 +47,11 @@
   put before or after it, though some tools would unpack it.
 - A .tar.gz has to unpack with the right checksum, and only zeros may follow it. The files inside it
   aren't looked at.
+- A wheel has exactly one NAME-VERSION.dist-info folder at its top, with its project and version in
+  any equal spelling. Deeper ones don't count, and two spellings are two folders.
+- That folder has one WHEEL file, whose `Tag:` lines cover every platform in the wheel's name, and
+  may cover more. They're read as a name is, and may have Windows line ends. One that can't be read
+  covers nothing.
 - One run names every file that's refused.
 - Versions follow PEP 440, so 2.1 is 2.1.0. A preview is an alpha, a beta, a candidate or a
   development build. A series is the epoch and the first two numbers.

@@ -5,9 +5,10 @@ import io
 import json { Json }
 import sha256 { Sha256 }
 import system
-import ./names
+import ./names { FileName }
 import ./releases { File, Release, Target }
 import ./stops { Stop }
+import ./wheels
 import ./zips
 
 pub data Folder { path: Path, release: Release, metadata: Metadata, docs: Archive }
@@ -71,7 +72,7 @@ fn read_parts(path: Path) -> Folder {
     none
   }
 
-  docs = noting(edit reasons, () => read_archive("{path}/docs.zip", "docs.zip"))
+  docs = noting(edit reasons, () => read_archive("{path}/docs.zip", "docs.zip", none))
   if reasons.is_empty() and release is some(fit) and docs is some(bundle) {
     return Folder { path, release: fit, metadata: manifest.metadata, docs: bundle }
   }
@@ -93,23 +94,33 @@ fn noting<T>(edit reasons: List<Text>, step: fn() -> T fails Mistake | io.Error)
 
 fn read_file(path: Path, name: Str) -> File {
   says = names.parse(name) else fail Mistake("{name} isn't named like a wheel or a source bundle")
-  archive = read_archive(path, name)
+  archive = read_archive(path, name, says)
   File(name, says, archive.size, archive.sha256)
 }
 
-fn read_archive(path: Path, name: Str) -> Archive {
+// Only docs.zip has a name that says nothing.
+fn read_archive(path: Path, name: Str, says: FileName?) -> Archive {
   file = io.open(path)
 
   // The hash has to be of the bytes that were unpacked.
   file.fail_if_changed(() => {
-    if name.ends_with(".tar.gz") {
-      if not is_whole_gzip(file) { fail Mistake("{name} isn't an archive, or is cut short") }
-    } else {
-      _ = zips.check(file) catch zips.Flaw(flaw) { fail Mistake("{name} {flaw}") }
-    }
-
+    unpack(file, name, says) catch zips.Flaw(flaw) { fail Mistake("{name} {flaw}") }
     Archive { size: file.size(), sha256: hash(file) }
   })
+}
+
+fn unpack(file: io.File, name: Str, says: FileName?) {
+  if name.ends_with(".tar.gz") {
+    if not is_whole_gzip(file) { fail Mistake("{name} isn't an archive, or is cut short") }
+    return
+  }
+
+  entries = zips.check(file)
+  if says is some(wheel) and wheel.kind is :build(_) {
+    wheels.check(file, entries, wheel) catch wheels.Mismatch(mismatch) {
+      fail Mistake("{name} {mismatch}")
+    }
+  }
 }
 
 fn hash(file: io.File) -> Text {

@@ -11,6 +11,10 @@ pub Platform is Shown {
 pub type Kind = build(List<Platform>) | source
 pub data FileName { project: Text, version: Version, kind: Kind }
 
+pub fn Kind.platforms(self) -> List<Platform> {
+  if self is :build(found) { found } else { [] }
+}
+
 // Returns the one spelling that an index uses for a project, or none if it can't be a project's.
 pub fn project(text: Str) -> Text? {
   if not is_made_of(text, "-_.") or text.trim_chars(separators) != text { return none }
@@ -21,9 +25,14 @@ const separators = ascii_set("-_.")
 
 // Reads the name of exactly one platform.
 pub fn platform(text: Str) -> Platform? {
-  [python, abi, system] = text.split('-').list() else return none
-  [only] = try platforms(python, abi, system) else return none
+  [only] = try tag(text) else return none
   only
+}
+
+// Reads platforms that are written as at the end of a wheel's name.
+pub fn tag(text: Str) -> List<Platform>? {
+  [pythons, abis, systems] = text.split('-').list() else return none
+  platforms(pythons, abis, systems)
 }
 
 pub spec fn reads_as(name: Str, says: FileName) -> Bool {
@@ -62,14 +71,22 @@ pub fn parse_listed(name: Str, listed_project: Str) -> FileName? {
   if plain?.project == listed_project { return plain }
 
   stem = source_stem(name) else return plain
-  for at, c in stem.bytes {
-    if c == '-' and project(stem[..at]) == listed_project {
-      version = try versions.parse(stem[at + 1..])
-      return FileName { project: listed_project, version, kind: :source }
-    }
+  spelling = after_project(stem, listed_project) else return plain
+  FileName { project: listed_project, version: try versions.parse(spelling), kind: :source }
+}
+
+// Says whether a text such as NumLib-2.1 is this file's project and version, in any spelling.
+pub fn is_release(text: Str, says: FileName) -> Bool {
+  after_project(text, says.project) is some(spelling) and versions.parse(spelling) == says.version
+}
+
+// Returns what follows the project's name and a dash. Either may have more dashes in it.
+fn after_project(text: Str, name: Str) -> Str? {
+  for at, c in text.bytes {
+    if c == '-' and project(text[..at]) == name { return text[at + 1..] }
   }
 
-  plain
+  none
 }
 
 fn source_stem(name: Str) -> Str? { name.strip_suffix(".tar.gz") else name.strip_suffix(".zip") }

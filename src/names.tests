@@ -59,6 +59,12 @@ test "in a listing, the version is all that follows the project's name" {
   expect parse_listed(each("num-lib-0.9.solaris-2.10.tar.gz", "num-lib-é.zip"), "num-lib") is none
 }
 
+test "a dist-info folder's project and version may both have dashes" {
+  says = parse("num_lib-1.0.post3-py3-none-any.whl") else panic("not a wheel")
+  expect is_release(each("num_lib-1.0.post3", "Num-Lib-1.0-3", "num.lib-1-r3"), says)
+  expect not is_release(each("num_lib-1.0", "num-1.0-3", "num_lib", "num_lib-1.0-3+cpu"), says)
+}
+
 test "no name makes the parser panic" (text: Text) { _ = parse(text + each(".whl", ".zip")) }
 
 // ## Generated names

@@ -197,6 +197,12 @@ fn read(file: io.File, offset: Int, size: Int) -> List<u8> {
 
 // ## Unpacking
 
+pub fn Entry.contents(self, file: io.File) -> List<u8> {
+  var contents = List<u8>()
+  _ = @unpack(file, chunk => contents.extend(chunk))
+  contents
+}
+
 // Gives `add` the entry's contents, and returns the offset at which its data ends.
 fn Entry.unpack(self, file: io.File, add: fn([u8])) -> Int fails Flaw | io.Error {
   if @header.is_encrypted() { fail Flaw.encrypted(@name()) }
