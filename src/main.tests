@@ -211,6 +211,31 @@ test "status says why a release must be withdrawn" {
   })
 }
 
+test "a whole release from other files is left alone, and isn't to be withdrawn" {
+  scene(() => {
+    expect run_command("publish new").exit_code == 0
+    late = windows.replace("win_amd64", "win_arm64")
+    reasons = if each(false, true) {
+      Peers.preload(late)
+      "release: the index has {late}, which isn't in the folder\n"
+    } else {
+      write_folder("new", "2.1.0", "rebuilt")
+      [linux, windows, source]
+        .map(name => "release: the index has {name} with other bytes\n")
+        .join("")
+    }
+
+    since = checkpoint()
+    expect run_command("{each("status", "publish")} new") == CommandResult {
+      exit_code: 8,
+      stderr: reasons
+        + "The index already has a whole release from other files. Don't withdraw it for this.\n",
+    }
+
+    expect since.outgoing_calls("POST").is_empty() and since.outgoing_calls("PUT").is_empty()
+  })
+}
+
 test "an index that's down or garbled decides nothing" {
   scene(() => {
     Peers.preload(linux)  // The project has to exist, or its page is a 404.
