@@ -236,6 +236,58 @@ test "a whole release from other files is left alone, and isn't to be withdrawn"
   })
 }
 
+test "other files condemn a release only if the index doesn't have all that's promised" {
+  set_time_limit(120s)
+  scene(() => {
+    // Each has what the index may list, and whether that provides the promised file.
+    (its_linux, its_windows, its_source) = (
+      each((linux, true), (linux.replace("2_28", "2_34"), false)),
+      each(
+        (windows, true),
+        ("NumLib-2.1-1-cp313-cp313-win32.win_amd64.whl", true),
+        (windows.replace("2.1.0", "2.1.0rc1"), false),
+      ),
+      each((source, true), ("numlib-2.1.zip", true), ("numlib-2.0.0.tar.gz", false)),
+    )
+    Peers.preload(its_linux.0, "rebuilt")
+    for name in [its_windows.0, its_source.0] { Peers.preload(name) }
+
+    since = checkpoint()
+    is_whole = its_linux.1 and its_windows.1 and its_source.1
+    expect run_command("{each("status", "publish")} new").exit_code == if is_whole { 8 } else { 4 }
+    expect since.outgoing_calls("POST").is_empty() and since.outgoing_calls("PUT").is_empty()
+  })
+}
+
+test "a withdrawn mark comes before a whole release from other files" {
+  scene(() => {
+    for name in [linux, windows, source] { Peers.preload(name, "rebuilt") }
+    (is_on_index, is_on_site, exit_code) = each((true, false, 7), (false, true, 7), (true, true, 5))
+    if is_on_index { Peers.yank("2.1.0") }
+    if is_on_site {
+      Peers.site = `{"versions": [{"version": "2.1", "withdrawn": true}]}`
+    }
+
+    expect run_command("{each("status", "publish")} new").exit_code == exit_code
+  })
+}
+
+test "a mark comes first even if it and another's file appear while the command runs" {
+  scene(() => {
+    for name in [linux, windows, source] { Peers.preload(name) }
+    set_peer_behavior("docs", Behavior { delay: 10s })
+    running = start_command("{each("status", "publish")} new")
+    wait(12s)  // The site has answered once, and is being asked again.
+    Peers.preload(windows.replace("win_amd64", "win_arm64"))
+    is_on_site = each(false, true)
+    if is_on_site {
+      Peers.site = `{"versions": [{"version": "2.1", "withdrawn": true}]}`
+    }
+
+    expect running.wait_for_exit(1h) == if is_on_site { 7 } else { 8 }
+  })
+}
+
 test "an index that's down or garbled decides nothing" {
   scene(() => {
     Peers.preload(linux)  // The project has to exist, or its page is a 404.
