@@ -5,8 +5,7 @@
   upload form and the JSON listing of PEP 691. No standard has a call that withdraws a release, or
   one for a documentation server, so those are our own.
 - **Should a failed release be withdrawn without asking?** We say no. The command decides, and a
-  person runs `withdraw`, because a folder of rebuilt files looks just like a spoiled release. Such
-  a folder is told "Withdraw it" even if the index has a good, complete release from someone else's.
+  person runs `withdraw`, because a folder of rebuilt files can look just like a spoiled release.
 - **Where does the stable link go when the only release of its series is withdrawn?** Every other
   place is a preview, withdrawn or in an older series, so it stays, and the command says so.
 - **May the link fall back within its series, while a newer one lacks documentation?** We say no, and
@@ -36,6 +35,8 @@
 9. No change to the site clears a withdrawn mark, or touches another version's documentation.
 10. Nothing is uploaded unless every archive unpacks, and every wheel says inside that it's for the
     project, version and platforms in its name.
+11. Having different files never gets me told to withdraw a release that the index has whole, and is
+    never called success.
 
 ## Other rules
 - A build matches a platform only if its name lists exactly that platform. A newer glibc or macOS,
@@ -61,6 +62,9 @@
 - One withdrawn file is enough to stop a release's uploads, and to keep the stable link away. Until
   every file and the site are marked, `status` and `publish` say to run `withdraw`. They say the same
   if the site doesn't answer, or the withdrawal began while they ran.
+- The index has a release whole if it lists a source bundle of that version, and a build for every
+  platform that I promise, whoever's they are. Files that aren't mine then give exit code 8, and
+  otherwise 4. A withdrawn mark comes before either.
 - A file that the index lists without a SHA-256 hash is neither done nor a reason to withdraw.
 - A name that was deleted from the index means that the release must be withdrawn. The listing
   doesn't show such names, so `publish` finds this out and `status` can't. It first waits 3 to 6

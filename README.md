@@ -48,6 +48,7 @@ All but `check` need these variables.
 | 5 | It's already withdrawn, on both servers |
 | 6 | The servers didn't say enough to decide. Try again later |
 | 7 | A withdrawal has begun, and may be unfinished. Run `withdraw` |
+| 8 | The index already has a whole release from other files. Don't withdraw it for this |
 
 ## What the servers have to do
 

@@ -16,7 +16,7 @@ pub fn publish(folder: Folder, packages: Index, server: Docs) {
   claim before Docs.save(_, seen, site) { may_document(folder, seen, site) }
   claim if succeeds { grounds.is_published(folder) }
   claim if fails Stop(stop) { may_stop(stop.outcome, folder) }
-  claim if fails Stop(stop) and stop.outcome is :can_finish {
+  claim if fails Stop(stop) and stop.outcome is :can_finish | :must_withdraw | :other_files {
     not grounds.site_has_shown_mark(folder.release.target)
   }
 
@@ -47,7 +47,7 @@ spec fn may_stop(outcome: Outcome, folder: Folder) -> Bool {
 pub fn status(folder: Folder, packages: Index, server: Docs) {
   claim if succeeds { grounds.is_published(folder) }
   claim if fails Stop(stop) { may_stop(stop.outcome, folder) }
-  claim if fails Stop(stop) and stop.outcome is :can_finish {
+  claim if fails Stop(stop) and stop.outcome is :can_finish | :must_withdraw | :other_files {
     not grounds.site_has_shown_mark(folder.release.target)
   }
 
@@ -88,9 +88,11 @@ fn Draft.save(self, server: Docs) {
 fn draft_for(folder: Folder, packages: Index, server: Docs) -> Draft {
   target = folder.release.target
   (seen, listing) = read_both(target.project, packages, server)
-  missing = publishing.missing_files(folder.release, listing)
-  if seen.site.has_mark(target.version) { fail Stop(:half_withdrawn, marked_on_site(target)) }
-  if missing.first() is some(file) {
+  if seen.site.has_mark(target.version) and not verdicts.is_withdrawn(target.version, listing) {
+    fail Stop(:half_withdrawn, marked_on_site(target))
+  }
+
+  if publishing.missing_files(folder.release, listing).first() is some(file) {
     fail Trouble { reason: "the index has stopped listing {file.name}", may_pass: true }
   }
 

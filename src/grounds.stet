@@ -64,9 +64,12 @@ spec fn fits_listing(outcome: Outcome, release: Release, listing: [Listed]) -> B
   version = release.target.version
   is_yanked = any listed in listing { listed.version == version and listed.is_withdrawn }
   is_spoiled = verdicts.is_spoiled(release, listing)
+  is_whole = verdicts.is_whole(release, listing)
   match outcome {
     :can_finish => verdicts.is_sound(release, listing)
-    :must_withdraw => not is_yanked and (is_spoiled or Index.upload returned :name_spent)
+    :must_withdraw => not is_yanked
+      and if is_spoiled { not is_whole } else { Index.upload returned :name_spent }
+    :other_files => not is_yanked and is_spoiled and is_whole
     :withdrawn => is_withdrawn(release.target)
     :undecided => not is_yanked and not is_spoiled
     :half_withdrawn =>

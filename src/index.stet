@@ -55,7 +55,7 @@ fn PageFile.listed(self, project: Str) -> Listed? {
   Listed {
     name: @filename,
     version: says.version,
-    is_source: says.kind is :source,
+    kind: says.kind,
     sha256: @hashes.valid_sha256(),
     is_withdrawn: @yanked is not (none | some(:null | :bool(false))),
   }

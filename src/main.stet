@@ -108,7 +108,8 @@ fn run(command: Command) {
       or (last folders.read returned folder and grounds.warrant(stop.outcome, folder.release))
   }
 
-  claim if fails Stop(stop) and stop.outcome is :can_finish {
+  // A mark on the site comes before what the index's files show.
+  claim if fails Stop(stop) and stop.outcome is :can_finish | :must_withdraw | :other_files {
     last folders.read returned folder and grounds.site_allows(folder.release.target)
   }
 

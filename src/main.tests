@@ -277,8 +277,9 @@ test "a mark comes first even if it and another's file appear while the command 
     for name in [linux, windows, source] { Peers.preload(name) }
     set_peer_behavior("docs", Behavior { delay: 10s })
     running = start_command("{each("status", "publish")} new")
-    wait(12s)  // The site has answered once, and is being asked again.
+    wait(5s)  // The site's first answer is on its way, so only its second can show a mark.
     Peers.preload(windows.replace("win_amd64", "win_arm64"))
+    Peers.files[3].listed_from = Clock.now() + 10s
     is_on_site = each(false, true)
     if is_on_site {
       Peers.site = `{"versions": [{"version": "2.1", "withdrawn": true}]}`
@@ -489,7 +490,8 @@ test "a file that's listed late is judged by its bytes, however the index refuse
   set_time_limit(120s)
   scene(() => {
     (files, late) = ([linux, windows, source], each(0..3))
-    (edition, exit_code) = each(("first", 0), ("rebuilt", 4))
+    (edition, exit_code) =
+      each(("first", 0), ("rebuilt", if files[late] == source { 8 } else { 4 }))
     for name in files[..late] { Peers.preload(name) }
     Peers.preload(files[late], edition)
     if each(false, true) { Peers.deleted = [files[late]] }
@@ -899,7 +901,7 @@ test "of two volunteers with different builds, one publishes and the other adds 
     _ = simulate(only: [], () => exit_codes_of(commands))
 
     set_peer("upload", :ok)
-    expect exit_codes_of(commands).sorted() == [0, 4]
+    expect exit_codes_of(commands).sorted() == [0, 8]
     expect Peers.names() == [linux, windows, source]
   })
 }

@@ -142,6 +142,10 @@ pub fn missing_files(release: Release, listing: [Listed]) -> List<File> {
       outcome: :must_withdraw,
       reasons: files.map(listed => describe_conflict(listed, release)),
     }
+    :other_files(files) => fail Stop {
+      outcome: :other_files,
+      reasons: files.map(listed => describe_conflict(listed, release)),
+    }
     :withdrawn => fail Stop(:half_withdrawn, "the index has {release.target} marked as withdrawn")
   }
 }

@@ -23,8 +23,13 @@ pub fn file(name: Str) -> File {
 // How the index lists `file(name)`.
 pub fn listed(name: Str) -> Listed {
   ours = file(name)
-  is_source = ours.is_source()
-  Listed { name, version: ours.says.version, is_source, sha256: ours.sha256, is_withdrawn: false }
+  Listed {
+    name,
+    version: ours.says.version,
+    kind: ours.says.kind,
+    sha256: ours.sha256,
+    is_withdrawn: false,
+  }
 }
 
 // Assembles numlib 2.1.0.

@@ -55,7 +55,7 @@ pub spec fn is_safe_change(before: Site, after: Site, listing: [Listed]) -> Bool
 spec fn is_recommended(version: Version, site: Site, listing: [Listed]) -> Bool {
   version.pre is none
     and version.dev is none
-    and (any listed in listing { listed.version == version and listed.is_source })
+    and (any listed in listing { listed.version == version and listed.kind is :source })
     and (every listed in listing { not (listed.version == version and listed.is_withdrawn) })
     and not is_marked(version, site)
 }
@@ -148,7 +148,7 @@ fn changed_entries(take entries: List<Entry>, target: Target, change: Change) ->
 }
 
 fn Site.better_stable(self, listing: [Listed]) -> Label? {
-  sound = listing.filter(listed => listed.is_source and @is_sound(listed.version, listing))
+  sound = listing.filter(listed => listed.is_source() and @is_sound(listed.version, listing))
   newest = try sound.first_where(listed => {
     @may_move_to(listed.version, listing)
       and not sound.any(other => @outranks(other.version, listed.version))

@@ -9,6 +9,7 @@ pub table Outcome | exit_code: u8 | advice: Str {
   withdrawn       | 5             | "A withdrawn release can't be finished. Use a new version."
   undecided       | 6             | "It isn't known how the release stands. Withdraw nothing yet, and try again."
   half_withdrawn  | 7             | "A withdrawal has begun, and isn't known to be finished. Run withdraw."
+  other_files     | 8             | "The index already has a whole release from other files. Don't withdraw it for this."
 }
 
 // `reasons` has a line for each thing that went wrong.

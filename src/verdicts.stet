@@ -1,16 +1,20 @@
 // Decides whether a release can be finished. The index's listing is the only record of what's been
 // uploaded, so anyone with the same files can carry on after a failure.
+import ./names { Kind }
 import ./releases { File, Release }
 import ./versions { Version }
 
 // A file that the index lists. `sha256` is in lower-case hex, if the index gives it.
-pub data Listed { name: Text, version: Version, is_source: Bool, sha256: Text?, is_withdrawn: Bool }
+pub data Listed { name: Text, version: Version, kind: Kind, sha256: Text?, is_withdrawn: Bool }
+
+pub fn Listed.is_source(self) -> Bool { @kind is :source }
 
 pub type Verdict =
   | finished
   | can_finish(missing: List<File>)
   | unverified(List<Listed>)     // these have no hash to compare
   | must_withdraw(List<Listed>)  // these aren't ours, and can never be replaced
+  | other_files(List<Listed>)    // these aren't ours, but the index has a whole release
   | withdrawn
 
 // ## The rules
@@ -57,13 +61,28 @@ pub spec fn is_spoiled(release: Release, listing: [Listed]) -> Bool {
   }
 }
 
+// The index has a source bundle of this version, and a build for every promised platform. They may
+// be anyone's.
+pub spec fn is_whole(release: Release, listing: [Listed]) -> Bool {
+  version = release.target.version
+  (any listed in listing { listed.version == version and listed.kind is :source })
+    and every platform in release.promised {
+      any listed in listing {
+        listed.version == version and listed.kind is :build(platforms) and platforms.has(platform)
+      }
+    }
+}
+
 // ## The decision
 
 pub fn decide(release: Release, listing: [Listed]) -> Verdict {
   claim (result is :withdrawn) == is_withdrawn(release.target.version, listing)
   claim if result is not :withdrawn {
-    (result is :must_withdraw(_)) == is_spoiled(release, listing)
+    (result is :must_withdraw(_) | :other_files(_)) == is_spoiled(release, listing)
   }
+
+  claim if result is :must_withdraw(_) { not is_whole(release, listing) }
+  claim if result is :other_files(_) { is_whole(release, listing) }
 
   claim (result is :finished) == is_finished(release, listing)
   claim (result is :finished | :can_finish(_)) == is_sound(release, listing)
@@ -77,7 +96,13 @@ pub fn decide(release: Release, listing: [Listed]) -> Verdict {
 
   present = listing.filter(listed => listed.version == release.target.version)
   foreign = present.filter(listed => not release.files.any(file => listed.may_be(file)))
-  if not foreign.is_empty() { return :must_withdraw(foreign) }
+  if not foreign.is_empty() {
+    has_all = present.any(listed => listed.is_source())
+      and release.promised.all(
+        platform => present.any(listed => listed.kind.platforms().has(platform))
+      )
+    return if has_all { :other_files(foreign) } else { :must_withdraw(foreign) }
+  }
 
   unhashed = present.filter(listed => listed.sha256 is none)
   if not unhashed.is_empty() { return :unverified(unhashed) }

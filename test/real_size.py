@@ -147,7 +147,7 @@ assert json.loads(site)["stable"] == "2.0.1"
 run(0, "status", "folder")
 
 write_zip(dist / wheels[0], 1000)
-assert "other bytes" in run(4, "publish", "folder")
+assert "other bytes" in run(8, "publish", "folder")
 run(0, "withdraw", "numlib", "2.0.1", "--reason", "wrong sums on s390x")
 assert listing[source]["yanked"] == "wrong sums on s390x"
 assert json.loads(site)["stable"] == "2.0.0"
