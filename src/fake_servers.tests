@@ -27,6 +27,7 @@ pub shared data Servers {
   revision: Int = 0,
   has_weak_etags: Bool = false,
   refused_puts: Text? = none,  // "bundles" or "versions.json"
+  lost_saves: Int = 0,         // how many of the next saves are answered with 200, and not stored
 }
 
 pub Servers is Peers {
@@ -195,6 +196,11 @@ fn Servers.save_site(edit self, request: PeerRequest) -> FakeResponse {
 
   if site.stable != @stable() {
     expect site.stable is some(version) and @may_become_stable(version)
+  }
+
+  if @lost_saves > 0 {
+    @lost_saves -= 1
+    return FakeResponse { status: 200 }
   }
 
   @site = request.body

@@ -625,6 +625,16 @@ test "a refused bundle or save isn't a success" {
   })
 }
 
+test "a release isn't called published if the site takes its saves and stores nothing" {
+  scene(() => {
+    Peers.lost_saves = 100
+    ran = run_command("publish new")
+    expect ran.exit_code == 3 and not ran.stdout.contains("published")
+    expect ran.stderr.contains("versions.json was saved, but doesn't show the change")
+    expect Peers.names() == [linux, windows, source] and Peers.lost_saves == 94
+  })
+}
+
 test "a site with no strong ETag is left alone" {
   scene(() => {
     publish("2.0.0")
@@ -698,6 +708,21 @@ test "the index is marked even while the documentation server is down" {
 
     set_peer("docs", :ok)
     expect run_command(withdrawal("2.1.1")).exit_code == 0 and Peers.stable() == "2.1.0"
+  })
+}
+
+test "a release isn't called withdrawn if the site takes its saves and stores nothing" {
+  scene(() => {
+    publish("2.1.0")
+    Peers.lost_saves = 100
+    expect run_command(withdrawal("2.1.0")) == CommandResult {
+      exit_code: 7,
+      stdout: "The index has numlib 2.1.0 marked as withdrawn.\n",
+      stderr: "release: versions.json was saved, but doesn't show the change\n"
+        + "A withdrawal has begun, and isn't known to be finished. Run withdraw.\n",
+    }
+
+    expect Peers.yanked().size == 3 and Peers.marked().is_empty()
   })
 }
 
