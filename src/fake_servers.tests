@@ -27,7 +27,8 @@ pub shared data Servers {
   revision: Int = 0,
   has_weak_etags: Bool = false,
   refused_puts: Text? = none,  // "bundles" or "versions.json"
-  lost_saves: Int = 0,         // how many of the next saves are answered with 200, and not stored
+  lost_saves: Int = 0,  // how many of the next saves are answered with 200, and not stored
+  loses_only_link: Bool = false,  // those saves are stored, but for the stable link
 }
 
 pub Servers is Peers {
@@ -200,6 +201,7 @@ fn Servers.save_site(edit self, request: PeerRequest) -> FakeResponse {
 
   if @lost_saves > 0 {
     @lost_saves -= 1
+    if @loses_only_link { @site = json.encode(Site { ..site, stable: @stable() }) }
     return FakeResponse { status: 200 }
   }
 

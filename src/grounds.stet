@@ -32,15 +32,11 @@ spec fn index_has_withdrawn(target: Target) -> Bool {
     and every listed in listing { listed.is_withdrawn or listed.version != target.version }
 }
 
-// The site had the change when it was last read, or its server accepted the last save, which has
-// it.
+// The site had the change when it was last read. That its server took a save shows nothing.
 pub spec fn site_shows(target: Target, change: Change) -> Bool {
-  (last Docs.read returned seen
-      and seen.project == target.project
-      and sites.shows(seen.site, target.version, change))
-    or (last Docs.save(_, base, saved) returned _
-      and base.project == target.project
-      and sites.shows(saved, target.version, change))
+  last Docs.read returned seen
+    and seen.project == target.project
+    and sites.shows(seen.site, target.version, change)
 }
 
 // The site was asked, and no answer that it gave has the release marked.

@@ -131,6 +131,11 @@ fn run(command: Command) {
     last parse_target returned target and grounds.is_withdrawn(target)
   }
 
+  // The reading of the site that a success rests on is newer than any save.
+  claim if succeeds {
+    after Docs.save returned _ { Docs.read called }
+  }
+
   // Only a person decides to withdraw.
   claim if command is not :withdraw(_, _, _) {
     Index.withdraw never called and documenting.withdraw never called and parse_target never called

@@ -917,6 +917,34 @@ test "whichever listings go missing for a moment, the stable link ends up in the
   })
 }
 
+test "however many saves are lost, in whole or in part, success means that the site has changed" {
+  set_time_limit(120s)
+  scene(() => {
+    for version in ["2.1.0", "2.1.1"] { publish(version) }
+    write_folder("next", "2.1.2")
+
+    // `withdraw` tries the site both before and after the index.
+    (command, tries, exit_code, stable) =
+      each(("publish next", 6, 3, "2.1.2"), (withdrawal("2.1.1"), 12, 7, "2.1.0"))
+    lost = each(1, tries - 1, tries)
+    Peers.lost_saves = lost
+    Peers.loses_only_link = each(false, true)
+    expect (run_command(command).exit_code, Peers.stable() else "")
+      == if lost < tries { (0, stable) } else { (exit_code, "2.1.1") }
+    expect run_command(command).exit_code == 0 and Peers.stable() == stable
+  })
+}
+
+test "a release that's marked just after its documentation is saved isn't called published" {
+  scene(() => {
+    set_peer_behavior("docs", Behavior { delay: 10s })
+    running = start_command("publish new")
+    while Peers.site is none { wait(1s) }
+    Peers.site = (Peers.site else "").replace(`"withdrawn":false`, `"withdrawn":true`)
+    expect running.wait_for_exit(1h) == 7
+  })
+}
+
 test "of two volunteers with different builds, one publishes and the other adds nothing" {
   set_time_limit(120s)
   scene(() => {
