@@ -17,8 +17,6 @@
 - **How far behind can the listing be?** We allow 3 minutes. Beyond that, an index that answers
   "already been used" for a file that it has can get a good release condemned. And `withdraw` doesn't
   wait for a release to be listed at all: it says that there's nothing to withdraw.
-- **Should a save be read back?** We trust the documentation server's answer. If it says 200 and
-  stores nothing, `publish` and `withdraw` succeed, and only a later `status` shows it.
 - **Should uploads wait for a documentation server that's down?** We say no. It's asked once, before
   the first upload, whether the release is being withdrawn. If it doesn't answer, or is marked later,
   only a mark on the index stops the uploads.
@@ -31,7 +29,7 @@
 5. The documentation of a release appears only once all of that release is on the index.
 6. The stable link never moves to a preview, a withdrawn release or an older series.
 7. After a failure I'm told whether to finish or withdraw, and an outage never makes me withdraw.
-8. A release is called published or withdrawn only if both servers have it so.
+8. A release is called published or withdrawn only after both servers have been read and show it so.
 9. No change to the site clears a withdrawn mark, or touches another version's documentation.
 10. Nothing is uploaded unless every archive unpacks, and every wheel says inside that it's for the
     project, version and platforms in its name.
@@ -74,6 +72,9 @@
 - Builds go up one at a time in order of name, and the first has to be listed before the rest go.
 - `publish` gives up after 12 tries with no progress, which wait for up to 6 minutes in all, or
   longer if the index asks. Each listing gets 4 tries, and each step at the documentation server 6.
+- versions.json is read again after each save, and has to show the change, with the stable link in
+  its place. If it never does, `publish` exits with 3, and `withdraw` still marks the index and exits
+  with 7. docs.zip isn't read back.
 - Documentation can be replaced: publish again with another docs.zip.
 - Each update moves the stable link to the newest release that may have it. Within a series, it goes
   back only from a withdrawn release or a preview. A link to a name such as "nightly" is left alone.

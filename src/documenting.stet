@@ -6,7 +6,7 @@ import ./grounds
 import ./index { Index }
 import ./publishing
 import ./releases { Target }
-import ./sites { Site }
+import ./sites { Change, Site }
 import ./stops { Outcome, Stop }
 import ./verdicts { Listed }
 
@@ -23,7 +23,15 @@ pub fn publish(folder: Folder, packages: Index, server: Docs) {
   {
     if patiently(() => draft_for(folder, packages, server)).is_done() { return }
     patiently(() => server.store_bundle(folder))
-    patiently(() => draft_for(folder, packages, server).save(server))
+    patiently(() => {
+      target = folder.release.target
+      saved = draft_for(folder, packages, server).save(server)
+      if saved.seen.site.has_mark(target.version) {
+        fail Stop(:half_withdrawn, marked_on_site(target))
+      }
+
+      saved.confirm()
+    })
   } catch Trouble(trouble) {
     fail Stop(:can_finish, trouble.reason)
   }
@@ -70,19 +78,38 @@ pub fn withdraw(target: Target, packages: Index, server: Docs) -> Site {
       fail Trouble { reason: "the index has stopped listing {target}", may_pass: true }
     }
 
-    draft = Draft { seen, wanted: seen.site.changed(target, :withdraw, listing) }
-    draft.save(server)
-    draft.wanted
+    saved = Draft(seen, listing, target, :withdraw).save(server)
+    saved.confirm()
+    saved.seen.site
   })
 }
 
-// A site as it was read, and as it should be.
-data Draft { seen: Snapshot, wanted: Site }
+// A site as it was read, and as it should be after a change.
+data Draft { seen: Snapshot, listing: List<Listed>, target: Target, change: Change, wanted: Site }
+
+fn Draft.new(
+  take seen: Snapshot,
+  take listing: List<Listed>,
+  take target: Target,
+  take change: Change,
+) -> Draft {
+  wanted = seen.site.changed(target, change, listing)
+  Draft { seen, listing, target, change, wanted }
+}
 
 fn Draft.is_done(self) -> Bool { @wanted == @seen.site }
 
-fn Draft.save(self, server: Docs) {
-  if not @is_done() { server.save(@seen, @wanted) }
+// A server may take a save and store nothing, so this returns a new draft, from reading it again.
+fn Draft.save(take self, server: Docs) -> Draft {
+  if @is_done() { return self }
+  server.save(@seen, @wanted)
+  Draft(server.read(@seen.project), @listing, @target, @change)
+}
+
+fn Draft.confirm(self) {
+  if not @is_done() {
+    fail Trouble { reason: "versions.json was saved, but doesn't show the change", may_pass: true }
+  }
 }
 
 fn draft_for(folder: Folder, packages: Index, server: Docs) -> Draft {
@@ -96,8 +123,7 @@ fn draft_for(folder: Folder, packages: Index, server: Docs) -> Draft {
     fail Trouble { reason: "the index has stopped listing {file.name}", may_pass: true }
   }
 
-  wanted = seen.site.changed(target, :document(folder.docs.sha256), listing)
-  Draft { seen, wanted }
+  Draft(seen, listing, target, :document(folder.docs.sha256))
 }
 
 pub fn marked_on_site(target: Target) -> Text {

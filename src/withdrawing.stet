@@ -40,6 +40,7 @@ pub fn withdraw(target: Target, reason: Str, packages: Index, server: Docs) -> S
 pub fn refuse_if_begun(release: Release, packages: Index, server: Docs) {
   claim if succeeds { grounds.site_allows(release.target) }
   claim if fails Stop(stop) { grounds.warrant(stop.outcome, release) }
+  claim if fails Stop(stop) { stop.outcome is :withdrawn | :half_withdrawn | :undecided }
 
   target = release.target
   seen = server.read(target.project) catch _ { return }
