@@ -689,6 +689,17 @@ test "the stable link falls back within its series, and no further" {
   })
 }
 
+test "the stable link falls back within its series while a newer one lacks its documentation" {
+  scene(() => {
+    for version in ["2.1.0", "2.1.1"] { publish(version) }
+    Peers.preload("numlib-2.2.0.tar.gz")
+    expect run_command(withdrawal("2.1.1"))
+      == CommandResult { stdout: "numlib 2.1.1 is withdrawn.\n" }
+    expect Peers.stable() == "2.1.0"
+    expect run_command("status 2.1.1").exit_code == 5
+  })
+}
+
 test "withdraw says why the link stays, when a newer series lacks its documentation" {
   scene(() => {
     for version in ["2.1.0", "2.1.1"] { publish(version) }
