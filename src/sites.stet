@@ -51,6 +51,24 @@ pub spec fn is_safe_change(before: Site, after: Site, listing: [Listed]) -> Bool
       })
 }
 
+// The link is on a withdrawn release, though its series has a good one with documentation.
+spec fn is_needlessly_withdrawn(site: Site, listing: [Listed]) -> Bool {
+  site.stable is some(label)
+    and label.number is some(current)
+    and (is_marked(current, site)
+      or any listed in listing { listed.version == current and listed.is_withdrawn })
+    and has_place_in(current.series, site, listing)
+}
+
+spec fn has_place_in(series: Series, site: Site, listing: [Listed]) -> Bool {
+  any entry in site.versions {
+    entry.version.number is some(version)
+      and version.series == series
+      and entry.bundle is not none
+      and is_recommended(version, site, listing)
+  }
+}
+
 // It's no preview, its last file is on the index, and neither server has it as withdrawn.
 spec fn is_recommended(version: Version, site: Site, listing: [Listed]) -> Bool {
   version.pre is none
@@ -122,6 +140,7 @@ pub type Change = document(bundle: Text) | withdraw
 // Makes the change to the target's entry, and moves the stable link if there's a better place.
 pub fn Site.changed(self, target: Target, change: Change, listing: [Listed]) -> Site {
   claim is_safe_change(self, result, listing)
+  claim not is_needlessly_withdrawn(result, listing)
   claim loses_nothing(self, result)
   claim changes_only(self, result, target.version, change)
   claim shows(result, target.version, change)

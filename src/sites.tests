@@ -51,6 +51,17 @@ expect stable_after(["publish 2.0", "publish 2.1", "withdraw 2.1", "publish 2.0.
 expect stable_after(["publish 2.1", "withdraw 2.1", "publish 2.1.1"]) == "2.1.1"
 expect stable_after(["withdraw 2.1", "publish 2.1.0"]) == "nowhere"
 
+test "while the newest series has no documentation, the link moves only within its own" {
+  (steps, stable) = each(
+    (["publish 2.1", "upload 2.2", "publish 2.1.2", "publish 2.1.1"], "2.1.2"),
+    (["publish 2.1", "upload 2.3", "publish 2.2", "publish 2.1.1"], "2.1.1"),
+    (["publish 2.1.1", "upload 2.3", "publish 2.2", "withdraw 2.1.1"], "2.1.1"),
+    (["publish 2.1", "publish 2.1.1", "upload 2.2", "withdraw 2.1.1"], "2.1"),
+    (["publish 2.0", "publish 2.1", "upload 2.2", "withdraw 2.1"], "2.1"),
+  )
+  expect stable_after(steps) == stable
+}
+
 test "what others have written is kept, and so is a link that isn't to a version" {
   before = `{"stable":"nightly","versions":[{"version":"nightly","withdrawn":false,"x":1}],"y":2}`
   var world = World { site: json.decode<Site>(before) }
@@ -63,6 +74,11 @@ test "a link that was set to a preview moves to the release" {
   var world = World { site: json.decode<Site>(`{"stable": "2.1rc1", "versions": []}`) }
   expect world.play(["publish 2.0.9"]) == "2.1rc1"
   expect world.play(["publish 2.1"]) == "2.1"
+}
+
+test "a link that was set to a preview goes back within its series, whatever is newer" {
+  var world = World { site: json.decode<Site>(`{"stable": "2.1.1rc1", "versions": []}`) }
+  expect world.play(["upload 2.2", "publish 2.1"]) == "2.1"
 }
 
 type Digit = Int where 0 <= it <= 2
@@ -102,7 +118,9 @@ test "the link keeps to NOTES.md while the index changes behind the site's back"
     }
 
     good = uploaded.difference(withdrawn).keys()
-    best = good.filter(other => other.0 == good.max()?.0 and documented.has(other)).max()
+    places = good.filter(other => documented.has(other))
+    best = places.filter(other => other.0 == good.max()?.0).max()
+      else places.filter(other => other.0 == link?.0).max()
     if move.verb is :publish | :withdraw and best is some(newest) {
       current = link else newest
       if newest >= current or (newest.0 == current.0 and withdrawn.has(current)) { link = newest }
