@@ -8,9 +8,6 @@
   person runs `withdraw`, because a folder of rebuilt files can look just like a spoiled release.
 - **Where does the stable link go when the only release of its series is withdrawn?** Every other
   place is a preview, withdrawn or in an older series, so it stays, and the command says so.
-- **May the link fall back within its series, while a newer one lacks documentation?** We say no, and
-  count "older series" from the newest good release on the index. So with 2.2.0 not yet on the site,
-  the link stays on a withdrawn 2.1.1, though 2.1.0 is good.
 - **What about files that someone deletes from the index?** SPEC.md has no deleting, so little is done
   for it. `status` calls a release finishable after `publish` has found one of its names used up. If
   the whole release is deleted, `withdraw` finds nothing to do, and the stable link stays on it.
@@ -76,8 +73,11 @@
   its place. If it never does, `publish` exits with 3, and `withdraw` still marks the index and exits
   with 7. docs.zip isn't read back.
 - Documentation can be replaced: publish again with another docs.zip.
-- Each update moves the stable link to the newest release that may have it. Within a series, it goes
-  back only from a withdrawn release or a preview. A link to a name such as "nightly" is left alone.
+- A good release has its source bundle on the index, and is neither a preview nor withdrawn. Each
+  update moves the stable link to the newest good release with documentation in the newest series
+  that has a good release. While there's none, it goes to the newest such release of its own series.
+- The link goes back only from a withdrawn release or a preview, and never enters a series that's
+  older than the newest good one. A link to a name such as "nightly" is left alone.
 - `withdraw` marks the documentation before the index.
 - `withdraw` is done only when the index lists every file of the release as withdrawn. It reads the
   listing up to 12 times for that, over up to 6 minutes.

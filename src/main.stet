@@ -184,7 +184,8 @@ fn withdraw(target: Target, reason: Str) {
   Console.print("{target} is withdrawn.")
   if site.stable?.number == target.version {
     Console.print(
-      "The stable link stays on it, until the newest series has a good release with documentation."
+      "The stable link stays on it, until the newest series has a good release with documentation,"
+        + " or its own does."
     )
   }
 }

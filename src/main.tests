@@ -702,11 +702,12 @@ test "the stable link falls back within its series while a newer one lacks its d
 
 test "withdraw says why the link stays, when a newer series lacks its documentation" {
   scene(() => {
-    for version in ["2.1.0", "2.1.1"] { publish(version) }
+    for version in ["2.0.0", "2.1.1"] { publish(version) }
     Peers.preload("numlib-2.2.0.tar.gz")
     ran = run_command(withdrawal("2.1.1"))
     expect ran.exit_code == 0 and Peers.stable() == "2.1.1"
     expect ran.stdout.contains("until the newest series has a good release with documentation")
+    expect ran.stdout.contains("or its own does")
   })
 }
 

@@ -44,11 +44,24 @@ pub spec fn is_safe_change(before: Site, after: Site, listing: [Listed]) -> Bool
       and (if before.stable is some(previous) {
         previous.number is some(number) and is_at_least(version.series, number.series)
       })
-      and every listed in listing {
-        if is_recommended(listed.version, after, listing) {
-          is_at_least(version.series, listed.version.series)
-        }
-      })
+      and (is_newest(version.series, after, listing)
+        or (before.stable?.number?.series == version.series and lacks_newest(after, listing))))
+}
+
+// No good release is of a newer series.
+spec fn is_newest(series: Series, site: Site, listing: [Listed]) -> Bool {
+  every listed in listing {
+    if is_recommended(listed.version, site, listing) { is_at_least(series, listed.version.series) }
+  }
+}
+
+// The newest series has no good release with documentation.
+spec fn lacks_newest(site: Site, listing: [Listed]) -> Bool {
+  any listed in listing {
+    is_recommended(listed.version, site, listing)
+      and is_newest(listed.version.series, site, listing)
+      and not has_place_in(listed.version.series, site, listing)
+  }
 }
 
 // The link is on a withdrawn release, though its series has a good one with documentation.
@@ -167,23 +180,52 @@ fn changed_entries(take entries: List<Entry>, target: Target, change: Change) ->
 }
 
 fn Site.better_stable(self, listing: [Listed]) -> Label? {
-  sound = listing.filter(listed => listed.is_source() and @is_sound(listed.version, listing))
-  newest = try sound.first_where(listed => {
-    @may_move_to(listed.version, listing)
-      and not sound.any(other => @outranks(other.version, listed.version))
-  })
+  newest = try @newest_series(listing)
+  best = @latest_documented(newest, listing)
+    else try @latest_documented(try @stable?.number?.series, listing)
+  if @may_move_to(best, listing) { @documented(best) } else { none }
+}
 
-  @documented(newest.version)
+fn Site.newest_series(self, listing: [Listed]) -> Series? {
+  claim if result is some(series) {
+    is_newest(series, self, listing) and any listed in listing {
+      listed.version.series == series and is_recommended(listed.version, self, listing)
+    }
+  } else {
+    every listed in listing { not is_recommended(listed.version, self, listing) }
+  }
+
+  good = listing.filter(listed => @is_good(listed, listing)).map(listed => listed.version.series)
+  good.max_by(series => (series.epoch, series.major, series.minor))
 }
 
 // Within a series, a release that has no documentation doesn't hold back one that has.
-fn Site.outranks(self, rival: Version, version: Version) -> Bool {
-  version.series.is_older_than(rival.series)
-    or (version.is_older_than(rival) and @documented(rival) is not none)
+fn Site.latest_documented(self, series: Series, listing: [Listed]) -> Version? {
+  claim if result is some(version) {
+    version.series == series
+      and is_recommended(version, self, listing)
+      and @documented(version) is not none
+  }
+
+  claim (result is not none) == has_place_in(series, self, listing)
+
+  places = listing.filter(listed => {
+    listed.version.series == series
+      and @is_good(listed, listing)
+      and @documented(listed.version) is not none
+  })
+
+  var latest = try places.first()?.version
+  for listed in places {
+    invariant places.any(place => place.version == latest)
+
+    if latest.is_older_than(listed.version) { latest = listed.version }
+  }
+
+  latest
 }
 
 fn Site.may_move_to(self, version: Version, listing: [Listed]) -> Bool {
-  if @documented(version) is none { return false }
   label = @stable else return true
   current = label.number else return false  // Someone has set it by hand.
   if version.series.is_older_than(current.series) { return false }
@@ -196,8 +238,11 @@ fn Site.documented(self, version: Version) -> Label? {
   )?.version
 }
 
-fn Site.is_sound(self, version: Version, listing: [Listed]) -> Bool {
-  not version.is_preview() and not @is_withdrawn(version, listing)
+// A release's source bundle goes up last, so that file stands for it.
+fn Site.is_good(self, listed: Listed, listing: [Listed]) -> Bool {
+  listed.is_source()
+    and not listed.version.is_preview()
+    and not @is_withdrawn(listed.version, listing)
 }
 
 fn Site.is_withdrawn(self, version: Version, listing: [Listed]) -> Bool {
