@@ -28,12 +28,21 @@ data Manifest is Json {
   metadata: Metadata = Metadata {},
 }
 
+// No file was refused, and each one that the folder has was unpacked.
+pub spec fn is_checked(folder: Folder) -> Bool {
+  read_file never failed
+    and unpack(name: "docs.zip") returned _
+    and every file in folder.release.files { unpack(name: file.name, says: file.says) returned _ }
+}
+
 pub fn read(path: Path) -> Folder fails Stop {
+  claim if succeeds { is_checked(result) }
   claim if fails Stop(stop) { stop.outcome is :not_ready }
 
   read_parts(path) catch e {
     reasons: List<Text> = match e {
-      Mistake(mistake) => mistake.reasons
+      Mistake(mistake) => [mistake.reason]
+      BadFiles(bad) => bad.reasons
       io.Error(problem) => ["{problem}"]
       json.Error(problem) => ["release.json: {problem}"]
     }
@@ -42,11 +51,14 @@ pub fn read(path: Path) -> Folder fails Stop {
   }
 }
 
-type Mistake { reasons: List<Text> }
+type Mistake { reason: Text }
+type BadFiles { reasons: List<Text> }
 
-fn Mistake.new(take reason: Text) -> Mistake { Mistake { reasons: [reason] } }
+fn Mistake.new(take reason: Text) -> Mistake { Mistake { reason } }
 
 fn read_parts(path: Path) -> Folder {
+  claim if succeeds { is_checked(result) }
+
   manifest = json.decode_strict<Manifest>(io.read("{path}/release.json"))
   project = names.project(manifest.project)
     else fail Mistake("release.json: {manifest.project} isn't a project's name")
@@ -59,9 +71,16 @@ fn read_parts(path: Path) -> Folder {
 
   // Build tools and desktops leave hidden files, such as .gitignore.
   visible = io.list_names("{path}/dist").filter(name => not name.starts_with("."))
-  var reasons = List<Text>()
-  files =
-    visible.filter_map(name => noting(edit reasons, () => read_file("{path}/dist/{name}", name)))
+  var reasons = List<Text>(), files = List<File>()
+  for name in visible {
+    invariant read_file never failed or not reasons.is_empty()
+    invariant every file in files { unpack(name: file.name, says: file.says) returned _ }
+
+    if noting(edit reasons, () => read_file("{path}/dist/{name}", name)) is some(file) {
+      files.push(file)
+    }
+  }
+
   is_any_refused = files.size < visible.size
   release: Release? = releases.assemble(target, promised, files) catch unfit {
     // A file that seems to be missing may be one that was just refused.
@@ -77,14 +96,14 @@ fn read_parts(path: Path) -> Folder {
     return Folder { path, release: fit, metadata: manifest.metadata, docs: bundle }
   }
 
-  fail Mistake { reasons }
+  fail BadFiles { reasons }
 }
 
 // Notes a failure and carries on, so that one run names every bad file.
 fn noting<T>(edit reasons: List<Text>, step: fn() -> T fails Mistake | io.Error) -> T? {
   step() catch e {
     match e {
-      Mistake(mistake) => reasons.extend(mistake.reasons)
+      Mistake(mistake) => reasons.push(mistake.reason)
       io.Error(problem) => reasons.push("{problem}")
     }
 
@@ -110,6 +129,17 @@ fn read_archive(path: Path, name: Str, says: FileName?) -> Archive {
 }
 
 fn unpack(file: io.File, name: Str, says: FileName?) {
+  claim if succeeds {
+    if name.ends_with(".tar.gz") {
+      is_whole_gzip returned true
+    } else {
+      zips.check returned _
+        and if says is some(wheel) and wheel.kind is :build(_) {
+          wheels.check(says: wheel) returned _
+        }
+    }
+  }
+
   if name.ends_with(".tar.gz") {
     if not is_whole_gzip(file) { fail Mistake("{name} isn't an archive, or is cut short") }
     return

@@ -22,6 +22,10 @@ claim before Index.upload(_, folder, file) {
     and verdicts.may_upload(file, folder.release, listing)
 }
 
+// Nothing is sent from a folder until all of its archives have passed.
+claim before Index.upload(_, folder, _) { folders.is_checked(folder) }
+claim before Docs.store_bundle(_, folder) { folders.is_checked(folder) }
+
 // The site is asked before any upload, and none follows an answer that has the release marked.
 claim before Index.upload(_, folder, _) { grounds.site_allows(folder.release.target) }
 
