@@ -1,22 +1,9 @@
 # Notes
 
 ## Open questions
-- **Which servers?** SPEC.md names none. The index is taken to be a Python one, with wheels, PyPI's
-  upload form and the JSON listing of PEP 691. No standard has a call that withdraws a release, or
-  one for a documentation server, so those are our own.
-- **Should a failed release be withdrawn without asking?** We say no. The command decides, and a
-  person runs `withdraw`, because a folder of rebuilt files can look just like a spoiled release.
-- **Where does the stable link go when the only release of its series is withdrawn?** Every other
-  place is a preview, withdrawn or in an older series, so it stays, and the command says so.
-- **What about files that someone deletes from the index?** SPEC.md has no deleting, so little is done
-  for it. `status` calls a release finishable after `publish` has found one of its names used up. If
-  the whole release is deleted, `withdraw` finds nothing to do, and the stable link stays on it.
-- **How far behind can the listing be?** We allow 3 minutes. Beyond that, an index that answers
-  "already been used" for a file that it has can get a good release condemned. And `withdraw` doesn't
-  wait for a release to be listed at all: it says that there's nothing to withdraw.
-- **Should uploads wait for a documentation server that's down?** We say no. It's asked once, before
-  the first upload, whether the release is being withdrawn. If it doesn't answer, or is marked later,
-  only a mark on the index stops the uploads.
+- **Who finishes the documentation of a release that has a late platform?** A folder without that
+  wheel gets exit code 8 and changes nothing, even if the site lacks the release. So it takes a
+  folder that has every file on the index, and promises the late platform too.
 
 ## Rules that must always hold
 1. Nothing is uploaded until every promised platform has exactly one matching build.
@@ -34,6 +21,9 @@
     never called success.
 
 ## Other rules
+- The index is a Python one, with wheels, PyPI's upload form and the JSON listing of PEP 691. The
+  call that withdraws a release, and the documentation server's calls, are our own.
+- Only a person withdraws a release. After a failure, the command just says whether to.
 - A build matches a platform only if its name lists exactly that platform. A newer glibc or macOS,
   `abi3` and `universal2` stand for nothing else. `manylinux2014` and the like equal their new names.
 - A wheel for no promised platform, or any other file in dist/, is refused. Hidden files are ignored.
@@ -64,6 +54,13 @@
 - A name that was deleted from the index means that the release must be withdrawn. The listing
   doesn't show such names, so `publish` finds this out and `status` can't. It first waits 3 to 6
   minutes for the listing, and if that shows the file with my bytes, it counts as done.
+- If a whole release is deleted from the index, `withdraw` finds nothing to do, and the stable link
+  stays on it.
+- The listing may be up to 3 minutes behind. Beyond that, an index that answers "already been used"
+  for a file that it has can get a good release condemned. `withdraw` doesn't wait for a release to
+  be listed, and says that there's nothing to withdraw.
+- Uploads don't wait for the site. It's asked once, before the first, whether the release is being
+  withdrawn. If it doesn't answer, or is marked later, only a mark on the index stops them.
 - While the index says that a name is taken and doesn't list it, the release is undecided.
 - A file that the index refuses for any other reason hasn't used its name, and may be rebuilt.
 - Builds go up one at a time in order of name, and the first has to be listed before the rest go.
@@ -78,6 +75,7 @@
   that has a good release. While there's none, it goes to the newest such release of its own series.
 - The link goes back only from a withdrawn release or a preview, and never enters a series that's
   older than the newest good one. A link to a name such as "nightly" is left alone.
+- With nowhere to go, the link stays, even on a withdrawn release, and `withdraw` says so.
 - `withdraw` marks the documentation before the index.
 - `withdraw` is done only when the index lists every file of the release as withdrawn. It reads the
   listing up to 12 times for that, over up to 6 minutes.

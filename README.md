@@ -11,6 +11,9 @@ same files can run it again. Build it with `stet release -o out/release`, and sh
       docs.zip
       dist/          the wheels, and one source bundle
 
+Every archive has to unpack, and each wheel has to say inside that it's for the project, version and
+platforms in its name. **A renamed source bundle isn't noticed.**
+
 release.json names each promised platform as a wheel's name does. `metadata` is optional. It's sent
 to the index as it stands, so it should agree with what's inside the wheels.
 
@@ -65,16 +68,18 @@ The documentation server takes a bearer token, and these calls:
 ## What's proved
 
 "The index" here means the last listing that the command read, and "the site" the versions.json that
-it last read or saved. Either may have changed since.
+it last read. Either may have changed since.
 
 Uploads
 - Nothing is uploaded unless every promised platform has exactly one build, there's one source
   bundle, all are of this project and version, and there's no other file. What a file is said to be
   is always what was read from its name.
+- Nothing is uploaded, and docs.zip isn't stored, unless every archive in the folder was put through
+  its check and passed. The checks themselves are only tested.
 - No file is uploaded if the index has any of that version withdrawn, or not the same as yours by
   name and hash. The source bundle goes only once the index has every build with your hash.
 - The site is asked first. If it has shown the release as withdrawn, nothing is uploaded, and you're
-  never told that it can be finished.
+  never told that it can be finished, must be withdrawn, or is whole from other files.
 - `check` and `status` send no change. Only `withdraw` marks a release, and it uploads nothing.
 
 The documentation
@@ -84,22 +89,27 @@ The documentation
   its own version's, once the index has every file with your hash and the server has taken docs.zip.
 - The stable link moves only to a version that has documentation and a source bundle on the index,
   and is neither a preview nor withdrawn on either server, before or after the save. Its series is
-  never older than the one that the link leaves, or than that of any other such release on the index.
-  The listing that's used for this is read after the site.
+  never older than the one that the link leaves. It's in the newest series of which the index has a
+  good release, or, only while that series has none with documentation, in the link's own. The
+  listing that's used for this is read after the site.
+- The site that's worked out for a save never leaves the link on a withdrawn release, if its series
+  has a good one with documentation.
 
 What you're told
 - `publish` and `status` succeed only if the index has every file with your hash, and the site has
   your docs.zip's hash for that version and no withdrawn mark.
 - `withdraw` succeeds, and the others say "already withdrawn", only if the index lists the release
   with every file withdrawn, and the site has it marked.
+- A command that succeeds has read the site again since its last accepted save.
 - "Can be finished" needs an index that has nothing of that version but your files, with your
   hashes and none withdrawn. If an upload was told that its name is taken, the index also has to
   have listed that file with your hash.
 - "Must be withdrawn" needs an index that has a file that isn't yours, or has answered that a name
   is used up. An outage is never enough.
 - If the index has a file of that version marked, `publish` and `status` exit with 5 or 7, and they
-  do so only if one of the servers has a mark. With no mark, a file that isn't yours always gives
-  "must be withdrawn".
+  do so only if one of the servers has a mark.
+- With no mark, a file that isn't yours always gives 8 if the index lists a source bundle and a build
+  for every promised platform, and "must be withdrawn" if it doesn't. Nothing else gives 8.
 - A run that says its folder or a setting is wrong, or that there's nothing to withdraw, has sent
   no change. The exit code is that of the outcome.
 
@@ -109,10 +119,11 @@ Names and versions
 
 ## Where the proofs stop
 
-- A file is judged by its name and hash, and never by the files inside it.
+- A file on the index is judged by its name and hash, so a release that's whole there may not work.
+- Inside a wheel, only the .dist-info folder's name and the `Tag:` lines are compared with its name.
 - The proofs say what may happen, and not that it does. A command that always gave up would meet
   most.
-- A save counts once the server has accepted it. Neither it nor docs.zip is read back.
+- docs.zip counts as stored once the server has accepted it. It isn't read back.
 - "Can be finished" doesn't look at a deleted name that this run hasn't tried, or at a site that
   doesn't answer (NOTES.md).
 
@@ -120,17 +131,22 @@ Names and versions
 
 - That names and versions are read correctly, on generated names and spellings.
 - That a file that's cut short is refused, at every length of a small one.
+- That a zip passes only if every entry unpacks, on generated zips, and against Python's zipfile with
+  each byte of a small one damaged.
+- That a wheel passes only if its .dist-info folder and `Tag:` lines match its name.
 - Reading the command line, folders and the servers' answers, hashing, writing the requests, the
   messages and the numbers of the exit codes.
 - That a release does get finished or withdrawn, and that the link does move to the newest release,
   which is compared with a model.
 - That a finished withdrawal is reported as one, and that a used-up name is believed only after a
   wait for the listing.
-- Kills, lost and late calls, a listing that lags, and several volunteers at once.
+- Kills, lost and late calls, saves that are taken and not stored, a listing that lags, and
+  several volunteers at once.
 - All of it against fake servers, and never a real index. The largest run has 60 wheels, one of them
   100 MB, and 300 earlier releases.
 
 ## What's checked as it runs
 
+- A file is refused if its size or time changes while it's being checked.
 - A file's hash is checked again on every upload, so one that has changed never arrives whole.
 - The documentation server is asked to refuse a save if the site has changed since it was read.
