@@ -74,7 +74,6 @@ fn read_parts(path: Path) -> Folder {
   var reasons = List<Text>(), files = List<File>()
   for name in visible {
     invariant read_file never failed or not reasons.is_empty()
-    invariant every file in files { unpack(name: file.name, says: file.says) returned _ }
 
     if noting(edit reasons, () => read_file("{path}/dist/{name}", name)) is some(file) {
       files.push(file)

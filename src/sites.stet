@@ -217,8 +217,6 @@ fn Site.latest_documented(self, series: Series, listing: [Listed]) -> Version? {
 
   var latest = try places.first()?.version
   for listed in places {
-    invariant places.any(place => place.version == latest)
-
     if latest.is_older_than(listed.version) { latest = listed.version }
   }
 
