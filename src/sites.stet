@@ -195,7 +195,9 @@ fn Site.newest_series(self, listing: [Listed]) -> Series? {
     every listed in listing { not is_recommended(listed.version, self, listing) }
   }
 
-  good = listing.filter(listed => @is_good(listed, listing)).map(listed => listed.version.series)
+  // Searching the whole listing for each release would take seconds in an old project.
+  yanked = listing.filter(listed => listed.is_withdrawn)
+  good = listing.filter(listed => @is_good(listed, yanked)).map(listed => listed.version.series)
   good.max_by(series => (series.epoch, series.major, series.minor))
 }
 
