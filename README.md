@@ -87,10 +87,10 @@ The documentation
   this command doesn't know.
 - `withdraw` marks only its own version, and adds or replaces no documentation. `publish` sets only
   its own version's, once the index has every file with your hash and the server has taken docs.zip.
-- The stable link moves only to a version that has documentation and a source bundle on the index,
-  and is neither a preview nor withdrawn on either server, before or after the save. Its series is
-  never older than the one that the link leaves. It's in the newest series of which the index has a
-  good release, or, only while that series has none with documentation, in the link's own. The
+- The stable link moves only to a good release that has documentation. A good one has a source
+  bundle on the index, and is neither a preview nor withdrawn on either server, before or after the
+  save. Its series is never older than the one that the link leaves. It's the newest series that
+  has a good release, or else the link's own, while the newest has none with documentation. The
   listing that's used for this is read after the site.
 - The site that's worked out for a save never leaves the link on a withdrawn release, if its series
   has a good one with documentation.
