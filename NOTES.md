@@ -1,9 +1,9 @@
 # Notes
 
 ## Open questions
-- **Who finishes the documentation of a release that has a late platform?** A folder without that
-  wheel gets exit code 8 and changes nothing, even if the site lacks the release. So it takes a
-  folder that has every file on the index, and promises the late platform too.
+- **What if a file has both a Description field and text after the empty line?** Both would go as
+  `description`, and the index would keep one for good. So that file is refused. The field alone is
+  sent, and shown by `describe`, as any other is.
 
 ## Rules that must always hold
 1. Nothing is uploaded until every promised platform has exactly one matching build.
@@ -19,6 +19,11 @@
     project, version and platforms in its name.
 11. Having different files never gets me told to withdraw a release that the index has whole, and is
     never called success.
+12. The metadata that goes with a file is exactly what the uploaded bytes say, and what `describe`
+    shows.
+13. Nothing is uploaded unless every file's metadata is of this project and version, and all agree
+    on Requires-Python.
+14. No metadata can change which file is uploaded, its hash or its type.
 
 ## Other rules
 - The index is a Python one, with wheels, PyPI's upload form and the JSON listing of PEP 691. The
@@ -31,14 +36,40 @@
   checksum. It may be stored or deflated, in Zip64 too, and not encrypted.
 - A zip is refused too if its records disagree with each other, its entries overlap, or bytes were
   put before or after it, though some tools would unpack it.
-- A .tar.gz has to unpack with the right checksum, and only zeros may follow it. The files inside it
-  aren't looked at.
+- A .tar.gz has to unpack with the right checksum, and only zeros may follow it. It holds a V7,
+  ustar, GNU or pax tar, whose headers have the right checksums and whose entries are whole. A long
+  name or a pax header may take up to 10 MB. What follows the tar's end mark is ignored.
 - A wheel has exactly one NAME-VERSION.dist-info folder at its top, with its project and version in
   any equal spelling. Deeper ones don't count, and two spellings are two folders.
 - That folder has one WHEEL file, whose `Tag:` lines cover every platform in the wheel's name, and
   may cover more. They're read as a name is, and may have Windows line ends. One that can't be read
   covers nothing.
-- One run names every file that's refused.
+- A wheel's metadata is the METADATA in that folder, and a source bundle's is the PKG-INFO directly
+  inside a folder at its top, whatever that's called. There has to be exactly one, as a plain file
+  in UTF-8 of at most 10,000,000 bytes. `./a/PKG-INFO` is `a/PKG-INFO`.
+- Metadata has `Field: value` lines up to the first empty line, with LF or CR LF after each. A name
+  is letters, digits and dashes, in any case. Only the spaces after the colon are dropped, so a tab
+  there, a lone CR and spaces at the end are part of the value.
+- A line that begins with a space or a tab continues the value, which keeps the indent, and the line
+  end as it's written. Any other line is refused. All that follows the empty line is the
+  description, unless it's blank.
+- Each file has Metadata-Version, Name and Version once, and Requires-Python at most once. Name and
+  Version are the release's, in any equal spelling, with no spaces after them.
+- All files agree on Requires-Python, apart from spaces and the order of its comma-separated parts.
+  Having none differs from having one, even an empty one. Other fields may differ.
+- A field can't take a name that the upload form needs: Protocol-Version, Filetype, Pyversion,
+  Content, Sha256-Digest, the index's other hashes MD5-Digest and Blake2-256-Digest, or -Charset-.
+- release.json's `metadata` is a promise, and isn't sent. `summary` has to be every file's only
+  Summary, and `requires_python` has to agree with every file's. `requires_dist`, unless it's empty,
+  has to be every wheel's Requires-Dist lines, in any order and with any spaces.
+- Where spaces don't matter, nor do tabs and line ends. A part or a line that's repeated counts twice.
+- Each upload carries all of its own file's fields, in order, with their values as they're spelled,
+  and then the description. A name goes in lower case with underscores for dashes, but Classifier
+  goes as `classifiers` and Project-URL as `project_urls`.
+- `describe` prints values as they're sent, so one that's continued takes several lines. By default
+  it shows the first build in order of name, whatever the index already has.
+- One run names every file that's refused, and each field at fault. A file that doesn't unpack, isn't
+  the wheel that its name says, or has no metadata that can be read, is named for that alone.
 - Versions follow PEP 440, so 2.1 is 2.1.0. A preview is an alpha, a beta, a candidate or a
   development build. A series is the epoch and the first two numbers.
 - Files on the index that aren't wheels or source bundles, such as eggs, are ignored.
@@ -70,6 +101,8 @@
   its place. If it never does, `publish` exits with 3, and `withdraw` still marks the index and exits
   with 7. docs.zip isn't read back.
 - Documentation can be replaced: publish again with another docs.zip.
+- After a late platform is added, finishing or correcting the documentation takes a folder that has
+  every file on the index, and promises that platform too. One without it gets exit code 8.
 - A good release has its source bundle on the index, and is neither a preview nor withdrawn. Each
   update moves the stable link to the newest good release with documentation in the newest series
   that has a good release. While there's none, it goes to the newest such release of its own series.
