@@ -1,4 +1,4 @@
-// Writes zips for the tests, in each of the forms that build tools do.
+// Writes zips and tars for the tests, in each of the forms that build tools do.
 import crc
 import gzip
 
@@ -83,4 +83,58 @@ fn zip64_field(values: [Int], style: Style) -> List<u8> {
 
 fn numbers(width: Int, values: [Int]) -> List<u8> {
   values.flat_map(value => copy u64.wrap(value).le_bytes()[..width])
+}
+
+// ## Tars
+
+// The formats differ in where they put a path that's longer than 100 bytes. V7 has no room for one.
+pub type Format = v7 | ustar | gnu | pax
+
+// Takes each file's path and text, and doesn't compress the result.
+pub fn tar(files: [(Text, Text)], format: Format = :pax) -> List<u8> {
+  entries = files.flat_map(((path, text)) => tar_file(path, text, format))
+  entries + List.filled(1024, u8(0))
+}
+
+pub fn tar_file(path: Str, contents: [u8], format: Format = :pax) -> List<u8> {
+  if path.size <= 100 { return tar_entry(path, '0', contents, format) }
+
+  short = tar_entry(path.first_bytes(100), '0', contents, format)
+  match format {
+    :v7 => panic("the path is too long")
+    :gnu => tar_entry("././@LongLink", 'L', "{path}\u{0}", format) + short
+    :pax => tar_entry("pax", 'x', pax_record("mtime", "1.5") + pax_record("path", path)) + short
+    :ustar => {
+      (prefix, name) = path.cut_last('/')
+      with_field(tar_entry(name else "", '0', contents, format), 345, prefix)
+    }
+  }
+}
+
+pub fn tar_entry(name: Str, flag: u8, contents: [u8], format: Format = :pax) -> List<u8> {
+  magic = match format {
+    :v7 => ""
+    :gnu => "ustar  "
+    :ustar | :pax => "ustar\u{0}00"
+  }
+
+  var entry = concat([List.filled(512, u8(0)), contents])
+  entry.grow_to(entry.size.round_up(512), 0)
+  entry[156] = flag
+  entry = with_field(entry, 124, contents.size.to_radix(8, 11))
+  with_field(with_field(entry, 257, magic), 0, name)
+}
+
+// Writes over part of an entry's header, and mends its checksum.
+pub fn with_field(take entry: List<u8>, at: Size, value: [u8]) -> List<u8> {
+  for offset, byte in value { entry[at + offset] = byte }
+  for offset in 148..156 { entry[offset] = ' ' }
+  checksum = entry[..512].sum(byte => Int(byte)).to_radix(8, 6)
+  for offset, byte in "{checksum}\u{0}".bytes { entry[148 + offset] = byte }
+  entry
+}
+
+pub fn pax_record(key: Str, value: Str) -> Text {
+  rest = " {key}={value}\n"
+  "{rest.size + "{rest.size + "{rest.size}".size}".size}{rest}"
 }
