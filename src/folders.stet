@@ -1,13 +1,14 @@
 // Reads the folder that a release is made from: release.json, docs.zip and the files in dist/.
 import codec
-import gzip
 import io
 import json { Json }
 import sha256 { Sha256 }
-import system
+import ./archives
+import ./core_metadata
 import ./names { FileName }
 import ./releases { File, Release, Target }
 import ./stops { Stop }
+import ./tars
 import ./wheels
 import ./zips
 
@@ -28,11 +29,13 @@ data Manifest is Json {
   metadata: Metadata = Metadata {},
 }
 
-// No file was refused, and each one that the folder has was unpacked.
+// No file was refused. Each one that the folder has was unpacked, and has the metadata found there.
 pub spec fn is_checked(folder: Folder) -> Bool {
-  read_file never failed
-    and unpack(name: "docs.zip") returned _
-    and every file in folder.release.files { unpack(name: file.name, says: file.says) returned _ }
+  read_file never failed and unpack_docs returned _ and every file in folder.release.files {
+    any unpack(_, name, says) returned found {
+      name == file.name and says == file.says and found == file.metadata
+    }
+  }
 }
 
 pub fn read(path: Path) -> Folder fails Stop {
@@ -90,7 +93,7 @@ fn read_parts(path: Path) -> Folder {
     none
   }
 
-  docs = noting(edit reasons, () => read_archive("{path}/docs.zip", "docs.zip", none))
+  docs = noting(edit reasons, () => read_docs("{path}/docs.zip"))
   if reasons.is_empty() and release is some(fit) and docs is some(bundle) {
     return Folder { path, release: fit, metadata: manifest.metadata, docs: bundle }
   }
@@ -112,43 +115,57 @@ fn noting<T>(edit reasons: List<Text>, step: fn() -> T fails Mistake | io.Error)
 
 fn read_file(path: Path, name: Str) -> File {
   says = names.parse(name) else fail Mistake("{name} isn't named like a wheel or a source bundle")
-  archive = read_archive(path, name, says)
-  File(name, says, archive.size, archive.sha256)
+  (archive, metadata) = read_archive(path, name, file => unpack(file, name, says))
+  File(name, says, archive.size, archive.sha256, metadata)
 }
 
-// Only docs.zip has a name that says nothing.
-fn read_archive(path: Path, name: Str, says: FileName?) -> Archive {
+fn read_docs(path: Path) -> Archive { read_archive(path, "docs.zip", file => unpack_docs(file)).0 }
+
+fn read_archive<T: Owned>(
+  path: Path,
+  name: Str,
+  inspect: fn(
+    io.File,
+  ) -> T fails zips.Flaw | tars.Flaw | wheels.Mismatch | archives.Unreadable | io.Error,
+) -> (Archive, T) {
   file = io.open(path)
 
   // The hash has to be of the bytes that were unpacked.
   file.fail_if_changed(() => {
-    unpack(file, name, says) catch zips.Flaw(flaw) { fail Mistake("{name} {flaw}") }
-    Archive { size: file.size(), sha256: hash(file) }
+    found = inspect(file) catch e {
+      if e is io.Error(problem) { fail problem }
+      fail Mistake("{name} {e}")
+    }
+
+    (Archive { size: file.size(), sha256: hash(file) }, found)
   })
 }
 
-fn unpack(file: io.File, name: Str, says: FileName?) {
+fn unpack_docs(file: io.File) {
+  claim if succeeds { zips.check returned _ }
+
+  _ = zips.check(file)
+}
+
+fn unpack(file: io.File, name: Str, says: FileName) -> core_metadata.Metadata {
   claim if succeeds {
     if name.ends_with(".tar.gz") {
-      is_whole_gzip returned true
+      archives.read_source_tar returned result
+    } else if says.kind is :source {
+      zips.check returned _ and archives.read_source_zip returned result
     } else {
       zips.check returned _
-        and if says is some(wheel) and wheel.kind is :build(_) {
-          wheels.check(says: wheel) returned _
-        }
+        and wheels.check(says: says) returned _
+        and archives.read_wheel returned result
     }
   }
 
-  if name.ends_with(".tar.gz") {
-    if not is_whole_gzip(file) { fail Mistake("{name} isn't an archive, or is cut short") }
-    return
-  }
+  if name.ends_with(".tar.gz") { return archives.read_source_tar(file) }
 
   entries = zips.check(file)
-  if says is some(wheel) and wheel.kind is :build(_) {
-    wheels.check(file, entries, wheel) catch wheels.Mismatch(mismatch) {
-      fail Mistake("{name} {mismatch}")
-    }
+  match says.kind {
+    :source => archives.read_source_zip(file, entries)
+    :build(_) => archives.read_wheel(file, entries, wheels.check(file, entries, says))
   }
 }
 
@@ -156,15 +173,6 @@ fn hash(file: io.File) -> Text {
   var hasher = Sha256.new()
   file.read_with(chunk => hasher.add(chunk))
   codec.hex(hasher.digest())
-}
-
-// Nothing marks the end of a gzip file, so only unpacking it shows a broken download.
-fn is_whole_gzip(file: io.File) -> Bool {
-  var unpacker = gzip.Decompressor.new(:gzip, system.no_limit), at: Size = 0
-  loop {
-    chunk = unpacker.next(() => file.next_at(edit at)) catch gzip.Error(_) { return false }
-    if chunk is none { return true }
-  }
 }
 
 // ## Reading a file again, to send it

@@ -1,17 +1,22 @@
+import gzip
 import system { FakeDisk }
-import ./packing { Packed, Style }
+import ./packing { Format, Packed, Style }
 import ./samples { source, windows }
 
 with Fs, Disk, FileInfo = FakeDisk.new()
 
-// Says why a folder isn't ready, when these bytes are its docs.zip or its only wheel.
+const source_zip = "numlib-2.1.0.zip"
+
+// Says why a folder isn't ready, when these bytes are its docs.zip, its source bundle or its only
+// wheel.
 fn reasons(name: Str, bytes: [u8]) -> List<Text> {
-  wheel = if name == "docs.zip" { windows } else { name }
+  wheel = if name.ends_with(".whl") { name } else { windows }
+  bundle = if name == source_zip { source_zip } else { source }
   :build(platforms) = samples.file(wheel).says.kind else panic("not a wheel")
   manifest = json.object().put("project", "numlib").put("version", "2.1.0")
   Fs.files.clear()
   Fs.files["new/release.json"] = manifest.put("platforms", ["{platforms[0]}"]).finish().into_bytes()
-  for each_name in [wheel, source, "docs.zip"] {
+  for each_name in [wheel, bundle, "docs.zip"] {
     path = if each_name == "docs.zip" { "new/docs.zip" } else { "new/dist/{each_name}" }
     Fs.files[path] = if each_name == name { copy bytes } else { samples.contents(each_name) }
   }
@@ -92,9 +97,12 @@ const paths: List<(Text, Text?, Bool)> = [
 
 test "a wheel needs one .dist-info folder at its top, which is its release's and has one WHEEL file" {
   chosen = [each(paths), each(paths)].first_items(each(1, 2))
-  wheel = packing.zip(chosen.map(path => (path.0, windows_tag)))
-  is_right =
-    Set.of(chosen.filter_map(path => path.1)).size == 1 and chosen.count(path => path.2) == 1
+  folders = Set.of(chosen.filter_map(path => path.1)).keys()
+  wheel = packing.zip(
+    chosen.map(path => (path.0, windows_tag))
+      + folders.map(folder => ("{folder}.dist-info/METADATA", samples.metadata(windows)))
+  )
+  is_right = folders.size == 1 and chosen.count(path => path.2) == 1
   expect if is_right { reasons(windows, wheel) == [] } else { is_refused(windows, wheel) }
 }
 
@@ -133,7 +141,8 @@ test "a wheel passes only if its Tag lines cover every platform in its name" (
     + tags.map(tag => "Tag: {tag.spelling()}")
   text = lines.join(if is_from_windows { "\r\n" } else { "\n" })
   vendored = ("numlib/blas-1.0.dist-info/WHEEL", "Tag: {named.spelling()}")
-  wheel = packing.zip([vendored, ("numlib-2.1.0.dist-info/WHEEL", text)], style)
+  described = ("numlib-2.1.0.dist-info/METADATA", samples.metadata(name))
+  wheel = packing.zip([vendored, described, ("numlib-2.1.0.dist-info/WHEEL", text)], style)
 
   covered = tags.flat_map(tag => tag.meaning())
   is_right = named.meaning().all(platform => covered.has(platform))
@@ -149,8 +158,77 @@ test "a wheel may spell its release and its platforms in other ways than its nam
   )
   wheel = packing.zip([
     ("numlib/_vendor/blas-1.0.dist-info/WHEEL", "Tag: py3-none-any\n"),
-    ("{folder}.dist-info/METADATA", "Name: NumLib\nVersion: 2.1\n"),
+    ("{folder}.dist-info/METADATA", samples.metadata("NumLib-2.1.zip")),
     ("{folder}.dist-info/WHEEL", text),
   ])
   expect reasons("numlib-2.1.0-cp313-cp313-manylinux_2_17_x86_64.whl", wheel) == []
+}
+
+// ## Finding the metadata
+
+// Each has a path in a source bundle, and whether that's a PKG-INFO that counts.
+const source_paths: List<(Text, Bool)> = [
+  ("numlib-2.1.0/PKG-INFO", true),
+  ("./numlib-2.1.0//PKG-INFO", true),
+  ("numlib-2.1.0/src/../PKG-INFO", true),
+  ("{"long".repeat(30)}/PKG-INFO", true),
+  ("numlib-2.1.0/numlib.egg-info/PKG-INFO", false),
+  ("numlib-2.1.0/{"a".repeat(78)}/PKG-INFO", false),
+  ("{"a".repeat(91)}/PKG-INFO.old", false),  // its first 100 bytes would count
+  ("numlib-2.1.0/PKG-INFO/", false),
+  ("numlib-2.1.0/pkg-info", false),
+  ("./PKG-INFO", false),
+  ("../PKG-INFO", false),
+]
+
+test "a source bundle needs exactly one PKG-INFO directly inside its top folder" {
+  chosen = [each(source_paths), each(source_paths)].first_items(each(1, 2))
+  files = chosen.map(((path, counts)) => (path, if counts { samples.metadata(source) } else { "" }))
+  expected: List<Text> = match chosen.count(path => path.1) {
+    0 => ["has no PKG-INFO in its top folder"]
+    1 => []
+    else => ["has more than one PKG-INFO in its top folder"]
+  }
+
+  expect reasons(source_zip, packing.zip(files)) == expected.map(text => "{source_zip} {text}")
+  for format in [Format.ustar, Format.gnu, Format.pax] {
+    bundle = gzip.compress(packing.tar(files, format))
+    expect reasons(source, bundle) == expected.map(text => "{source} {text}")
+  }
+}
+
+test "a PKG-INFO that's a link is refused, alone or beside a file" {
+  link = packing.tar_entry("numlib/PKG-INFO", "12".bytes[each(0, 1)], "")
+  file = packing.tar_file("numlib/PKG-INFO", samples.metadata(source))
+  expect is_refused(source, gzip.compress(each(link, link + file, file + link)))
+}
+
+test "a wheel needs exactly one METADATA in its .dist-info folder" {
+  count = each(0..3)
+  paths_inside = List.filled(count, "numlib-2.1.0.dist-info/METADATA")
+    + ["METADATA", "numlib/blas-1.0.dist-info/METADATA", "numlib-2.1.0.dist-info/a/METADATA"]
+  wheel = packing.zip(
+    [("numlib-2.1.0.dist-info/WHEEL", windows_tag)]
+      + paths_inside.map(path => (path, samples.metadata(windows)))
+  )
+  expect if count == 1 { reasons(windows, wheel) == [] } else { is_refused(windows, wheel) }
+}
+
+test "metadata may take 10 MB, and no more" {
+  set_time_limit(120s)
+  name = each(windows, source, source_zip)
+  text = "{samples.metadata(name)}\n".pad_end(10_000_000, 'a')
+  expect reasons(name, samples.saying(name, text)) == []
+  expect reasons(name, samples.saying(name, text + "a")) is [reason]
+    and reason.starts_with(name)
+    and reason.ends_with("larger than 10 MB")
+}
+
+test "metadata has to be UTF-8, even in its description" {
+  latin1 = concat([samples.metadata(source), "\n", [0xe9]])
+  (name, bytes) = each(
+    (source, gzip.compress(packing.tar_file("numlib/PKG-INFO", latin1))),
+    (source_zip, packing.join([packing.pack("numlib/PKG-INFO", latin1)])),
+  )
+  expect reasons(name, bytes) == ["{name} has a PKG-INFO in its top folder that isn't UTF-8"]
 }

@@ -1,4 +1,5 @@
 // A release that's fit to upload. Only `assemble` makes one, and every upload needs one.
+import ./core_metadata { Metadata }
 import ./names { FileName, Platform }
 import ./versions { Version }
 
@@ -26,14 +27,21 @@ pub type File {
   pub readonly says: FileName,
   pub readonly size: Size,
   pub readonly sha256: Text,
+  pub readonly metadata: Frozen<Metadata>,  // it may be large, and files are often copied
 }
   // The rules go by `says`, and the index and its installers by `name`.
   claim names.reads_as(@name, @says)
 
-pub fn File.new(take name: Text, take says: FileName, size: Size, take sha256: Text) -> File {
+pub fn File.new(
+  take name: Text,
+  take says: FileName,
+  size: Size,
+  take sha256: Text,
+  take metadata: Metadata,
+) -> File {
   proved require names.reads_as(name, says)
 
-  File { name, says, size, sha256 }
+  File { name, says, size, sha256, metadata: Frozen.of(metadata) }
 }
 
 pub fn File.is_source(self) -> Bool { @says.kind is :source }

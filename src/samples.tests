@@ -1,5 +1,6 @@
 // Values that the tests of several modules share.
 import gzip
+import ./core_metadata
 import ./names
 import ./packing
 import ./releases { File, Release, Target }
@@ -17,7 +18,7 @@ pub fn target(spelling: Str) -> Target { Target("numlib", spelling) else panic("
 
 pub fn file(name: Str) -> File {
   says = names.parse(name) else panic("not a release's file")
-  File(name, says, 1, "hash of {name}")
+  File(name, says, 1, "hash of {name}", core_metadata.parse(metadata(name)))
 }
 
 // How the index lists `file(name)`.
@@ -38,16 +39,33 @@ pub fn assemble(platforms: [Text], files: [Str]) -> Release {
   releases.assemble(target("2.1.0"), parsed, files.map(name => file(name)))
 }
 
+// The fields that every file needs.
+pub const identity = "Metadata-Version: 2.4\nName: numlib\nVersion: 2.1.0\n"
+
+// Returns metadata that passes for a file of this name.
+pub fn metadata(name: Str) -> Text {
+  parts = name.trim_suffix(".tar.gz").trim_suffix(".zip").split('-').list()
+  "Metadata-Version: 2.4\nName: {parts[0]}\nVersion: {parts[1]}\n"
+    + "Requires-Python: >=3.13\nRequires-Dist: blas\nRequires-Dist: lapack\n"
+}
+
 // Returns bytes that pass for a file of this name. Files of another `edition` have other bytes.
 pub fn contents(name: Str, edition: Str = "first") -> List<u8> {
-  text = "{name}, {edition} edition"
-  if name.ends_with(".tar.gz") { return gzip.compress(text) }
+  if names.parse(name) is none { return packing.zip([("text", "{name}, {edition} edition")]) }
+  saying(name, metadata(name), edition)
+}
 
-  var files: List<(Text, Text)> = [("text", text)]
+// Returns a wheel or a source bundle that has this metadata.
+pub fn saying(name: Str, text: Str, edition: Str = "first") -> List<u8> {
+  var files: List<(Text, Text)> = [("text", "{name}, {edition} edition")]
   if name.strip_suffix(".whl") is some(stem) {
     parts = stem.split('-').list()
-    files.push(("{parts[0]}-{parts[1]}.dist-info/WHEEL", "Tag: {parts.last_items(3).join("-")}\n"))
+    folder = "{parts[0]}-{parts[1]}.dist-info"
+    files.push(("{folder}/WHEEL", "Tag: {parts.last_items(3).join("-")}\n"))
+    files.push(("{folder}/METADATA", text))
+  } else {
+    files.push(("numlib/PKG-INFO", text))
   }
 
-  packing.zip(files)
+  if name.ends_with(".tar.gz") { gzip.compress(packing.tar(files)) } else { packing.zip(files) }
 }

@@ -24,7 +24,8 @@ pub Mismatch is Shown {
   }
 }
 
-pub fn check(file: io.File, entries: [Entry], says: FileName) {
+// Returns the name of its .dist-info folder.
+pub fn check(file: io.File, entries: [Entry], says: FileName) -> Text {
   folder = info_folder(entries)
   if not names.is_release(folder.trim_suffix(".dist-info"), says) {
     fail Mismatch.other_release(folder)
@@ -35,6 +36,7 @@ pub fn check(file: io.File, entries: [Entry], says: FileName) {
   tagged = tags(entry.contents(file).utf8_lossy())
   untagged = says.kind.platforms().filter(platform => not tagged.has(platform))
   if not untagged.is_empty() { fail Mismatch.untagged(untagged) }
+  folder
 }
 
 // A zip needn't have an entry for a folder, so this goes by the paths of what's in it.

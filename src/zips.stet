@@ -25,6 +25,8 @@ pub type Entry { raw_name: List<u8>, header: Header, offset: Size }
 
 pub fn Entry.name(self) -> Text { @raw_name.utf8_lossy() }
 
+pub fn Entry.size(self) -> Size { @header.size }
+
 // Returns the entries, once every one of them has been unpacked.
 pub fn check(file: io.File) -> List<Entry> fails Flaw | io.Error {
   (listed, list_offset) = read_list(file) catch cursor.Error(_) { fail Flaw.bad_list }

@@ -51,7 +51,7 @@ good = whole + [pack({}, zipfile.ZIP_STORED), pack({str(n): b"x" for n in range(
 bad = [copy for data in whole for copy in damaged_copies(data) if not unpacks(copy)]
 bad += [pack(files, zipfile.ZIP_BZIP2), pack(files, zipfile.ZIP_LZMA)]
 
-# One run judges them all, as source bundles.
+# One run judges them all, as source bundles. One that unpacks gets as far as having no PKG-INFO.
 dist = pathlib.Path("folder/dist")
 dist.mkdir(parents=True)
 pathlib.Path("folder/release.json").write_text(json.dumps({"project": "n", "version": "0", "platforms": []}))
@@ -60,6 +60,6 @@ for number, data in enumerate(good + bad):
 
 ran = subprocess.run([os.environ["PROGRAM"], "check", "folder"], capture_output=True, text=True, timeout=300)
 assert ran.returncode == 1, ran.stderr[-1000:]
-refused = {int(number) for number in re.findall(r"^release: n-(\d+)\.zip (?!is of another)", ran.stderr, re.M)}
+refused = {int(number) for number in re.findall(r"^release: n-(\d+)\.zip (?!has no PKG-INFO)", ran.stderr, re.M)}
 wrong = refused ^ set(range(len(good), len(good + bad)))
 assert not wrong, f"{len(wrong)} of {len(good + bad)} are judged wrongly, such as n-{min(wrong)}.zip"

@@ -30,12 +30,16 @@ def sha256(data):
     return hashlib.sha256(data).hexdigest()
 
 
+metadata = b"Metadata-Version: 2.4\nName: numlib\nVersion: 2.0.1\n"
+
+
 def write_zip(path, size):
     with zipfile.ZipFile(path, "w") as archive:
         archive.writestr("contents", os.urandom(size))
         if str(path).endswith(".whl"):
             project, version, tag = path.stem.split("-", 2)
             archive.writestr(f"{project}-{version}.dist-info/WHEEL", f"Wheel-Version: 1.0\nTag: {tag}\n")
+            archive.writestr(f"{project}-{version}.dist-info/METADATA", metadata)
         archive.comment = b"a comment follows the last record"
 
 
@@ -46,7 +50,9 @@ dist.mkdir(parents=True)
 for wheel in wheels:
     write_zip(dist / wheel, 100 << 20 if wheel == wheels[7] else 1 << 20)
 with tarfile.open(dist / source, "w:gz") as archive:
-    archive.addfile(tarfile.TarInfo("numlib-2.0.1/PKG-INFO"), io.BytesIO())
+    entry = tarfile.TarInfo("numlib-2.0.1/PKG-INFO")
+    entry.size = len(metadata)
+    archive.addfile(entry, io.BytesIO(metadata))
 write_zip("folder/docs.zip", 20 << 20)
 manifest = {"project": "numlib", "version": "2.0.1", "platforms": platforms}
 pathlib.Path("folder/release.json").write_text(json.dumps(manifest))
