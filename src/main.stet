@@ -8,7 +8,7 @@ import ./grounds
 import ./index { Index }
 import ./names
 import ./publishing
-import ./releases { Target }
+import ./releases { File, Release, Target }
 import ./sites
 import ./stops { Stop }
 import ./verdicts
@@ -76,9 +76,16 @@ Options is cli.Cli { command as "COMMAND" }
 
 type Command =
   | check(folder: cli.File)  // check the folder, without calling any server
+  | describe(folder: cli.File, Choice)  // check it, and show the metadata that goes with a file
   | status(folder: cli.File)  // say whether the release can be finished, and change nothing
   | publish(folder: cli.File)  // upload what's missing, and update the documentation
   | withdraw(project: Text, version: Text, Withdrawal)  // mark a release as withdrawn
+
+data Choice {
+  file: Text?,  // the file of dist/ to show, in place of the build that's uploaded first
+}
+
+Choice is cli.Cli { file as "--file NAME" }
 
 data Withdrawal {
   reason: Text,  // what to tell the people who have installed it
@@ -150,13 +157,17 @@ fn run(command: Command) {
     folders.read never called and Index.upload never called and Docs.store_bundle never called
   }
 
-  claim if command is :check(_) | :status(_) { added_nothing() }
+  claim if command is :check(_) | :describe(_, _) | :status(_) { added_nothing() }
+  claim if command is :check(_) | :describe(_, _) {
+    connect never called and Index.list never called and Docs.read never called
+  }
 
   match command {
     :check(folder) => {
       release = folders.read(folder.path()).release
       Console.print("{release.target} is ready, with {release.files.size} files.")
     }
+    :describe(folder, choice) => describe(choose(folders.read(folder.path()).release, choice))
     :status(path) => {
       (packages, server) = connect()
       folder = folders.read(path.path())
@@ -175,6 +186,18 @@ fn run(command: Command) {
     }
     :withdraw(project, version, options) => withdraw(parse_target(project, version), options.reason)
   }
+}
+
+fn choose(release: Release, choice: Choice) -> File {
+  name = choice.file else return publishing.first_upload(release)
+  release.files.first_where(file => file.name == name)
+    else fail Stop(:bad_setting, "the release has no file named {name} in dist/")
+}
+
+fn describe(file: File) {
+  Console.print(file.name)
+  for field in file.metadata.fields { Console.print("{field.name}: {field.value}") }
+  if file.metadata.description is some(text) { Console.print("description: {text.size} bytes") }
 }
 
 fn parse_target(project: Str, spelling: Str) -> Target {

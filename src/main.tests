@@ -6,6 +6,7 @@ import server/scenarios {
 }
 import tasks
 import ./fake_servers { Servers, Stored }
+import ./packing
 import ./samples { linux, promised, source, windows }
 
 with scenarios
@@ -178,6 +179,106 @@ test "a mistake in release.json is named" {
     write_file("new/release.json", manifest)
     expect_stop("check new", 1, reason)
     expect_stop("check nowhere", 1, "no such file")
+  })
+}
+
+// ## Metadata
+
+const python = "Requires-Python: >=3.13\n"
+
+// Rewrites release.json, with this JSON as its `metadata`.
+fn write_promise(promise: Str) {
+  manifest = json.object().put("project", "numlib").put("version", "2.1.0")
+  write_file(
+    "new/release.json",
+    manifest.put("platforms", promised).raw("metadata", promise).finish(),
+  )
+}
+
+fn write_metadata(name: Str, text: Str) {
+  write_file("new/dist/{name}", samples.saying(name, text))
+}
+
+// Each of these scenes begins with no promise, and no variable is set.
+fn offline_scene(story: fn()) {
+  scenarios.run(main, autostart: false, () => {
+    write_folder("new", "2.1.0")
+    write_promise(`{}`)
+    story()
+  })
+}
+
+const full_metadata = samples.identity
+  + "Summary: Fast sums\n"
+  + "License: Copyright the numlib authors.\n        \n        Terms: use it freely.\n"
+  + "Classifier: Topic :: Scientific/Engineering\n"
+  + "Project-URL: Source, https://numlib.example/source\n"
+  + "Classifier: Typing :: Typed\n"
+  + "Requires-Python: >=3.13\n"
+  + "Requires-Dist: blas>=1\n"
+  + "Requires-Dist: pytest; extra == \"test\"\n"
+  + "Description-Content-Type: text/markdown\n"
+  + "\n# numlib\n\nVersion: 9.9 is a long way off.{"\n".repeat(110)}"
+
+test "describe shows the first build's fields as they would be sent" {
+  offline_scene(() => {
+    write_metadata(linux, full_metadata)
+
+    // This source bundle comes before the builds in order of name.
+    remove_file("new/dist/{source}")
+    write_metadata("NumLib-2.1.tar.gz", samples.identity + python)
+    expect run_command("describe new") == CommandResult {
+      stdout: """
+        {linux}
+        metadata_version: 2.4
+        name: numlib
+        version: 2.1.0
+        summary: Fast sums
+        license: Copyright the numlib authors.
+        {"        "}
+                Terms: use it freely.
+        classifiers: Topic :: Scientific/Engineering
+        project_urls: Source, https://numlib.example/source
+        classifiers: Typing :: Typed
+        requires_python: >=3.13
+        requires_dist: blas>=1
+        requires_dist: pytest; extra == "test"
+        description_content_type: text/markdown
+        description: 151 bytes
+
+        """,
+    }
+  })
+}
+
+test "describe shows the file that's named, with its values as it spells them" {
+  offline_scene(() => {
+    remove_file("new/dist/{source}")
+    pkg_info = "metadata-version: 2.2\r\nNAME:NumLib\r\nVersion:   2.1\r\n"
+      + "requires-python: >= 3.13\r\nHome-page: https://numlib.example\r\n\r\n\n\n"
+    bundle = packing.zip([
+      ("numlib-2.1.0/numlib.egg-info/PKG-INFO", samples.identity.replace("2.1.0", "2.0.0")),
+      ("numlib-2.1.0/PKG-INFO", pkg_info),
+    ])
+    write_file("new/dist/numlib-2.1.0.zip", bundle)
+    expect run_command("describe new --file numlib-2.1.0.zip") == CommandResult {
+      stdout: "numlib-2.1.0.zip\nmetadata_version: 2.2\nname: NumLib\nversion: 2.1\n"
+        + "requires_python: >= 3.13\nhome_page: https://numlib.example\n",
+    }
+  })
+}
+
+test "describe names a file that isn't there, unless the folder isn't ready" {
+  offline_scene(() => {
+    name = each("numlib-2.1.0.zip", "docs.zip", "dist/{source}")
+    expect run_command("describe new --file {name}") == CommandResult {
+      exit_code: 2,
+      stderr: "release: the release has no file named {name} in dist/\nThis run sent nothing.\n",
+    }
+
+    remove_file("new/dist/{windows}")
+    refusal = run_command("check new")
+    expect refusal.exit_code == 1 and run_command("describe new --file {name}") == refusal
   })
 }
 

@@ -59,6 +59,10 @@ pub fn upload_all(folder: Folder, packages: Index) {
   }
 }
 
+pub fn first_upload(release: Release) -> File {
+  next_upload(release, release.files, Set()) else panic("a release has a build")
+}
+
 // Returns none if the listing has to catch up first.
 fn next_upload(release: Release, missing: [File], accepted: Set<Text>) -> File? {
   // Until the first file shows up, the listing may be stale, or another index's altogether.
