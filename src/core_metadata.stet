@@ -1,4 +1,6 @@
 // What a file says about itself, in a wheel's METADATA or a source bundle's PKG-INFO.
+import ./names { FileName }
+import ./versions
 
 pub const max_bytes = 10_000_000
 
@@ -10,6 +12,12 @@ pub data Metadata {
 
 // `name` is the upload form's name for the field, and `spelling` is the file's.
 pub data Field { name: Text, spelling: Text, value: Text }
+
+pub fn Metadata.values(self, name: Str) -> List<Text> {
+  @fields.filter(field => field.name == name).map(field => field.value)
+}
+
+// ## Reading
 
 pub fn parse(text: Str) -> Metadata {
   claim never panics
@@ -56,5 +64,77 @@ fn form_name(spelling: Str) -> Text {
     "classifier" => "classifiers"
     "project-url" => "project_urls"
     else => lower.replace("-", "_")
+  }
+}
+
+// ## Checking
+
+// The metadata is of the project and version in the file's name, and can be sent as it stands.
+pub spec fn is_valid(metadata: Metadata, says: FileName) -> Bool {
+  fields = metadata.fields
+  metadata.bad_lines.is_empty()
+    and fields.count(field => field.name == "metadata_version") == 1
+    and fields.count(field => field.name == "name") == 1
+    and fields.count(field => field.name == "version") == 1
+    and fields.count(field => field.name == "requires_python") <= 1
+    and every field in fields {
+      (if field.name == "name" { names.project(field.value) == says.project })
+        and (if field.name == "version" { versions.parse(field.value) == says.version })
+        and (if field.name == "description" { metadata.description is none })
+        and not is_reserved(field.name)
+    }
+}
+
+// The index takes the file's other hashes from the form too, and `_charset_` says how to read it.
+fn is_reserved(name: Str) -> Bool {
+  name is "protocol_version" | "filetype" | "pyversion" | "content" | "sha256_digest" | "md5_digest"
+    | "blake2_256_digest" | "_charset_"
+}
+
+pub type Fault =
+  | bad_line(Text)
+  | missing(Text)
+  | repeated(Text)
+  | other_release(Field)
+  | reserved(Field)
+  | two_descriptions
+
+// This follows the file's name in a sentence.
+pub Fault is Shown {
+  fn text(self) -> Text {
+    match self {
+      :bad_line(line) => "has a line in its metadata that isn't a field: {line.first_bytes(80)}"
+      :missing(spelling) => "has no {spelling} in its metadata"
+      :repeated(spelling) => "has {spelling} more than once in its metadata"
+      :other_release(field) => "has {field.spelling} \"{field.value}\" in its metadata, which doesn't match the file's name"
+      :reserved(field) => "has {field.spelling} in its metadata, a name that the upload form needs"
+      :two_descriptions => "has a Description field in its metadata, and a description after it"
+    }
+  }
+}
+
+pub fn Metadata.faults(self, says: FileName) -> List<Fault> {
+  claim result.is_empty() == is_valid(self, says)
+
+  var faults = @bad_lines.map(line => Fault.bad_line(line))
+  faults.append(@count_faults("Metadata-Version", "metadata_version", least: 1))
+  faults.append(@count_faults("Name", "name", least: 1))
+  faults.append(@count_faults("Version", "version", least: 1))
+  faults.append(@count_faults("Requires-Python", "requires_python", least: 0))
+  faults.append(@fields.filter_map(field => @field_fault(field, says)))
+  faults
+}
+
+fn Metadata.count_faults(self, spelling: Str, name: Str, least: Int) -> List<Fault> {
+  count = @fields.count(field => field.name == name)
+  if count < least { [:missing(spelling)] } else if count > 1 { [:repeated(spelling)] } else { [] }
+}
+
+fn Metadata.field_fault(self, field: Field, says: FileName) -> Fault? {
+  match field.name {
+    "name" if names.project(field.value) != says.project => :other_release(field)
+    "version" if versions.parse(field.value) != says.version => :other_release(field)
+    "description" if @description is not none => :two_descriptions
+    else => if is_reserved(field.name) { :reserved(field) } else { none }
   }
 }

@@ -1,3 +1,5 @@
+import ./samples { identity, source }
+
 fn pairs(text: Str) -> List<(Text, Text)> {
   parse(text).fields.map(field => (field.name, field.value))
 }
@@ -61,4 +63,51 @@ test "fields and a description are read back as they were written" (
   expect parse(text) == Metadata { fields: expected, description: none, bad_lines: [] }
   expect parse("{text}{line_end}{body}.")
     == Metadata { fields: expected, description: "{body}.", bad_lines: [] }
+}
+
+// ## Checking
+
+fn faults(text: Str) -> List<Text> {
+  parse(text).faults(samples.file(source).says).map(fault => "{fault}")
+}
+
+expect faults("version: v2.1\nNAME: NumLib\nMetadata-version: 1.0\nDescription: a\n\n").is_empty()
+
+expect faults("{identity}Description: a\n\nb")
+  == ["has a Description field in its metadata, and a description after it"]
+
+test "three fields are needed once, and Requires-Python at most once" {
+  var text = "", expected = List<Text>()
+  for line in identity.lines() + ["Requires-Python: >=3"] {
+    (name, count) = (line.cut(':').0, each(0..3))
+    text.add([line, line.lower_ascii()].first_items(count).map(one => "{one}\n").join(""))
+    if count == 2 { expected.push("has {name} more than once in its metadata") }
+    if count == 0 and name != "Requires-Python" { expected.push("has no {name} in its metadata") }
+  }
+
+  expect faults(text) == expected
+}
+
+test "another project or version is refused" {
+  (name, right, wrong) = each(
+    ("Name", "numlib", each("num-lib", "numlib2", "numlib ", "numlib\n 2", "")),
+    ("Version", "2.1.0", each("2.0.0", "2.1.0rc1", "2.1.0+cpu", "2.1.0\n .1", "")),
+  )
+  expect faults(identity.replace(right, wrong))
+    == ["has {name} \"{wrong}\" in its metadata, which doesn't match the file's name"]
+}
+
+test "a field can't take a name that the form needs" {
+  name = each(
+    "Protocol-Version",
+    "Filetype",
+    "pyversion",
+    "CONTENT",
+    "Sha256-Digest",
+    "MD5-Digest",
+    "Blake2-256-Digest",
+    "-Charset-",
+  )
+  expect faults("{identity}{name}: a\nContent-Type: b\n")
+    == ["has {name} in its metadata, a name that the upload form needs"]
 }

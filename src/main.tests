@@ -282,6 +282,38 @@ test "describe names a file that isn't there, unless the folder isn't ready" {
   })
 }
 
+// Every command that reads the folder gives these reasons, and calls no server.
+fn expect_not_ready(reasons: [Text]) {
+  since = checkpoint()
+  for command in ["check", "describe", "status", "publish"] {
+    expect run_command("{command} new") == CommandResult {
+      exit_code: 1,
+      stderr: reasons.map(reason => "release: {reason}\n").join("")
+        + "The folder isn't ready, so this run sent nothing.\n",
+    }
+  }
+
+  expect since.outgoing_calls("").is_empty()
+}
+
+test "a renamed source bundle is never sent" {
+  scene(() => {
+    remove_file("new/dist/{source}")
+    name = each(source, "numlib-2.1.0.zip")
+    write_file("new/dist/{name}", samples.contents(name.replace("2.1.0", "2.0.0")))
+    expect_not_ready([
+      "{name} has Version \"2.0.0\" in its metadata, which doesn't match the file's name",
+    ])
+  })
+}
+
+test "a wheel whose metadata would change its type is never sent" {
+  scene(() => {
+    write_metadata(windows, samples.metadata(windows) + "Filetype: sdist\n")
+    expect_not_ready(["{windows} has Filetype in its metadata, a name that the upload form needs"])
+  })
+}
+
 // ## Asking how a release stands
 
 test "status says what's left, until nothing is" {

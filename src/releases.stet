@@ -68,6 +68,7 @@ pub spec fn is_fit(target: Target, promised: [Platform], files: [File]) -> Bool 
     and every file in files {
       file.says.project == target.project
         and file.says.version == target.version
+        and core_metadata.is_valid(file.metadata, file.says)
         and (file.says.kind is :source or any platform in promised { is_build_for(file, platform) })
     }
 }
@@ -84,6 +85,7 @@ pub type Problem =
   | several_sources(List<Text>)
   | other_release(Text)
   | not_promised(Text)
+  | bad_metadata(Text, core_metadata.Fault)
 
 pub Problem is Shown {
   fn text(self) -> Text {
@@ -95,6 +97,7 @@ pub Problem is Shown {
       :several_sources(files) => "there are several source bundles: {files.join(", ")}"
       :other_release(file) => "{file} is of another project or version"
       :not_promised(file) => "{file} isn't for any promised platform"
+      :bad_metadata(file, fault) => "{file} {fault}"
     }
   }
 }
@@ -117,6 +120,7 @@ pub fn assemble(
   problems.append(promised.filter_map(platform => coverage_problem(platform, files)))
   if source_problem(files) is some(problem) { problems.push(problem) }
   problems.append(files.filter_map(file => file_problem(file, target, promised)))
+  problems.append(files.flat_map(file => metadata_problems(file)))
   if not problems.is_empty() { fail Unfit { problems } }
 
   Release { target, promised, files }
@@ -142,6 +146,10 @@ fn file_problem(file: File, target: Target, promised: [Platform]) -> Problem? {
   if not file.belongs_to(target) { return :other_release(file.name) }
   if file.is_source() or promised.any(platform => file.runs_on(platform)) { return none }
   :not_promised(file.name)
+}
+
+fn metadata_problems(file: File) -> List<Problem> {
+  file.metadata.faults(file.says).map(fault => Problem.bad_metadata(file.name, fault))
 }
 
 fn names_of(files: [File]) -> List<Text> { files.map(file => file.name) }
