@@ -138,3 +138,22 @@ fn Metadata.field_fault(self, field: Field, says: FileName) -> Fault? {
     else => if is_reserved(field.name) { :reserved(field) } else { none }
   }
 }
+
+// ## Comparing
+
+// A second one is a fault.
+pub fn Metadata.requires_python(self) -> Text? {
+  @fields.first_where(field => field.name == "requires_python")?.value
+}
+
+// Two values of Requires-Python agree if this is the same for both.
+pub fn python_parts(range: Text?) -> List<Text>? {
+  without_spaces(try range).split(',').map(part => "{part}").sorted()
+}
+
+pub fn without_spaces(text: Str) -> Text { text.words().list().join("") }
+
+// Shows a value in a message.
+pub fn quoted(value: Text?) -> Text {
+  if value is some(text) { "\"{text}\"" } else { "none" }
+}

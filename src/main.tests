@@ -314,6 +314,17 @@ test "a wheel whose metadata would change its type is never sent" {
   })
 }
 
+test "a disagreement on Requires-Python gives each value with its files" {
+  scene(() => {
+    write_promise(`{}`)
+    (line, shown) = each(("", "none"), ("Requires-Python: >=3.9", `">=3.9"`))
+    write_metadata(windows, samples.identity + line)
+    expect_not_ready([
+      "the files disagree on Requires-Python:\n  \">=3.13\" in {linux}, {source}\n  {shown} in {windows}",
+    ])
+  })
+}
+
 // ## Asking how a release stands
 
 test "status says what's left, until nothing is" {

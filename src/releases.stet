@@ -54,6 +54,10 @@ pub fn File.belongs_to(self, target: Target) -> Bool {
   @says.project == target.project and @says.version == target.version
 }
 
+fn File.python_parts(self) -> List<Text>? {
+  core_metadata.python_parts(@metadata.requires_python())
+}
+
 pub type Release {
   pub readonly target: Target,
   pub readonly promised: List<Platform>,
@@ -65,12 +69,19 @@ pub spec fn is_fit(target: Target, promised: [Platform], files: [File]) -> Bool 
   promised.size > 0
     and (every platform in promised { files.count(file => is_build_for(file, platform)) == 1 })
     and files.count(file => file.says.kind is :source) == 1
+    and agree_on_python(files)
     and every file in files {
       file.says.project == target.project
         and file.says.version == target.version
         and core_metadata.is_valid(file.metadata, file.says)
         and (file.says.kind is :source or any platform in promised { is_build_for(file, platform) })
     }
+}
+
+spec fn agree_on_python(files: [File]) -> Bool {
+  every a in files {
+    every b in files { a.python_parts() == b.python_parts() }
+  }
 }
 
 spec fn is_build_for(file: File, platform: Platform) -> Bool {
@@ -86,6 +97,7 @@ pub type Problem =
   | other_release(Text)
   | not_promised(Text)
   | bad_metadata(Text, core_metadata.Fault)
+  | several_pythons(List<(Text?, List<Text>)>)  // each value, with its files
 
 pub Problem is Shown {
   fn text(self) -> Text {
@@ -98,6 +110,10 @@ pub Problem is Shown {
       :other_release(file) => "{file} is of another project or version"
       :not_promised(file) => "{file} isn't for any promised platform"
       :bad_metadata(file, fault) => "{file} {fault}"
+      :several_pythons(groups) => "the files disagree on Requires-Python:"
+        + groups
+          .map(((range, files)) => "\n  {core_metadata.quoted(range)} in {files.join(", ")}")
+          .join("")
     }
   }
 }
@@ -121,6 +137,7 @@ pub fn assemble(
   if source_problem(files) is some(problem) { problems.push(problem) }
   problems.append(files.filter_map(file => file_problem(file, target, promised)))
   problems.append(files.flat_map(file => metadata_problems(file)))
+  if python_problem(files) is some(problem) { problems.push(problem) }
   if not problems.is_empty() { fail Unfit { problems } }
 
   Release { target, promised, files }
@@ -150,6 +167,15 @@ fn file_problem(file: File, target: Target, promised: [Platform]) -> Problem? {
 
 fn metadata_problems(file: File) -> List<Problem> {
   file.metadata.faults(file.says).map(fault => Problem.bad_metadata(file.name, fault))
+}
+
+// The index keeps only the first file's, and shows it for all of them.
+fn python_problem(files: [File]) -> Problem? {
+  first = (try files.first()).python_parts()
+  if files.all(file => file.python_parts() == first) { return none }
+
+  groups = files.group_by(file => file.metadata.requires_python())
+  :several_pythons(groups.map((range, group) => (range, names_of(group))))
 }
 
 fn names_of(files: [File]) -> List<Text> { files.map(file => file.name) }

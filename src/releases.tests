@@ -47,3 +47,27 @@ test "a second source bundle is refused" {
   expect problems(promised, [linux, windows, source, "numlib-2.1.0.zip"])
     == ["there are several source bundles: {source}, numlib-2.1.0.zip"]
 }
+
+// Each has a way to write Requires-Python. Those with the same number agree.
+const ranges: List<(Text, Int)> = [
+  ("", 0),
+  ("Requires-Python:", 1),
+  ("Requires-Python: >=3.13", 2),
+  ("requires-python:>= 3.13 ", 2),
+  ("Requires-Python: >=3.1,3", 3),
+  ("Requires-Python: >=3.13,<4", 4),
+  ("Requires-Python: < 4,\r\n\t>=3.13", 4),
+]
+
+test "a release is fit only if all of its files agree on Requires-Python" {
+  chosen = [(linux, each(ranges)), (windows, each(ranges)), (source, each(ranges))]
+  files = chosen.map(((name, range)) => samples.file_saying(name, samples.identity + range.0))
+  release = samples.assemble(promised, [linux, windows, source])
+  if Set.of(chosen.map(choice => choice.1.1)).size == 1 {
+    expect assemble(release.target, release.promised, files).files == files
+  } else {
+    expect assemble(release.target, release.promised, files) fails Unfit {
+      problems: [:several_pythons(_)],
+    }
+  }
+}

@@ -16,9 +16,11 @@ pub fn version(text: Str) -> Version { versions.parse(text) else panic("not a ve
 
 pub fn target(spelling: Str) -> Target { Target("numlib", spelling) else panic("not a version") }
 
-pub fn file(name: Str) -> File {
+pub fn file(name: Str) -> File { file_saying(name, metadata(name)) }
+
+pub fn file_saying(name: Str, text: Str) -> File {
   says = names.parse(name) else panic("not a release's file")
-  File(name, says, 1, "hash of {name}", core_metadata.parse(metadata(name)))
+  File(name, says, 1, "hash of {name}", core_metadata.parse(text))
 }
 
 // How the index lists `file(name)`.
