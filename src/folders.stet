@@ -4,29 +4,23 @@ import io
 import json { Json }
 import sha256 { Sha256 }
 import ./archives
-import ./core_metadata
+import ./core_metadata { Metadata }
 import ./names { FileName }
+import ./promises { Promise }
 import ./releases { File, Release, Target }
 import ./stops { Stop }
 import ./tars
 import ./wheels
 import ./zips
 
-pub data Folder { path: Path, release: Release, metadata: Metadata, docs: Archive }
+pub data Folder { path: Path, release: Release, metadata: Promise, docs: Archive }
 pub data Archive { size: Size, sha256: Text }
-
-// What the index shows of a release, and what installers go by when they choose one.
-pub data Metadata is Json {
-  summary: Text? = none,
-  requires_python: Text? = none,
-  requires_dist: List<Text> = [],
-}
 
 data Manifest is Json {
   project: Text,
   version: Text,
   platforms: List<Text>,
-  metadata: Metadata = Metadata {},
+  metadata: Promise = Promise {},
 }
 
 // No file was refused. Each one that the folder has was unpacked, and has the metadata found there.
@@ -93,6 +87,7 @@ fn read_parts(path: Path) -> Folder {
     none
   }
 
+  reasons.append(files.flat_map(file => manifest.metadata.breaches(file)))
   docs = noting(edit reasons, () => read_docs("{path}/docs.zip"))
   if reasons.is_empty() and release is some(fit) and docs is some(bundle) {
     return Folder { path, release: fit, metadata: manifest.metadata, docs: bundle }
@@ -147,7 +142,7 @@ fn unpack_docs(file: io.File) {
   _ = zips.check(file)
 }
 
-fn unpack(file: io.File, name: Str, says: FileName) -> core_metadata.Metadata {
+fn unpack(file: io.File, name: Str, says: FileName) -> Metadata {
   claim if succeeds {
     if name.ends_with(".tar.gz") {
       archives.read_source_tar returned result

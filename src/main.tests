@@ -7,6 +7,7 @@ import server/scenarios {
 import tasks
 import ./fake_servers { Servers, Stored }
 import ./packing
+import ./promises { Promise }
 import ./samples { linux, promised, source, windows }
 
 with scenarios
@@ -15,7 +16,7 @@ with Peers = Servers {}
 // Writes the folder for one version of numlib.
 fn write_folder(folder: Str, version: Str, edition: Str = "first") {
   manifest = json.object().put("project", "NumLib").put("version", version)
-  metadata = folders.Metadata { requires_python: ">=3.13", requires_dist: ["blas", "lapack"] }
+  metadata = Promise { requires_python: ">=3.13", requires_dist: ["blas", "lapack"] }
   write_file(
     "{folder}/release.json",
     manifest.put("platforms", promised).put("metadata", metadata).finish(),
@@ -325,6 +326,60 @@ test "a disagreement on Requires-Python gives each value with its files" {
   })
 }
 
+test "files may differ in their other fields, and in how they spell what's promised" {
+  offline_scene(() => {
+    write_promise(
+      `{"summary": "Fast sums", "requires_python": "<4,>=3.13", "requires_dist": ["lapack", "blas >=1"]}`
+    )
+    start = samples.identity + "Summary: Fast sums\n"
+    write_metadata(source, start + "Requires-Python: >=3.13, <4\n")
+    write_metadata(
+      linux,
+      start
+        + "License: MIT\nRequires-Python: >=3.13,<4\n"
+        + "Requires-Dist: blas>=1\nRequires-Dist: lapack\n",
+    )
+    write_metadata(
+      windows,
+      start
+        + "License: MIT and others\nRequires-Python: <4, >=3.13\n"
+        + "Requires-Dist: lapack\nRequires-Dist: blas >= 1\n",
+    )
+    expect run_command("check new")
+      == CommandResult { stdout: "numlib 2.1.0 is ready, with 3 files.\n" }
+  })
+}
+
+test "a wheel that requires more than was promised is never sent" {
+  scene(() => {
+    write_promise(`{"requires_dist": ["blas"]}`)
+    write_metadata(linux, samples.identity + python + "Requires-Dist: blas\n")
+    write_metadata(windows, samples.identity + python + "Requires-Dist: blas\nRequires-Dist: mkl\n")
+    expect_not_ready([
+      windows + ` has Requires-Dist "blas", "mkl", but release.json promises "blas"`,
+    ])
+  })
+}
+
+test "every file and field at fault is named at once" {
+  scene(() => {
+    write_promise(`{"summary": "Sums"}`)
+    write_metadata(linux, "Name: other\nHome_page: a\nVersion: 2.1\nContent: b\nSummary: Sums\n")
+    write_file("new/dist/{windows}", damaged(windows))
+    write_metadata(source, samples.identity + python + "Version: 2.1\n")
+    expect_not_ready([
+      "{windows} is damaged: text doesn't unpack to its recorded size and checksum",
+      "{linux} has a line in its metadata that isn't a field: Home_page: a",
+      "{linux} has no Metadata-Version in its metadata",
+      "{linux} has Name \"other\" in its metadata, which doesn't match the file's name",
+      "{linux} has Content in its metadata, a name that the upload form needs",
+      "{source} has Version more than once in its metadata",
+      "the files disagree on Requires-Python:\n  none in {linux}\n  \">=3.13\" in {source}",
+      "{source} has no Summary, but release.json promises \"Sums\"",
+    ])
+  })
+}
+
 // ## Asking how a release stands
 
 test "status says what's left, until nothing is" {
@@ -514,10 +569,11 @@ test "a wheel's form names its interpreter, and has the folder's metadata" {
   scene(() => {
     manifest =
       json.object().put("project", "numlib").put("version", "2.1").put("platforms", promised)
-    write_file(
-      "new/release.json",
-      manifest.put("metadata", folders.Metadata { summary: "Sums" }).finish(),
-    )
+    write_file("new/release.json", manifest.put("metadata", Promise { summary: "Sums" }).finish())
+    for name in [linux, windows, source] {
+      write_metadata(name, samples.identity + "Summary: Sums")
+    }
+
     Peers.deleted = [linux]  // The run ends at the first wheel.
     expect run_command("publish new").exit_code == 4
     expect Peers.last_form.filter(field => field.0 != "sha256_digest")[3..] == [
