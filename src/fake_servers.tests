@@ -21,7 +21,7 @@ pub shared data Servers {
   unyankable: List<Text> = [],  // a withdrawal skips these files, and doesn't say so
   listing_delay: Duration = 0s,
   blanks: List<Bool> = [],  // for each of the next listings, whether it's a 404 from a bad cache
-  last_form: List<(Text, Text)> = [],
+  forms: Map<Text, List<(Text, Text)>> = Map(),  // the fields that were last sent with each file
   bundles: Set<Text> = Set(),
   site: Text? = none,
   revision: Int = 0,
@@ -106,8 +106,9 @@ fn Servers.upload(edit self, request: PeerRequest) -> FakeResponse {
   }
 
   (name, sha256) = (form.files[0].header.client_file_name, hash(form.files[0].content))
-  @last_form = form.fields.all
-  expect @last_form.has(("sha256_digest", sha256))
+  @forms[name] = form.fields.all
+  expect form.files.size == 1 and form.files[0].header.field_name == "content"
+  expect form.fields.get_all("sha256_digest") == [sha256[..]]
 
   if @deleted.has(name) { return refusal("This filename has already been used") }
   if @names().has(name) { return refusal("File already exists") }

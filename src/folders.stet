@@ -13,7 +13,7 @@ import ./tars
 import ./wheels
 import ./zips
 
-pub data Folder { path: Path, release: Release, metadata: Promise, docs: Archive }
+pub data Folder { path: Path, release: Release, docs: Archive }
 pub data Archive { size: Size, sha256: Text }
 
 data Manifest is Json {
@@ -90,7 +90,7 @@ fn read_parts(path: Path) -> Folder {
   reasons.append(files.flat_map(file => manifest.metadata.breaches(file)))
   docs = noting(edit reasons, () => read_docs("{path}/docs.zip"))
   if reasons.is_empty() and release is some(fit) and docs is some(bundle) {
-    return Folder { path, release: fit, metadata: manifest.metadata, docs: bundle }
+    return Folder { path, release: fit, docs: bundle }
   }
 
   fail BadFiles { reasons }

@@ -98,7 +98,7 @@ pub fn Index.upload(self, folder: Folder, file: File) -> Answer {
 
 fn Index.send_form(self, folder: Folder, file: File) -> web.SendResult {
   var contents = folder.open(file)
-  fields = form_fields(folder, file)
+  fields = form_fields(file)
   parts = fields.map(((name, value)) => multipart.Part.field(name, value))
   form = multipart.encode_streamed(parts, "content", file.name, "", file.size)
   post = web.Request { method: "POST", headers: [("content-type", form.content_type)] }
@@ -107,27 +107,23 @@ fn Index.send_form(self, folder: Folder, file: File) -> web.SendResult {
   })
 }
 
-fn form_fields(folder: Folder, file: File) -> List<(Text, Text)> {
-  (target, metadata) = (folder.release.target, folder.metadata)
+fn form_fields(file: File) -> List<(Text, Text)> {
+  (filetype, pyversion): (Text, Text) = match file.says.kind {
+    :source => ("sdist", "source")
+    :build(platforms) =>
+      ("bdist_wheel", Set.of(platforms.map(platform => platform.python)).keys().join("."))
+  }
+
+  // core_metadata.is_reserved keeps a file's own fields from taking these names.
   var fields: List<(Text, Text)> = [
     (":action", "file_upload"),
     ("protocol_version", "1"),
-    ("metadata_version", "2.1"),
-    ("name", target.project),
-    ("version", target.spelling),
     ("sha256_digest", file.sha256),
+    ("filetype", filetype),
+    ("pyversion", pyversion),
   ]
-  match file.says.kind {
-    :source => fields.append([("filetype", "sdist"), ("pyversion", "source")])
-    :build(platforms) => {
-      pythons = Set.of(platforms.map(platform => platform.python)).keys()
-      fields.append([("filetype", "bdist_wheel"), ("pyversion", pythons.join("."))])
-    }
-  }
-
-  if metadata.summary is some(summary) { fields.push(("summary", summary)) }
-  if metadata.requires_python is some(range) { fields.push(("requires_python", range)) }
-  for requirement in metadata.requires_dist { fields.push(("requires_dist", requirement)) }
+  fields.append(file.metadata.fields.map(field => (field.name, field.value)))
+  if file.metadata.description is some(text) { fields.push(("description", text)) }
   fields
 }
 

@@ -542,18 +542,23 @@ test "a missing setting is named" {
 
 // ## Uploading
 
+// The fake index checks the hash.
+fn form_of(name: Str) -> List<(Text, Text)> {
+  (Peers.forms.get(name) else panic("not sent")).filter(field => field.0 != "sha256_digest")
+}
+
 test "the builds go up and then the source bundle, and a second run sends nothing" {
   scene(() => {
     expect run_command("publish new").exit_code == 0
     expect Peers.names() == [linux, windows, source]
-    expect Peers.last_form.filter(field => field.0 != "sha256_digest") == [
+    expect form_of(source) == [
       (":action", "file_upload"),
       ("protocol_version", "1"),
-      ("metadata_version", "2.1"),
-      ("name", "numlib"),
-      ("version", "2.1.0"),
       ("filetype", "sdist"),
       ("pyversion", "source"),
+      ("metadata_version", "2.4"),
+      ("name", "numlib"),
+      ("version", "2.1.0"),
       ("requires_python", ">=3.13"),
       ("requires_dist", "blas"),
       ("requires_dist", "lapack"),
@@ -565,24 +570,66 @@ test "the builds go up and then the source bundle, and a second run sends nothin
   })
 }
 
-test "a wheel's form names its interpreter, and has the folder's metadata" {
+test "a wheel's form names its interpreter, and each file's has its own metadata" {
   scene(() => {
-    manifest =
-      json.object().put("project", "numlib").put("version", "2.1").put("platforms", promised)
-    write_file("new/release.json", manifest.put("metadata", Promise { summary: "Sums" }).finish())
-    for name in [linux, windows, source] {
-      write_metadata(name, samples.identity + "Summary: Sums")
-    }
-
-    Peers.deleted = [linux]  // The run ends at the first wheel.
+    write_promise(`{"requires_python": ">= 3.13"}`)
+    write_metadata(linux, full_metadata)
+    write_metadata(
+      windows,
+      "NAME:NumLib\r\nVersion: 2.1\r\nMetadata-Version: 1.2\r\n{python}Description: é\r\n\tb\r\n",
+    )
+    Peers.deleted = [source]  // The run ends after the wheels.
     expect run_command("publish new").exit_code == 4
-    expect Peers.last_form.filter(field => field.0 != "sha256_digest")[3..] == [
-      ("name", "numlib"),
-      ("version", "2.1"),
+    expect form_of(linux)[2..] == [
       ("filetype", "bdist_wheel"),
       ("pyversion", "cp313"),
-      ("summary", "Sums"),
+      ("metadata_version", "2.4"),
+      ("name", "numlib"),
+      ("version", "2.1.0"),
+      ("summary", "Fast sums"),
+      ("license", "Copyright the numlib authors.\n        \n        Terms: use it freely."),
+      ("classifiers", "Topic :: Scientific/Engineering"),
+      ("project_urls", "Source, https://numlib.example/source"),
+      ("classifiers", "Typing :: Typed"),
+      ("requires_python", ">=3.13"),
+      ("requires_dist", "blas>=1"),
+      ("requires_dist", `pytest; extra == "test"`),
+      ("description_content_type", "text/markdown"),
+      ("description", "# numlib\n\nVersion: 9.9 is a long way off.{"\n".repeat(110)}"),
     ]
+    expect form_of(windows)[4..] == [
+      ("name", "NumLib"),
+      ("version", "2.1"),
+      ("metadata_version", "1.2"),
+      ("requires_python", ">=3.13"),
+      ("description", "é\r\n\tb"),
+    ]
+  })
+}
+
+// Written as it stands into a form, this would end its field and begin another.
+const forged_part = "\r\n--\r\nContent-Disposition: form-data; name=\"filetype\"\r\n\r\nsdist\r\n"
+
+test "whatever metadata holds, it's sent as describe shows it, and changes nothing else" (
+  values: List<Text>,
+  body: Text,
+) {
+  set_time_limit(120s)
+  scene(() => {
+    folded = (values + [forged_part]).map(value => "={value.replace("\n", "\n ")}=")
+    lines = folded.map(value => "Keywords: {value}\n").join("")
+    description = body + forged_part
+    write_metadata(linux, "{samples.metadata(linux)}{lines}\n{description}")
+    Peers.deleted = [linux]  // The run ends at the first wheel.
+    expect run_command("publish new").exit_code == 4
+
+    form = form_of(linux)
+    expect form[2..4] == [("filetype", "bdist_wheel"), ("pyversion", "cp313")]
+    keywords: List<(Text, Text)> = folded.map(value => ("keywords", value))
+    expect form[10..] == keywords + [("description", description)]
+    shown = form[4..form.size - 1].map(((name, value)) => "{name}: {value}\n").join("")
+    expect run_command("describe new").stdout
+      == "{linux}\n{shown}description: {description.size} bytes\n"
   })
 }
 
