@@ -30,7 +30,16 @@ def sha256(data):
     return hashlib.sha256(data).hexdigest()
 
 
-metadata = b"Metadata-Version: 2.4\nName: numlib\nVersion: 2.0.1\n"
+# Each file has a summary of its own. The large wheel's metadata and the source bundle's take 10 MB.
+def metadata(name):
+    is_large = name in (wheels[7], source)
+    fields = [("Metadata-Version", "2.4"), ("Name", "NumLib"), ("Version", "2.0.1"), ("Summary", name),
+              ("License", "Free\n  for all,\r\n\tné"), ("Requires-Python", ">=3.11")]
+    fields += [("Keywords", f"word {number}") for number in range(100_000 if is_large else 3)]
+    head = "".join(f"{field}: {value}\n" for field, value in fields) + "\n"
+    description = "# numlib\r\n\n--\r".ljust(10_000_000 - len(head.encode()) if is_large else 0)
+    sent = [(field.lower().replace("-", "_"), value) for field, value in fields]
+    return (head + description).encode(), sent + [("description", description)]
 
 
 def write_zip(path, size):
@@ -39,7 +48,7 @@ def write_zip(path, size):
         if str(path).endswith(".whl"):
             project, version, tag = path.stem.split("-", 2)
             archive.writestr(f"{project}-{version}.dist-info/WHEEL", f"Wheel-Version: 1.0\nTag: {tag}\n")
-            archive.writestr(f"{project}-{version}.dist-info/METADATA", metadata)
+            archive.writestr(f"{project}-{version}.dist-info/METADATA", metadata(path.name)[0])
         archive.comment = b"a comment follows the last record"
 
 
@@ -51,8 +60,8 @@ for wheel in wheels:
     write_zip(dist / wheel, 100 << 20 if wheel == wheels[7] else 1 << 20)
 with tarfile.open(dist / source, "w:gz") as archive:
     entry = tarfile.TarInfo("numlib-2.0.1/PKG-INFO")
-    entry.size = len(metadata)
-    archive.addfile(entry, io.BytesIO(metadata))
+    entry.size = 10_000_000
+    archive.addfile(entry, io.BytesIO(metadata(source)[0]))
 write_zip("folder/docs.zip", 20 << 20)
 manifest = {"project": "numlib", "version": "2.0.1", "platforms": platforms}
 pathlib.Path("folder/release.json").write_text(json.dumps(manifest))
@@ -67,11 +76,11 @@ refused = {wheels[30]}
 
 
 def parse_form(content_type, body):
-    fields = {}
+    fields = []
     for part in body.split(b"--" + content_type.split("boundary=")[1].encode())[1:-1]:
         head, value = part.split(b"\r\n\r\n", 1)
         quoted = head.decode().split('"')
-        fields[quoted[1]] = (quoted[3], value[:-2]) if len(quoted) > 3 else value[:-2].decode()
+        fields.append((quoted[1], (quoted[3], value[:-2]) if len(quoted) > 3 else value[:-2].decode()))
     return fields
 
 
@@ -93,8 +102,10 @@ class Servers(http.server.BaseHTTPRequestHandler):
                 listing[name]["yanked"] = form["reason"]
             return self.reply(200)
 
-        form = parse_form(self.headers["Content-Type"], body)
+        fields = parse_form(self.headers["Content-Type"], body)
+        form = dict(fields)
         name, content = form["content"]
+        assert fields[5:-1] == metadata(name)[1]
         assert form["sha256_digest"] == sha256(content) and content == (dist / name).read_bytes()
         if name in refused:
             return self.reply(400, b"Project size too large.")
@@ -142,6 +153,9 @@ def run(exit_code, *arguments):
 
 
 assert run(0, "check", "folder") == "numlib 2.0.1 is ready, with 61 files.\n"
+assert run(0, "describe", "folder").startswith(f"{min(wheels)}\nmetadata_version: 2.4\n")
+description = metadata(source)[1][-1][1]
+assert run(0, "describe", "folder", "--file", source).endswith(f"word 99999\ndescription: {len(description)} bytes\n")
 assert "Project size too large." in run(3, "publish", "folder")
 assert source in run(3, "status", "folder") and not bundles
 
