@@ -136,7 +136,7 @@ pub fn assemble(
   problems.append(promised.filter_map(platform => coverage_problem(platform, files)))
   if source_problem(files) is some(problem) { problems.push(problem) }
   problems.append(files.filter_map(file => file_problem(file, target, promised)))
-  problems.append(files.flat_map(file => metadata_problems(file)))
+  problems.append(metadata_problems(files))
   if python_problem(files) is some(problem) { problems.push(problem) }
   if not problems.is_empty() { fail Unfit { problems } }
 
@@ -165,12 +165,19 @@ fn file_problem(file: File, target: Target, promised: [Platform]) -> Problem? {
   :not_promised(file.name)
 }
 
-fn metadata_problems(file: File) -> List<Problem> {
-  file.metadata.faults(file.says).map(fault => Problem.bad_metadata(file.name, fault))
+fn metadata_problems(files: [File]) -> List<Problem> {
+  claim result.is_empty()
+    == every file in files { core_metadata.is_valid(file.metadata, file.says) }
+
+  files.flat_map(file => {
+    file.metadata.faults(file.says).map(fault => Problem.bad_metadata(file.name, fault))
+  })
 }
 
 // The index keeps only the first file's, and shows it for all of them.
 fn python_problem(files: [File]) -> Problem? {
+  claim (result is none) == agree_on_python(files)
+
   first = (try files.first()).python_parts()
   if files.all(file => file.python_parts() == first) { return none }
 
