@@ -5,6 +5,7 @@ import json { Json }
 import multipart
 import settings
 import web
+import ./core_metadata
 import ./folders { Folder }
 import ./names
 import ./releases { File, Target }
@@ -96,7 +97,39 @@ pub fn Index.upload(self, folder: Folder, file: File) -> Answer {
   }
 }
 
+// After the form's own five fields come all of the file's, and then its description.
+spec fn carries_metadata(parts: [multipart.Part], file: File) -> Bool {
+  fields = file.metadata.fields
+  end = 5 + fields.size
+  (match file.metadata.description {
+    some(text) => parts.size == end + 1 and is_field(parts[end], "description", text)
+    none => parts.size == end
+  }) and every at in 0..fields.size { is_field(parts[5 + at], fields[at].name, fields[at].value) }
+}
+
+spec fn is_field(part: multipart.Part, name: Str, value: Str) -> Bool {
+  part is :field(its_name, its_value) and its_name == name and its_value == value
+}
+
+// No part offers other contents, another hash or another type.
+spec fn is_true_to(parts: [multipart.Part], file: File) -> Bool {
+  filetype = if file.says.kind is :source { "sdist" } else { "bdist_wheel" }
+  every part in parts {
+    part is :field(name, value)
+      and name is not ("content" | "md5_digest" | "blake2_256_digest")
+      and (if name == "sha256_digest" { value == file.sha256 })
+      and (if name == "filetype" { value == filetype })
+  }
+}
+
 fn Index.send_form(self, folder: Folder, file: File) -> web.SendResult {
+  claim before multipart.encode_streamed(parts, _, _, _, _) { carries_metadata(parts, file) }
+  claim before multipart.encode_streamed(parts, _, file_name, _, size) {
+    file_name == file.name
+      and size == file.size
+      and if core_metadata.is_valid(file.metadata, file.says) { is_true_to(parts, file) }
+  }
+
   var contents = folder.open(file)
   fields = form_fields(file)
   parts = fields.map(((name, value)) => multipart.Part.field(name, value))

@@ -1,6 +1,7 @@
 // Publishes a library's builds to an index that never allows replacement. README.md has the rest.
 import cli
 import io
+import ./core_metadata
 import ./docs { Docs }
 import ./documenting
 import ./folders
@@ -21,6 +22,9 @@ claim before Index.upload(_, folder, file) {
     and project == folder.release.target.project
     and verdicts.may_upload(file, folder.release, listing)
 }
+
+// The claims on Index.send_form say what the form of such a file holds.
+claim before Index.upload(_, _, file) { core_metadata.is_valid(file.metadata, file.says) }
 
 // Nothing is sent from a folder until all of its archives have passed.
 claim before Index.upload(_, folder, _) { folders.is_checked(folder) }
