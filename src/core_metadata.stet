@@ -106,7 +106,8 @@ pub Fault is Shown {
       :bad_line(line) => "has a line in its metadata that isn't a field: {line.first_bytes(80)}"
       :missing(spelling) => "has no {spelling} in its metadata"
       :repeated(spelling) => "has {spelling} more than once in its metadata"
-      :other_release(field) => "has {field.spelling} \"{field.value}\" in its metadata, which doesn't match the file's name"
+      :other_release(field) => "has {field.spelling} {quoted(field.value)} in its metadata,"
+        + " which doesn't match the file's name"
       :reserved(field) => "has {field.spelling} in its metadata, a name that the upload form needs"
       :two_descriptions => "has a Description field in its metadata, and a description after it"
     }
@@ -143,11 +144,18 @@ fn Metadata.field_fault(self, field: Field, says: FileName) -> Fault? {
 
 // A second one is a fault.
 pub fn Metadata.requires_python(self) -> Text? {
+  claim match result {
+    some(range) => any field in @fields { field.name == "requires_python" and field.value == range }
+    none => every field in @fields { field.name != "requires_python" }
+  }
+
   @fields.first_where(field => field.name == "requires_python")?.value
 }
 
 // Two values of Requires-Python agree if this is the same for both.
 pub fn python_parts(range: Text?) -> List<Text>? {
+  claim (result is none) == (range is none)
+
   without_spaces(try range).split(',').map(part => "{part}").sorted()
 }
 
