@@ -12,10 +12,13 @@ same files can run it again. Build it with `stet release -o out/release`, and sh
       dist/          the wheels, and one source bundle
 
 Every archive has to unpack, and each wheel has to say inside that it's for the project, version and
-platforms in its name. **A renamed source bundle isn't noticed.**
+platforms in its name. Each file goes to the index with its own metadata, which is a wheel's
+METADATA or a source bundle's PKG-INFO. That has to be of this project and version, and all the
+files have to agree on Requires-Python. NOTES.md has the exact rules.
 
-release.json names each promised platform as a wheel's name does. `metadata` is optional. It's sent
-to the index as it stands, so it should agree with what's inside the wheels.
+release.json names each promised platform as a wheel's name does. `metadata` is optional, and is a
+promise that isn't sent: every file has to have that `summary` and `requires_python`, and every
+wheel those `requires_dist`, if any are listed.
 
 ```json
 {
@@ -29,11 +32,13 @@ to the index as it stands, so it should agree with what's inside the wheels.
 ## Commands
 
     release check numlib-2.1.0      # checks the folder, and calls no server
+    release describe numlib-2.1.0   # checks it, and shows the first build's metadata
+    release describe numlib-2.1.0 --file numlib-2.1.0.tar.gz
     release status numlib-2.1.0     # says whether it can be finished, and changes nothing
     release publish numlib-2.1.0    # uploads what's missing, then updates the documentation
     release withdraw numlib 2.1.0 --reason "wrong sums on ARM"
 
-All but `check` need these variables.
+All but `check` and `describe` need these variables.
 
 | Variable | What it is |
 |-|-|
@@ -76,11 +81,20 @@ Uploads
   is always what was read from its name.
 - Nothing is uploaded, and docs.zip isn't stored, unless every archive in the folder was put through
   its check and passed. The checks themselves are only tested.
+- Nothing is uploaded unless every file's metadata has one Metadata-Version, one Name and one
+  Version, which are this release's, and at most one Requires-Python, on which all the files agree.
+  Which spellings count as equal is only tested.
+- A file's metadata is what was read when that file was unpacked. The form that's built for it has
+  five fields of its own, and then exactly the file's fields, in order, and its description. Finding
+  and reading the metadata, and encoding the form, are only tested.
+- Whatever the metadata says, that form has the file's own name and size, and no field that gives
+  another hash, another file type or other contents.
 - No file is uploaded if the index has any of that version withdrawn, or not the same as yours by
   name and hash. The source bundle goes only once the index has every build with your hash.
 - The site is asked first. If it has shown the release as withdrawn, nothing is uploaded, and you're
   never told that it can be finished, must be withdrawn, or is whole from other files.
-- `check` and `status` send no change. Only `withdraw` marks a release, and it uploads nothing.
+- `check` and `describe` call no server, and `status` sends no change. Only `withdraw` marks a
+  release, and it uploads nothing.
 
 The documentation
 - No save clears a withdrawn mark, removes an entry or its documentation, or changes a field that
@@ -115,12 +129,13 @@ What you're told
 
 Names and versions
 - Releases that aren't previews are ordered as PEP 440 says, by the numbers that were read.
-- No file's name or version makes its reader panic or hang.
+- No file's name or version, and no text of a metadata file, makes its reader panic or hang.
 
 ## Where the proofs stop
 
 - A file on the index is judged by its name and hash, so a release that's whole there may not work.
-- Inside a wheel, only the .dist-info folder's name and the `Tag:` lines are compared with its name.
+- Only a file's Name and Version, and a wheel's .dist-info folder and `Tag:` lines, are compared with
+  its name. Whether the index will take the values of its other fields isn't checked.
 - The proofs say what may happen, and not that it does. A command that always gave up would meet
   most.
 - docs.zip counts as stored once the server has accepted it. It isn't read back.
@@ -134,6 +149,9 @@ Names and versions
 - That a zip passes only if every entry unpacks, on generated zips, and against Python's zipfile with
   each byte of a small one damaged.
 - That a wheel passes only if its .dist-info folder and `Tag:` lines match its name.
+- That the right METADATA or PKG-INFO is found, and its fields are read and named correctly, on
+  generated tars and fields, and against Python's tarfile on damaged tars.
+- That `describe` shows what's sent, and that the files are held to release.json's promise.
 - Reading the command line, folders and the servers' answers, hashing, writing the requests, the
   messages and the numbers of the exit codes.
 - That a release does get finished or withdrawn, and that the link does move to the newest release,
@@ -143,7 +161,8 @@ Names and versions
 - Kills, lost and late calls, saves that are taken and not stored, a listing that lags, and
   several volunteers at once.
 - All of it against fake servers, and never a real index. The largest run has 60 wheels, one of them
-  100 MB, and 300 earlier releases.
+  100 MB, two files with 10 MB of metadata, and 300 earlier releases. Every file's metadata is held
+  in memory, which takes its own size and about 100 bytes more for each field.
 
 ## What's checked as it runs
 
