@@ -1,9 +1,10 @@
 # Notes
 
 ## Open questions
-- **What if a file has both a Description field and text after the empty line?** Both would go as
-  `description`, and the index would keep one for good. So that file is refused. The field alone is
-  sent, and shown by `describe`, as any other is.
+- **What if the index has only part of the release that `docs` is run for?** The ticket refuses only
+  a version with no file, but rule 5 asks for all of it. So `docs` needs a source bundle, and a build
+  for every platform in release.json. Otherwise it names what's lacking, changes nothing and exits
+  with 1. That also stops a release that was never meant to have a source bundle.
 
 ## Rules that must always hold
 1. Nothing is uploaded until every promised platform has exactly one matching build.
@@ -24,6 +25,8 @@
 13. Nothing is uploaded unless every file's metadata is of this project and version, and all agree
     on Requires-Python.
 14. No metadata can change which file is uploaded, its hash or its type.
+15. `docs` never changes anything on the index, and never tells me that a release must be withdrawn.
+16. `docs` succeeds only once the site has been read, and shows this docs.zip for that version.
 
 ## Other rules
 - The index is a Python one, with wheels, PyPI's upload form and the JSON listing of PEP 691. The
@@ -53,6 +56,8 @@
 - A line that begins with a space or a tab continues the value, which keeps the indent, and the line
   end as it's written. Any other line is refused. All that follows the empty line is the
   description, unless it's blank.
+- A file with both a Description field and a description is refused. The field alone is sent, and
+  shown by `describe`, as any other is.
 - Each file has Metadata-Version, Name and Version once, and Requires-Python at most once. Name and
   Version are the release's, in any equal spelling, with no spaces after them.
 - All files agree on Requires-Python, apart from spaces and the order of its comma-separated parts.
@@ -100,9 +105,15 @@
 - versions.json is read again after each save, and has to show the change, with the stable link in
   its place. If it never does, `publish` exits with 3, and `withdraw` still marks the index and exits
   with 7. docs.zip isn't read back.
-- Documentation can be replaced: publish again with another docs.zip.
-- After a late platform is added, finishing or correcting the documentation takes a folder that has
-  every file on the index, and promises that platform too. One without it gets exit code 8.
+- Documentation can be replaced: run `docs`, or publish again, with another docs.zip.
+- After a late platform is added, `publish` takes a folder that has every file on the index, and
+  promises that platform too. One without it gets exit code 8. `docs` takes either release.json.
+- `docs` needs the index to have the release whole, and doesn't look at the files' hashes. It doesn't
+  wait for a release to be listed. One that stops being listed while it runs gives exit code 3.
+- If the index lists no file of the version, `docs` exits with 1 even if the site has it marked.
+  Otherwise a withdrawn mark comes first. With exit code 7, it leaves `withdraw` to whoever began.
+- `docs` refuses a release.json that promises no platform, or whose `metadata` is malformed. It counts
+  a DOCS_URL as wrong if it's plain http to another machine, since the token can't be sent there.
 - A good release has its source bundle on the index, and is neither a preview nor withdrawn. Each
   update moves the stable link to the newest good release with documentation in the newest series
   that has a good release. While there's none, it goes to the newest such release of its own series.
