@@ -1,7 +1,7 @@
 // What the servers must have said before a command may report each result. Only claims use this.
 import ./docs { Docs }
 import ./folders { Folder }
-import ./index { Index }
+import ./index { Index, Uploader }
 import ./releases { Release, Target }
 import ./sites { Change }
 import ./stops { Outcome }
@@ -64,7 +64,7 @@ spec fn fits_listing(outcome: Outcome, release: Release, listing: [Listed]) -> B
   match outcome {
     :can_finish => verdicts.is_sound(release, listing)
     :must_withdraw => not is_yanked
-      and if is_spoiled { not is_whole } else { Index.upload returned :name_spent }
+      and if is_spoiled { not is_whole } else { Uploader.upload returned :name_spent }
     :other_files => not is_yanked and is_spoiled and is_whole
     :withdrawn => is_withdrawn(release.target)
     :undecided => not is_yanked and not is_spoiled

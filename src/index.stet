@@ -12,17 +12,28 @@ import ./releases { File, Target }
 import ./stops { Stop }
 import ./verdicts { Listed }
 
-pub type Index { pages: web.Client, uploads: web.Client }
+// Anyone may read the index. Only an Uploader, which has the token, can change it.
+pub type Index { pages: web.Client }
+pub type Uploader { uploads: web.Client }
 
-pub fn from_env() -> Index {
+pub fn from_env() -> (Index, Uploader) {
   url = settings.url("INDEX_URL") else fail error.other("INDEX_URL isn't set")
   upload_url = settings.url("UPLOAD_URL") else fail error.other("UPLOAD_URL isn't set")
   auth = web.basic_from_env("__token__", "UPLOAD_TOKEN", upload_url)
-  retry = web.Retry { statuses: [429, 500, 502, 503, 504], first_delay: 1s }
-  Index {
-    pages: web.Client { site: web.site(url), timeout: 60s, retry },
-    uploads: web.Client { site: web.site(upload_url), auth, timeout: 60s, retry },
-  }
+  (
+    Index(url),
+    Uploader {
+      uploads: web.Client { site: web.site(upload_url), auth, timeout: 60s, retry: retry() },
+    },
+  )
+}
+
+fn Index.new(url: Url) -> Index {
+  Index { pages: web.Client { site: web.site(url), timeout: 60s, retry: retry() } }
+}
+
+fn retry() -> web.Retry {
+  web.Retry { statuses: [429, 500, 502, 503, 504], first_delay: 1s }
 }
 
 // ## The listing (PEP 691)
@@ -78,7 +89,7 @@ pub type Answer =
   | failed(Text, retry_after: Duration)  // the file may have arrived, or may yet
 
 // Sends the file once. Only the listing can say whether to send it again.
-pub fn Index.upload(self, folder: Folder, file: File) -> Answer {
+pub fn Uploader.upload(self, folder: Folder, file: File) -> Answer {
   sent = @send_form(folder, file) catch e { return :refused("{e}") }
   if sent is :not_sent(cause) and cause.is_lasting() { return :refused(sent.describe()) }
   :response(response) = sent else return :failed(sent.describe(), 0s)
@@ -122,7 +133,7 @@ spec fn is_true_to(parts: [multipart.Part], file: File) -> Bool {
   }
 }
 
-fn Index.send_form(self, folder: Folder, file: File) -> web.SendResult {
+fn Uploader.send_form(self, folder: Folder, file: File) -> web.SendResult {
   claim before multipart.encode_streamed(parts, _, _, _, _) { carries_metadata(parts, file) }
   claim before multipart.encode_streamed(parts, _, file_name, _, size) {
     file_name == file.name
@@ -170,7 +181,7 @@ fn describe(response: web.Response) -> Text {
 pub const withdraw_by_hand = "if it has no call for that, mark the release on its web site first"
 
 // Only the listing can say whether this worked.
-pub fn Index.withdraw(self, target: Target, reason: Str) fails Stop {
+pub fn Uploader.withdraw(self, target: Target, reason: Str) fails Stop {
   form = web.form([
     (":action", "yank"),
     ("name", target.project),

@@ -6,7 +6,7 @@ import ./docs { Docs }
 import ./documenting
 import ./folders
 import ./grounds
-import ./index { Index }
+import ./index { Index, Uploader }
 import ./names
 import ./publishing
 import ./releases { File, Release, Target }
@@ -16,22 +16,22 @@ import ./verdicts
 import ./withdrawing
 
 // Every upload is of a release that's fit, and is allowed by the latest listing of its project.
-claim before Index.upload(_, folder, file) {
+claim before Uploader.upload(_, folder, file) {
   releases.is_fit(folder.release.target, folder.release.promised, folder.release.files)
     and last Index.list(_, project) returned listing
     and project == folder.release.target.project
     and verdicts.may_upload(file, folder.release, listing)
 }
 
-// The claims on Index.send_form say what the form of such a file holds.
-claim before Index.upload(_, _, file) { core_metadata.is_valid(file.metadata, file.says) }
+// The claims on Uploader.send_form say what the form of such a file holds.
+claim before Uploader.upload(_, _, file) { core_metadata.is_valid(file.metadata, file.says) }
 
 // Nothing is sent from a folder until all of its archives have passed.
-claim before Index.upload(_, folder, _) { folders.is_checked(folder) }
+claim before Uploader.upload(_, folder, _) { folders.is_checked(folder) }
 claim before Docs.store_bundle(_, folder) { folders.is_checked(folder) }
 
 // The site is asked before any upload, and none follows an answer that has the release marked.
-claim before Index.upload(_, folder, _) { grounds.site_allows(folder.release.target) }
+claim before Uploader.upload(_, folder, _) { grounds.site_allows(folder.release.target) }
 
 // Every change to the site keeps the stable link's rule, by the latest listing of its project.
 claim before Docs.save(_, seen, site) {
@@ -60,15 +60,15 @@ claim before Docs.save(_, seen, site) {
 }
 
 // The index is only asked to withdraw the release that was named, after the site was tried.
-claim before Index.withdraw(_, target, _) {
+claim before Uploader.withdraw(_, target, _) {
   last parse_target returned named and named == target and documenting.withdraw(target) called
 }
 
 // Nothing reaches a server by a route that would get around those rules.
 claim never uses network except [
   Index.list,
-  Index.upload,
-  Index.withdraw,
+  Uploader.upload,
+  Uploader.withdraw,
   Docs.read,
   Docs.store_bundle,
   Docs.save,
@@ -97,12 +97,17 @@ data Withdrawal {
 
 Withdrawal is cli.Cli { reason as "--reason TEXT" }
 
-fn connect() -> (Index, Docs) {
-  (index.from_env(), docs.from_env()) catch e { fail Stop(:bad_setting, "{e}") }
+fn connect() -> (Index, Uploader, Docs) {
+  {
+    (packages, uploader) = index.from_env()
+    (packages, uploader, docs.from_env())
+  } catch e {
+    fail Stop(:bad_setting, "{e}")
+  }
 }
 
 spec fn added_nothing() -> Bool {
-  Index.upload never called and Docs.store_bundle never called and Docs.save never called
+  Uploader.upload never called and Docs.store_bundle never called and Docs.save never called
 }
 
 fn run(command: Command) {
@@ -111,7 +116,7 @@ fn run(command: Command) {
   }
 
   claim if fails Stop(stop) and stop.outcome is :must_withdraw {
-    Index.upload returned :name_spent
+    Uploader.upload returned :name_spent
       or (last folders.read returned folder
         and last Index.list returned listing
         and verdicts.is_spoiled(folder.release, listing))
@@ -139,7 +144,7 @@ fn run(command: Command) {
 
   // "Nothing was sent" is true.
   claim if fails Stop(stop) and stop.outcome is :not_ready | :bad_setting | :not_found {
-    added_nothing() and Index.withdraw never called
+    added_nothing() and Uploader.withdraw never called
   }
 
   claim if succeeds and command is :withdraw(_, _, _) {
@@ -153,12 +158,14 @@ fn run(command: Command) {
 
   // Only a person decides to withdraw.
   claim if command is not :withdraw(_, _, _) {
-    Index.withdraw never called and documenting.withdraw never called and parse_target never called
+    Uploader.withdraw never called
+      and documenting.withdraw never called
+      and parse_target never called
   }
 
   // With no folder, the rules at the top leave a save nothing to do but mark the release.
   claim if command is :withdraw(_, _, _) {
-    folders.read never called and Index.upload never called and Docs.store_bundle never called
+    folders.read never called and Uploader.upload never called and Docs.store_bundle never called
   }
 
   claim if command is :check(_) | :describe(_, _) | :status(_) { added_nothing() }
@@ -173,7 +180,7 @@ fn run(command: Command) {
     }
     :describe(folder, choice) => describe(choose(folders.read(folder.path()).release, choice))
     :status(path) => {
-      (packages, server) = connect()
+      (packages, _, server) = connect()
       folder = folders.read(path.path())
       withdrawing.refuse_if_begun(folder.release, packages, server)
       publishing.status(folder.release, packages)
@@ -181,10 +188,10 @@ fn run(command: Command) {
       Console.print("{folder.release.target} is published.")
     }
     :publish(path) => {
-      (packages, server) = connect()
+      (packages, uploader, server) = connect()
       folder = folders.read(path.path())
       withdrawing.refuse_if_begun(folder.release, packages, server)
-      publishing.upload_all(folder, packages)
+      publishing.upload_all(folder, packages, uploader)
       documenting.publish(folder, packages, server)
       Console.print("{folder.release.target} is published.")
     }
@@ -210,8 +217,8 @@ fn parse_target(project: Str, spelling: Str) -> Target {
 }
 
 fn withdraw(target: Target, reason: Str) {
-  (packages, server) = connect()
-  site = withdrawing.withdraw(target, reason, packages, server)
+  (packages, uploader, server) = connect()
+  site = withdrawing.withdraw(target, reason, packages, uploader, server)
   Console.print("{target} is withdrawn.")
   if site.stable?.number == target.version {
     Console.print(

@@ -2,7 +2,7 @@
 import backoff { Backoff }
 import ./folders { Folder }
 import ./grounds
-import ./index { Index }
+import ./index { Index, Uploader }
 import ./releases { File, Release }
 import ./stops { Stop }
 import ./verdicts { Listed }
@@ -18,28 +18,28 @@ pub fn status(release: Release, packages: Index) {
 
 // Succeeds once the index lists every file. It reads the listing again before each upload, and
 // before it gives up, since a lost call or another volunteer may have changed it.
-pub fn upload_all(folder: Folder, packages: Index) {
+pub fn upload_all(folder: Folder, packages: Index, uploader: Uploader) {
   claim if succeeds { grounds.index_has_finished(folder.release) }
   claim if fails Stop(stop) { grounds.warrant(stop.outcome, folder.release) }
 
   // Only the index's own word can condemn a release. An outage can't.
   claim if fails Stop(stop) and stop.outcome is :must_withdraw {
-    Index.upload returned :name_spent
+    Uploader.upload returned :name_spent
       or (last Index.list returned listing and verdicts.is_spoiled(folder.release, listing))
   }
 
   // It can't be called finishable while a name is in use, and may hold someone else's bytes.
   claim if fails Stop(stop) and stop.outcome is :can_finish {
     last Index.list returned listing
-      and every Index.upload(_, _, file) returned answer {
+      and every Uploader.upload(_, _, file) returned answer {
         answer is not (:name_taken | :name_spent) or verdicts.is_done(file, folder.release, listing)
       }
   }
 
   var uploads = Uploads { fewest_missing: folder.release.files.size }
   loop {
-    invariant uploads.spent.is_empty() or Index.upload returned :name_spent
-    invariant every Index.upload(_, _, file) returned answer {
+    invariant uploads.spent.is_empty() or Uploader.upload returned :name_spent
+    invariant every Uploader.upload(_, _, file) returned answer {
       folder.release.files.has(file)
         and (answer is not :name_taken or uploads.taken.has(file.name))
         and (answer is not :name_spent or uploads.spent.has(file.name))
@@ -53,7 +53,7 @@ pub fn upload_all(folder: Folder, packages: Index) {
     match next_upload(folder.release, missing, uploads.accepted) {
       some(file) if uploads.taken.has(file.name) or uploads.spent.has(file.name) =>
         uploads.wait("the index was slow to list {file.name}")
-      some(file) => uploads.note_answer(file, packages.upload(folder, file))
+      some(file) => uploads.note_answer(file, uploader.upload(folder, file))
       none => uploads.wait("the index accepted {missing[0].name}, but doesn't list it yet")
     }
   }

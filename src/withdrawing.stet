@@ -3,14 +3,20 @@ import backoff { Backoff }
 import ./docs { Docs, Trouble }
 import ./documenting
 import ./grounds
-import ./index { Index }
+import ./index { Index, Uploader }
 import ./releases { Release, Target }
 import ./sites { Site }
 import ./stops { Stop }
 import ./verdicts { Listed }
 
 // Succeeds once the index lists every file as withdrawn, and returns the site as it was left.
-pub fn withdraw(target: Target, reason: Str, packages: Index, server: Docs) -> Site {
+pub fn withdraw(
+  target: Target,
+  reason: Str,
+  packages: Index,
+  uploader: Uploader,
+  server: Docs,
+) -> Site {
   claim if succeeds { grounds.is_withdrawn(target) }
 
   files = files_of(target, list(target, packages))
@@ -19,7 +25,7 @@ pub fn withdraw(target: Target, reason: Str, packages: Index, server: Docs) -> S
   // The site goes first, so that a publish that's under way can't move the stable link here after
   // the index has changed. But the index matters more, so trouble with the site doesn't hold it up.
   marked: Site? = documenting.withdraw(target, packages, server) catch _ { none }
-  if not files.all(listed => listed.is_withdrawn) { packages.withdraw(target, reason) }
+  if not files.all(listed => listed.is_withdrawn) { uploader.withdraw(target, reason) }
   wait_for_marks(target, packages)
   if marked is some(site) { return site }
 
