@@ -60,7 +60,7 @@ pub fn Docs.store_bundle(self, folder: Folder) fails Trouble {
   (project, bundle) = (folder.release.target.project, folder.docs)
   call = web.Request { method: "PUT", headers: [("content-type", "application/zip")] }
   sent = {
-    var contents = folder.open_docs()
+    var contents = bundle.open()
     path: Url = "/{project}/bundles/{bundle.sha256}.zip"
     @api.upload(path, call, bundle.size, (edit at) => contents.next(edit at))
   } catch e {

@@ -5,7 +5,7 @@ import json { Json }
 import sha256 { Sha256 }
 import ./archives
 import ./core_metadata { Metadata }
-import ./names { FileName }
+import ./names { FileName, Platform }
 import ./promises { Promise }
 import ./releases { File, Release, Target }
 import ./stops { Stop }
@@ -14,7 +14,10 @@ import ./wheels
 import ./zips
 
 pub data Folder { path: Path, release: Release, docs: Archive }
-pub data Archive { size: Size, sha256: Text }
+pub data Archive { path: Path, size: Size, sha256: Text }
+
+// A folder without its dist/.
+pub data DocsFolder { target: Target, promised: List<Platform>, docs: Archive }
 
 data Manifest is Json {
   project: Text,
@@ -36,7 +39,30 @@ pub fn read(path: Path) -> Folder fails Stop {
   claim if succeeds { is_checked(result) }
   claim if fails Stop(stop) { stop.outcome is :not_ready }
 
-  read_parts(path) catch e {
+  as_not_ready(() => read_parts(path))
+}
+
+// Checks release.json and docs.zip as `read` does, and never looks at dist/.
+pub fn read_without_dist(path: Path) -> DocsFolder fails Stop {
+  claim if succeeds { unpack_docs returned _ }
+  claim if fails Stop(stop) { stop.outcome is :not_ready }
+
+  as_not_ready(() => {
+    (target, promised, _) = read_manifest(path)
+    var reasons = List<Text>()
+    if promised.is_empty() { reasons.push("{releases.Problem.nothing_promised}") }
+    docs = noting(edit reasons, () => read_docs("{path}/docs.zip"))
+    if reasons.is_empty() and docs is some(bundle) {
+      return DocsFolder { target, promised, docs: bundle }
+    }
+
+    fail BadFiles { reasons }
+  })
+}
+
+fn as_not_ready<T>(step: fn() -> T fails Mistake | BadFiles | io.Error | json.Error) -> T
+    fails Stop {
+  step() catch e {
     reasons: List<Text> = match e {
       Mistake(mistake) => [mistake.reason]
       BadFiles(bad) => bad.reasons
@@ -53,9 +79,7 @@ type BadFiles { reasons: List<Text> }
 
 fn Mistake.new(take reason: Text) -> Mistake { Mistake { reason } }
 
-fn read_parts(path: Path) -> Folder {
-  claim if succeeds { is_checked(result) }
-
+fn read_manifest(path: Path) -> (Target, List<Platform>, Promise) {
   manifest = json.decode_strict<Manifest>(io.read("{path}/release.json"))
   project = names.project(manifest.project)
     else fail Mistake("release.json: {manifest.project} isn't a project's name")
@@ -65,6 +89,14 @@ fn read_parts(path: Path) -> Folder {
     names.platform(text)
       else fail Mistake("release.json: {text} isn't a platform, such as cp313-cp313-win_amd64")
   })
+
+  (target, promised, manifest.metadata)
+}
+
+fn read_parts(path: Path) -> Folder {
+  claim if succeeds { is_checked(result) }
+
+  (target, promised, promise) = read_manifest(path)
 
   // Build tools and desktops leave hidden files, such as .gitignore.
   visible = io.list_names("{path}/dist").filter(name => not name.starts_with("."))
@@ -87,7 +119,7 @@ fn read_parts(path: Path) -> Folder {
     none
   }
 
-  reasons.append(files.flat_map(file => manifest.metadata.breaches(file)))
+  reasons.append(files.flat_map(file => promise.breaches(file)))
   docs = noting(edit reasons, () => read_docs("{path}/docs.zip"))
   if reasons.is_empty() and release is some(fit) and docs is some(bundle) {
     return Folder { path, release: fit, docs: bundle }
@@ -132,7 +164,7 @@ fn read_archive<T: Owned>(
       fail Mistake("{name} {e}")
     }
 
-    (Archive { size: file.size(), sha256: hash(file) }, found)
+    (Archive { path, size: file.size(), sha256: hash(file) }, found)
   })
 }
 
@@ -179,8 +211,8 @@ pub fn Folder.open(self, file: File) -> Contents {
   Contents { opened: io.open("{@path}/dist/{file.name}"), size: file.size, sha256: file.sha256 }
 }
 
-pub fn Folder.open_docs(self) -> Contents {
-  Contents { opened: io.open("{@path}/docs.zip"), size: @docs.size, sha256: @docs.sha256 }
+pub fn Archive.open(self) -> Contents {
+  Contents { opened: io.open(@path), size: @size, sha256: @sha256 }
 }
 
 pub fn Contents.next(edit self, edit at: Size) -> List<u8>? {

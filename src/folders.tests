@@ -21,7 +21,16 @@ fn reasons(name: Str, bytes: [u8]) -> List<Text> {
     Fs.files[path] = if each_name == name { copy bytes } else { samples.contents(each_name) }
   }
 
+  folder_reasons()
+}
+
+fn folder_reasons() -> List<Text> {
   _ = read("new") catch stop { return stop.reasons }
+  []
+}
+
+fn docs_reasons() -> List<Text> {
+  _ = read_without_dist("new") catch stop { return stop.reasons }
   []
 }
 
@@ -231,4 +240,39 @@ test "metadata has to be UTF-8, even in its description" {
     (source_zip, packing.join([packing.pack("numlib/PKG-INFO", latin1)])),
   )
   expect reasons(name, bytes) == ["{name} has a PKG-INFO in its top folder that isn't UTF-8"]
+}
+
+// ## Without dist/
+
+test "release.json and docs.zip get the same answer without dist/ as with a good one" {
+  good = `{"project": "NumLib", "version": "2.1", "platforms": ["cp313-cp313-win_amd64"]}`
+  manifest: Text? = each(
+    good,
+    good.replace("NumLib", "a b"),
+    good.replace("2.1", "2.1.0+local"),
+    good.replace("cp313-cp313-win_amd64", "windows"),
+    good.replace("]", `], "platfroms": []`),
+    good.replace("]", `], "metadata": {"summary": 1}`),
+    good.replace("]", `], "metadata": {"license": "MIT"}`),
+    "",
+    none,
+  )
+  whole = samples.contents("docs.zip")
+  docs: List<u8>? = each(whole, whole.replace("edition", "editiom"), copy whole[..20], none)
+  if manifest is some(text) { Fs.files["new/release.json"] = copy text.bytes }
+  if docs is some(bytes) { Fs.files["new/docs.zip"] = bytes }
+  without_dist = docs_reasons()
+  expect without_dist.is_empty() == (manifest == good and docs == whole)
+
+  for name in [windows, source] { Fs.files["new/dist/{name}"] = samples.contents(name) }
+  expect without_dist == folder_reasons()
+}
+
+test "a promise of no platform is refused without dist/, along with a bad docs.zip" {
+  Fs.files["new/release.json"] = concat([`{"project": "a", "version": "1", "platforms": []}`])
+  Fs.files["new/docs.zip"] = samples.contents("docs.zip")
+  expect docs_reasons() == ["no platform is promised"]
+
+  Fs.files["new/docs.zip"] = []
+  expect docs_reasons() == ["no platform is promised", "docs.zip isn't an archive, or is cut short"]
 }
