@@ -60,7 +60,7 @@ spec fn fits_listing(outcome: Outcome, release: Release, listing: [Listed]) -> B
   version = release.target.version
   is_yanked = any listed in listing { listed.version == version and listed.is_withdrawn }
   is_spoiled = verdicts.is_spoiled(release, listing)
-  is_whole = verdicts.is_whole(release, listing)
+  is_whole = verdicts.is_whole(release.target, release.promised, listing)
   match outcome {
     :can_finish => verdicts.is_sound(release, listing)
     :must_withdraw => not is_yanked

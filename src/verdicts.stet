@@ -1,7 +1,7 @@
 // Decides whether a release can be finished. The index's listing is the only record of what's been
 // uploaded, so anyone with the same files can carry on after a failure.
-import ./names { Kind }
-import ./releases { File, Release }
+import ./names { Kind, Platform }
+import ./releases { File, Release, Target }
 import ./versions { Version }
 
 // A file that the index lists. `sha256` is in lower-case hex, if the index gives it.
@@ -63,10 +63,10 @@ pub spec fn is_spoiled(release: Release, listing: [Listed]) -> Bool {
 
 // The index has a source bundle of this version, and a build for every promised platform. They may
 // be anyone's.
-pub spec fn is_whole(release: Release, listing: [Listed]) -> Bool {
-  version = release.target.version
+pub spec fn is_whole(target: Target, promised: [Platform], listing: [Listed]) -> Bool {
+  version = target.version
   (any listed in listing { listed.version == version and listed.kind is :source })
-    and every platform in release.promised {
+    and every platform in promised {
       any listed in listing {
         listed.version == version and listed.kind is :build(platforms) and platforms.has(platform)
       }
@@ -81,8 +81,8 @@ pub fn decide(release: Release, listing: [Listed]) -> Verdict {
     (result is :must_withdraw(_) | :other_files(_)) == is_spoiled(release, listing)
   }
 
-  claim if result is :must_withdraw(_) { not is_whole(release, listing) }
-  claim if result is :other_files(_) { is_whole(release, listing) }
+  claim if result is :must_withdraw(_) { not is_whole(release.target, release.promised, listing) }
+  claim if result is :other_files(_) { is_whole(release.target, release.promised, listing) }
 
   claim (result is :finished) == is_finished(release, listing)
   claim (result is :finished | :can_finish(_)) == is_sound(release, listing)
@@ -97,10 +97,7 @@ pub fn decide(release: Release, listing: [Listed]) -> Verdict {
   present = listing.filter(listed => listed.version == release.target.version)
   foreign = present.filter(listed => not release.files.any(file => listed.may_be(file)))
   if not foreign.is_empty() {
-    has_all = present.any(listed => listed.is_source())
-      and release.promised.all(
-        platform => present.any(listed => listed.kind.platforms().has(platform))
-      )
+    has_all = gaps(release.target, release.promised, listing).is_empty()
     return if has_all { :other_files(foreign) } else { :must_withdraw(foreign) }
   }
 
@@ -109,6 +106,18 @@ pub fn decide(release: Release, listing: [Listed]) -> Verdict {
 
   missing = release.files.filter(file => not present.any(listed => listed.matches(file)))
   if missing.is_empty() { :finished } else { :can_finish(missing) }
+}
+
+// Names each file that the index would need, to have the release whole.
+pub fn gaps(target: Target, promised: [Platform], listing: [Listed]) -> List<Text> {
+  claim result.is_empty() == is_whole(target, promised, listing)
+
+  present = listing.filter(listed => listed.version == target.version)
+  var found = promised
+    .filter(platform => not present.any(listed => listed.kind.platforms().has(platform)))
+    .map(platform => "a build of {target} for {platform}")
+  if not present.any(listed => listed.is_source()) { found.push("a source bundle of {target}") }
+  found
 }
 
 // An index marks each file, and one marked file is enough to distrust the release.

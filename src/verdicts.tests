@@ -32,3 +32,13 @@ test "a file with no hash is neither done nor a reason to withdraw" {
 test "one withdrawn file withdraws the release" {
   expect verdict([listed(linux), Listed { ..listed(windows), is_withdrawn: true }]) == :withdrawn
 }
+
+test "a release's gaps are named, and only its own version's files fill them" {
+  release = samples.assemble(promised, [linux, windows, source])
+  others = [listed("numlib-2.0.0.tar.gz"), listed(windows.replace("2.1.0", "2.1.0rc1"))]
+  expect gaps(release.target, release.promised, [listed(linux), others[0], others[1]])
+    == ["a build of numlib 2.1.0 for cp313-cp313-win_amd64", "a source bundle of numlib 2.1.0"]
+
+  unhashed = Listed { ..listed("numlib-2.1.zip"), sha256: none }
+  expect gaps(release.target, release.promised, [listed(linux), listed(windows), unhashed]) == []
+}
