@@ -3,7 +3,7 @@ import error
 import json
 import settings
 import web
-import ./folders { Folder }
+import ./folders { Origin }
 import ./sites { Site }
 
 pub type Docs { api: web.Client }
@@ -56,8 +56,8 @@ pub fn Docs.save(self, seen: Snapshot, site: Site) fails Trouble {
 }
 
 // A bundle is named by its hash, so storing it again or late replaces nothing.
-pub fn Docs.store_bundle(self, folder: Folder) fails Trouble {
-  (project, bundle) = (folder.release.target.project, folder.docs)
+pub fn Docs.store_bundle(self, origin: Origin) fails Trouble {
+  (project, bundle) = (origin.target().project, origin.docs())
   call = web.Request { method: "PUT", headers: [("content-type", "application/zip")] }
   sent = {
     var contents = bundle.open()

@@ -1,7 +1,7 @@
 // Makes the documentation site match the index.
 import backoff { Backoff }
 import ./docs { Docs, Snapshot, Trouble }
-import ./folders { Folder }
+import ./folders { DocsFolder, Folder, Origin }
 import ./grounds
 import ./index { Index }
 import ./publishing
@@ -10,22 +10,22 @@ import ./sites { Change, Site }
 import ./stops { Outcome, Stop }
 import ./verdicts { Listed }
 
-// Adds the documentation of a release that's finished on the index.
-pub fn publish(folder: Folder, packages: Index, server: Docs) {
-  claim before Docs.store_bundle(_, _) { grounds.index_has_finished(folder.release) }
-  claim before Docs.save(_, seen, site) { may_document(folder, seen, site) }
-  claim if succeeds { grounds.is_published(folder) }
-  claim if fails Stop(stop) { may_stop(stop.outcome, folder) }
+// Adds the documentation of a release that's all on the index.
+pub fn publish(origin: Origin, packages: Index, server: Docs) {
+  claim before Docs.store_bundle(_, _) { grounds.index_has_all(origin) }
+  claim before Docs.save(_, seen, site) { may_document(origin, seen, site) }
+  claim if succeeds { grounds.is_documented(origin) }
+  claim if fails Stop(stop) { may_stop(stop.outcome, origin) }
   claim if fails Stop(stop) and stop.outcome is :can_finish | :must_withdraw | :other_files {
-    not grounds.site_has_shown_mark(folder.release.target)
+    not grounds.site_has_shown_mark(origin.target())
   }
 
   {
-    if patiently(() => draft_for(folder, packages, server)).is_done() { return }
-    patiently(() => server.store_bundle(folder))
+    if patiently(() => draft_for(origin, packages, server)).is_done() { return }
+    patiently(() => server.store_bundle(origin))
     patiently(() => {
-      target = folder.release.target
-      saved = draft_for(folder, packages, server).save(server)
+      target = origin.target()
+      saved = draft_for(origin, packages, server).save(server)
       if saved.seen.site.has_mark(target.version) {
         fail Stop(:half_withdrawn, marked_on_site(target))
       }
@@ -37,29 +37,31 @@ pub fn publish(folder: Folder, packages: Index, server: Docs) {
   }
 }
 
-pub spec fn may_document(folder: Folder, seen: Snapshot, site: Site) -> Bool {
-  target = folder.release.target
-  grounds.index_has_finished(folder.release)
-    and Docs.store_bundle(_, folder) returned _
+pub spec fn may_document(origin: Origin, seen: Snapshot, site: Site) -> Bool {
+  target = origin.target()
+  grounds.index_has_all(origin)
+    and Docs.store_bundle(_, origin) returned _
     and seen.project == target.project
-    and sites.changes_only(seen.site, site, target.version, :document(folder.docs.sha256))
+    and sites.changes_only(seen.site, site, target.version, :document(origin.docs().sha256))
 }
 
 // If the index wasn't asked again, then its caller's listing is the last one.
-spec fn may_stop(outcome: Outcome, folder: Folder) -> Bool {
-  grounds.warrant(outcome, folder.release)
-    or (Index.list never called and outcome is :can_finish | :undecided)
+spec fn may_stop(outcome: Outcome, origin: Origin) -> Bool {
+  (match origin {
+    :full(folder) => grounds.warrant(outcome, folder.release)
+    :without_dist(folder) => outcome is not :not_found and grounds.docs_warrant(outcome, folder)
+  }) or (Index.list never called and outcome is :can_finish | :undecided)
 }
 
 // Succeeds only if `publish` would have nothing to do. It changes nothing.
 pub fn status(folder: Folder, packages: Index, server: Docs) {
   claim if succeeds { grounds.is_published(folder) }
-  claim if fails Stop(stop) { may_stop(stop.outcome, folder) }
+  claim if fails Stop(stop) { may_stop(stop.outcome, :full(folder)) }
   claim if fails Stop(stop) and stop.outcome is :can_finish | :must_withdraw | :other_files {
     not grounds.site_has_shown_mark(folder.release.target)
   }
 
-  draft = patiently(() => draft_for(folder, packages, server)) catch Trouble(trouble) {
+  draft = patiently(() => draft_for(:full(folder), packages, server)) catch Trouble(trouble) {
     fail Stop(:undecided, trouble.reason)
   }
 
@@ -112,18 +114,32 @@ fn Draft.confirm(self) {
   }
 }
 
-fn draft_for(folder: Folder, packages: Index, server: Docs) -> Draft {
-  target = folder.release.target
+fn draft_for(origin: Origin, packages: Index, server: Docs) -> Draft {
+  target = origin.target()
   (seen, listing) = read_both(target.project, packages, server)
   if seen.site.has_mark(target.version) and not verdicts.is_withdrawn(target.version, listing) {
     fail Stop(:half_withdrawn, marked_on_site(target))
   }
 
-  if publishing.missing_files(folder.release, listing).first() is some(file) {
-    fail Trouble { reason: "the index has stopped listing {file.name}", may_pass: true }
+  missing: Text? = match origin {
+    :full(folder) => publishing.missing_files(folder.release, listing).first()?.name
+    :without_dist(folder) => gaps(folder, listing).first()
   }
 
-  Draft(seen, listing, target, :document(folder.docs.sha256))
+  if missing is some(file) {
+    fail Trouble { reason: "the index has stopped listing {file}", may_pass: true }
+  }
+
+  Draft(seen, listing, target, :document(origin.docs().sha256))
+}
+
+// Names what the index lacks of the release. It fails if the index has the release marked.
+pub fn gaps(folder: DocsFolder, listing: [Listed]) -> List<Text> {
+  if verdicts.is_withdrawn(folder.target.version, listing) {
+    fail Stop(:half_withdrawn, publishing.marked_on_index(folder.target))
+  }
+
+  verdicts.gaps(folder.target, folder.promised, listing)
 }
 
 pub fn marked_on_site(target: Target) -> Text {

@@ -19,6 +19,23 @@ pub data Archive { path: Path, size: Size, sha256: Text }
 // A folder without its dist/.
 pub data DocsFolder { target: Target, promised: List<Platform>, docs: Archive }
 
+// What a release's documentation is put up from.
+pub type Origin = full(Folder) | without_dist(DocsFolder)
+
+pub fn Origin.target(self) -> Target {
+  match self {
+    :full(folder) => folder.release.target
+    :without_dist(folder) => folder.target
+  }
+}
+
+pub fn Origin.docs(self) -> Archive {
+  match self {
+    :full(folder) => folder.docs
+    :without_dist(folder) => folder.docs
+  }
+}
+
 data Manifest is Json {
   project: Text,
   version: Text,

@@ -1,16 +1,18 @@
 // What the servers must have said before a command may report each result. Only claims use this.
 import ./docs { Docs }
-import ./folders { Folder }
+import ./folders { DocsFolder, Folder, Origin }
 import ./index { Index, Uploader }
 import ./releases { Release, Target }
 import ./sites { Change }
 import ./stops { Outcome }
 import ./verdicts { Listed }
 
-pub spec fn is_published(folder: Folder) -> Bool {
-  target = folder.release.target
-  index_has_finished(folder.release)
-    and site_shows(target, :document(folder.docs.sha256))
+pub spec fn is_published(folder: Folder) -> Bool { is_documented(:full(folder)) }
+
+pub spec fn is_documented(origin: Origin) -> Bool {
+  target = origin.target()
+  index_has_all(origin)
+    and site_shows(target, :document(origin.docs().sha256))
     and last Docs.read returned seen
     and not sites.is_marked(target.version, seen.site)
 }
@@ -23,6 +25,21 @@ pub spec fn index_has_finished(release: Release) -> Bool {
   last Index.list(_, project) returned listing
     and project == release.target.project
     and verdicts.is_finished(release, listing)
+}
+
+// Without dist/ there are no hashes to compare, so the files may be anyone's.
+pub spec fn index_has_all(origin: Origin) -> Bool {
+  match origin {
+    :full(folder) => index_has_finished(folder.release)
+    :without_dist(folder) => last Index.list(_, project) returned listing
+      and project == folder.target.project
+      and verdicts.is_whole(folder.target, folder.promised, listing)
+      and not has_yank(folder.target, listing)
+  }
+}
+
+spec fn has_yank(target: Target, listing: [Listed]) -> Bool {
+  any listed in listing { listed.version == target.version and listed.is_withdrawn }
 }
 
 spec fn index_has_withdrawn(target: Target) -> Bool {
@@ -58,7 +75,7 @@ pub spec fn warrant(outcome: Outcome, release: Release) -> Bool {
 
 spec fn fits_listing(outcome: Outcome, release: Release, listing: [Listed]) -> Bool {
   version = release.target.version
-  is_yanked = any listed in listing { listed.version == version and listed.is_withdrawn }
+  is_yanked = has_yank(release.target, listing)
   is_spoiled = verdicts.is_spoiled(release, listing)
   is_whole = verdicts.is_whole(release.target, release.promised, listing)
   match outcome {
@@ -71,5 +88,29 @@ spec fn fits_listing(outcome: Outcome, release: Release, listing: [Listed]) -> B
     :half_withdrawn =>
       is_yanked or (last Docs.read returned seen and sites.is_marked(version, seen.site))
     :not_ready | :not_found | :bad_setting => false
+  }
+}
+
+// Says when `docs` may stop with this outcome, once it has called the index.
+pub spec fn docs_warrant(outcome: Outcome, folder: DocsFolder) -> Bool {
+  target = folder.target
+  mark_warrant(outcome, target)
+    or (last Index.list(_, project) returned listing
+      and project == target.project
+      and not has_yank(target, listing)
+      and (outcome is :can_finish
+        or (outcome is :not_found and not verdicts.is_whole(target, folder.promised, listing))))
+}
+
+// One of the servers has the release marked, or else the index didn't answer.
+pub spec fn mark_warrant(outcome: Outcome, target: Target) -> Bool {
+  match outcome {
+    :withdrawn => is_withdrawn(target)
+    :half_withdrawn => last Index.list(_, project) returned listing
+      and project == target.project
+      and (has_yank(target, listing)
+        or (last Docs.read returned seen and sites.is_marked(target.version, seen.site)))
+    :undecided => not last Index.list returned _
+    else => false
   }
 }

@@ -28,6 +28,10 @@ pub fn from_env() -> (Index, Uploader) {
   )
 }
 
+pub fn reader_from_env() -> Index {
+  Index(settings.url("INDEX_URL") else fail error.other("INDEX_URL isn't set"))
+}
+
 fn Index.new(url: Url) -> Index {
   Index { pages: web.Client { site: web.site(url), timeout: 60s, retry: retry() } }
 }

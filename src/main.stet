@@ -4,7 +4,7 @@ import io
 import ./core_metadata
 import ./docs { Docs }
 import ./documenting
-import ./folders
+import ./folders { DocsFolder }
 import ./grounds
 import ./index { Index, Uploader }
 import ./names
@@ -28,7 +28,13 @@ claim before Uploader.upload(_, _, file) { core_metadata.is_valid(file.metadata,
 
 // Nothing is sent from a folder until all of its archives have passed.
 claim before Uploader.upload(_, folder, _) { folders.is_checked(folder) }
-claim before Docs.store_bundle(_, folder) { folders.is_checked(folder) }
+
+claim before Docs.store_bundle(_, origin) {
+  match origin {
+    :full(folder) => folders.is_checked(folder)
+    :without_dist(_) => folders.unpack_docs returned _
+  }
+}
 
 // The site is asked before any upload, and none follows an answer that has the release marked.
 claim before Uploader.upload(_, folder, _) { grounds.site_allows(folder.release.target) }
@@ -50,13 +56,14 @@ claim before Docs.save(_, seen, _) {
 claim before Docs.save(_, seen, site) { sites.loses_nothing(seen.site, site) }
 
 // A change to the site either marks the release that was named on the command line, or documents
-// the folder's, which is then finished on the index and has its bundle stored. It does nothing
-// else.
+// the folder's, which is then all on the index and has its bundle stored. It does nothing else.
 claim before Docs.save(_, seen, site) {
   (last parse_target returned target
       and seen.project == target.project
       and sites.changes_only(seen.site, site, target.version, :withdraw))
-    or (last folders.read returned folder and documenting.may_document(folder, seen, site))
+    or (last folders.read returned folder and documenting.may_document(:full(folder), seen, site))
+    or (last folders.read_without_dist returned folder
+      and documenting.may_document(:without_dist(folder), seen, site))
 }
 
 // The index is only asked to withdraw the release that was named, after the site was tried.
@@ -83,6 +90,7 @@ type Command =
   | describe(folder: cli.File, Choice)  // check it, and show the metadata that goes with a file
   | status(folder: cli.File)  // say whether the release can be finished, and change nothing
   | publish(folder: cli.File)  // upload what's missing, and update the documentation
+  | docs(folder: cli.File)  // put up docs.zip for a release that's on the index, without dist/
   | withdraw(project: Text, version: Text, Withdrawal)  // mark a release as withdrawn
 
 data Choice {
@@ -104,6 +112,11 @@ fn connect() -> (Index, Uploader, Docs) {
   } catch e {
     fail Stop(:bad_setting, "{e}")
   }
+}
+
+// Whoever writes the documentation shouldn't hold the upload token.
+fn connect_for_docs() -> (Index, Docs) {
+  (index.reader_from_env(), docs.from_env()) catch e { fail Stop(:bad_setting, "{e}") }
 }
 
 spec fn added_nothing() -> Bool {
@@ -130,7 +143,8 @@ fn run(command: Command) {
 
   // A mark on the site comes before what the index's files show.
   claim if fails Stop(stop) and stop.outcome is :can_finish | :must_withdraw | :other_files {
-    last folders.read returned folder and grounds.site_allows(folder.release.target)
+    (last folders.read returned folder and grounds.site_allows(folder.release.target))
+      or (last folders.read_without_dist returned folder and grounds.site_allows(folder.target))
   }
 
   claim if fails Stop(stop) and command is :withdraw(_, _, _) {
@@ -165,7 +179,10 @@ fn run(command: Command) {
 
   // With no folder, the rules at the top leave a save nothing to do but mark the release.
   claim if command is :withdraw(_, _, _) {
-    folders.read never called and Uploader.upload never called and Docs.store_bundle never called
+    folders.read never called
+      and folders.read_without_dist never called
+      and Uploader.upload never called
+      and Docs.store_bundle never called
   }
 
   claim if command is :check(_) | :describe(_, _) | :status(_) { added_nothing() }
@@ -182,7 +199,7 @@ fn run(command: Command) {
     :status(path) => {
       (packages, _, server) = connect()
       folder = folders.read(path.path())
-      withdrawing.refuse_if_begun(folder.release, packages, server)
+      withdrawing.refuse_if_begun(folder.release.target, packages, server)
       publishing.status(folder.release, packages)
       documenting.status(folder, packages, server)
       Console.print("{folder.release.target} is published.")
@@ -190,11 +207,12 @@ fn run(command: Command) {
     :publish(path) => {
       (packages, uploader, server) = connect()
       folder = folders.read(path.path())
-      withdrawing.refuse_if_begun(folder.release, packages, server)
+      withdrawing.refuse_if_begun(folder.release.target, packages, server)
       publishing.upload_all(folder, packages, uploader)
-      documenting.publish(folder, packages, server)
+      documenting.publish(:full(folder), packages, server)
       Console.print("{folder.release.target} is published.")
     }
+    :docs(path) => document(folders.read_without_dist(path.path()))
     :withdraw(project, version, options) => withdraw(parse_target(project, version), options.reason)
   }
 }
@@ -209,6 +227,22 @@ fn describe(file: File) {
   Console.print(file.name)
   for field in file.metadata.fields { Console.print("{field.name}: {field.value}") }
   if file.metadata.description is some(text) { Console.print("description: {text.size} bytes") }
+}
+
+fn document(folder: DocsFolder) {
+  (packages, server) = connect_for_docs()
+  target = folder.target
+  listing = packages.list(target.project)
+  if not listing.any(listed => listed.version == target.version) {
+    fail Stop(:not_found, "the index lists no file of {target}")
+  }
+
+  withdrawing.refuse_if_begun(target, packages, server)
+  reasons = documenting.gaps(folder, listing).map(file => "the index doesn't list {file}")
+  if not reasons.is_empty() { fail Stop { outcome: :not_found, reasons } }
+
+  documenting.publish(:without_dist(folder), packages, server)
+  Console.print("{target} is documented.")
 }
 
 fn parse_target(project: Str, spelling: Str) -> Target {
@@ -236,7 +270,8 @@ fn main() -> u8 {
   options = cli.read<Options>("release") catch e { return cli.report(e) }
   run(options.command) catch Stop(stop) {
     for reason in stop.reasons { io.print_error("release: {reason}") }
-    io.print_error(stop.outcome.advice)
+    is_docs = options.command is :docs(_)
+    io.print_error(if is_docs { stops.docs_advice(stop.outcome) } else { stop.outcome.advice })
     return stop.outcome.exit_code
   }
 

@@ -900,6 +900,97 @@ test "a versions.json that can't be read is left alone" {
   })
 }
 
+// ## Documentation without the builds
+
+fn write_docs_folder(folder: Str, version: Str, platforms: [Text] = promised) {
+  manifest = json.object().put("project", "NumLib").put("version", version)
+  write_file("{folder}/release.json", manifest.put("platforms", platforms).finish())
+  write_file("{folder}/docs.zip", samples.contents("corrected docs"))
+}
+
+fn corrected_hash() -> Text { fake_servers.hash(samples.contents("corrected docs")) }
+
+// Each of these scenes also has numlib 2.1.0 in the folder `fix`, with no dist/ and other
+// documentation.
+fn docs_scene(story: fn()) {
+  scene(() => {
+    write_docs_folder("fix", "2.1.0")
+    story()
+  })
+}
+
+// Runs `docs` as someone who can't upload.
+const fix_docs = "UPLOAD_URL= UPLOAD_TOKEN= docs fix"
+const documented = "numlib 2.1.0 is documented.\n"
+
+test "docs adds or replaces documentation, whoever uploaded, and a second run sends nothing" {
+  docs_scene(() => {
+    publish("2.0.0")
+    if each(false, true) {
+      publish("2.1.0")
+    } else {
+      for name in [linux, windows, source] { Peers.preload(name, "rebuilt") }
+    }
+
+    since = checkpoint()
+    expect run_command(fix_docs) == CommandResult { stdout: documented }
+    expect Peers.documentation("2.1.0") == corrected_hash() and Peers.stable() == "2.1.0"
+    expect Peers.documentation("2.0.0") == docs_hash("2.0.0")
+    expect since.outgoing_calls("POST").is_empty()
+
+    again = checkpoint()
+    expect run_command(fix_docs) == CommandResult { stdout: documented }
+    expect again.outgoing_calls("POST").is_empty() and again.outgoing_calls("PUT").is_empty()
+  })
+}
+
+test "docs changes nothing until all of the release is on the index" {
+  docs_scene(() => {
+    publish("2.0.0")
+    (names, reason): (List<Str>, Str) = each(
+      ([], "lists no file of numlib 2.1.0"),
+      ([linux, windows], "doesn't list a source bundle of numlib 2.1.0"),
+      ([linux, source], "doesn't list a build of numlib 2.1.0 for cp313-cp313-win_amd64"),
+    )
+    for name in names { Peers.preload(name) }
+    since = checkpoint()
+    expect run_command(fix_docs) == CommandResult {
+      exit_code: 1,
+      stderr: "release: the index {reason}\n"
+        + "This run sent nothing. Once all of the release is on the index, run docs again.\n",
+    }
+
+    expect since.outgoing_calls("POST").is_empty() and since.outgoing_calls("PUT").is_empty()
+  })
+}
+
+test "docs gives a withdrawn release the exit code that publish does, and changes nothing" {
+  set_time_limit(120s)
+  docs_scene(() => {
+    files = [linux, windows, source].first_items(each(1, 3))
+    for name in files { Peers.preload(name) }
+    yanks = each(0..=files.size)
+    for at in 0..yanks { Peers.files[at].is_yanked = true }
+    is_on_site = each(false, true)
+    if is_on_site {
+      Peers.site = `{"versions": [{"version": "2.1", "withdrawn": true}]}`
+    }
+
+    if yanks == 0 and not is_on_site { return }  // That's no withdrawal.
+
+    since = checkpoint()
+    ran = run_command(fix_docs)
+    expect ran.exit_code == if is_on_site and yanks == files.size { 5 } else { 7 }
+    expect not ran.stderr.contains("Run withdraw")
+    expect since.outgoing_calls("POST").is_empty() and since.outgoing_calls("PUT").is_empty()
+    expect run_command("publish new").exit_code == ran.exit_code
+  })
+}
+
+test "the help has docs" {
+  scene(() => { expect run_command("--help").stdout.contains("docs FOLDER") })
+}
+
 // ## Withdrawing
 
 fn withdrawal(version: Str) -> Text { "withdraw numlib {version} --reason 'wrong sums'" }

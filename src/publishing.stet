@@ -3,7 +3,7 @@ import backoff { Backoff }
 import ./folders { Folder }
 import ./grounds
 import ./index { Index, Uploader }
-import ./releases { File, Release }
+import ./releases { File, Release, Target }
 import ./stops { Stop }
 import ./verdicts { Listed }
 
@@ -150,9 +150,11 @@ pub fn missing_files(release: Release, listing: [Listed]) -> List<File> {
       outcome: :other_files,
       reasons: files.map(listed => describe_conflict(listed, release)),
     }
-    :withdrawn => fail Stop(:half_withdrawn, "the index has {release.target} marked as withdrawn")
+    :withdrawn => fail Stop(:half_withdrawn, marked_on_index(release.target))
   }
 }
+
+pub fn marked_on_index(target: Target) -> Text { "the index has {target} marked as withdrawn" }
 
 fn describe_conflict(listed: Listed, release: Release) -> Text {
   if release.files.any(file => file.name == listed.name) {

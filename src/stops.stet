@@ -12,6 +12,16 @@ pub table Outcome | exit_code: u8 | advice: Str {
   other_files     | 8             | "The index already has a whole release from other files. Don't withdraw it for this."
 }
 
+// Whoever runs `docs` may have neither the builds nor the upload token.
+pub table docs_advice(outcome: Outcome) -> Str {
+  :not_found      => "This run sent nothing. Once all of the release is on the index, run docs again."
+  :can_finish     => "The documentation isn't known to be up. Mend the cause, and run docs again."
+  :withdrawn      => "A withdrawn release's documentation can't be changed."
+  :undecided      => "It isn't known how the release stands. Wait for the index, and run docs again."
+  :half_withdrawn => "A withdrawal has begun, and isn't known to be finished. Tell whoever began it."
+  :not_ready or :bad_setting or :must_withdraw or :other_files => outcome.advice
+}
+
 // `reasons` has a line for each thing that went wrong.
 pub data Stop { outcome: Outcome, reasons: List<Text> }
 

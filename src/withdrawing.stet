@@ -4,7 +4,7 @@ import ./docs { Docs, Trouble }
 import ./documenting
 import ./grounds
 import ./index { Index, Uploader }
-import ./releases { Release, Target }
+import ./releases { Target }
 import ./sites { Site }
 import ./stops { Stop }
 import ./verdicts { Listed }
@@ -43,12 +43,11 @@ pub fn withdraw(
 
 // A withdrawal marks the site first, so the other commands begin here. It asks only once, and a
 // site that doesn't answer holds nothing up.
-pub fn refuse_if_begun(release: Release, packages: Index, server: Docs) {
-  claim if succeeds { grounds.site_allows(release.target) }
-  claim if fails Stop(stop) { grounds.warrant(stop.outcome, release) }
+pub fn refuse_if_begun(target: Target, packages: Index, server: Docs) {
+  claim if succeeds { grounds.site_allows(target) }
+  claim if fails Stop(stop) { grounds.mark_warrant(stop.outcome, target) }
   claim if fails Stop(stop) { stop.outcome is :withdrawn | :half_withdrawn | :undecided }
 
-  target = release.target
   seen = server.read(target.project) catch _ { return }
   if not seen.site.has_mark(target.version) { return }
 
