@@ -29,7 +29,8 @@ pub fn from_env() -> (Index, Uploader) {
 }
 
 pub fn reader_from_env() -> Index {
-  Index(settings.url("INDEX_URL") else fail error.other("INDEX_URL isn't set"))
+  url = settings.url("INDEX_URL") else fail error.other("INDEX_URL isn't set")
+  Index(url) catch e { fail error.other("INDEX_URL: {e}") }
 }
 
 fn Index.new(url: Url) -> Index {

@@ -116,7 +116,13 @@ fn connect() -> (Index, Uploader, Docs) {
 
 // Whoever writes the documentation shouldn't hold the upload token.
 fn connect_for_docs() -> (Index, Docs) {
-  (index.reader_from_env(), docs.from_env()) catch e { fail Stop(:bad_setting, "{e}") }
+  {
+    packages = index.reader_from_env()
+    docs.check_url()
+    (packages, docs.from_env())
+  } catch e {
+    fail Stop(:bad_setting, "{e}")
+  }
 }
 
 spec fn added_nothing() -> Bool {

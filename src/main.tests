@@ -987,6 +987,66 @@ test "docs gives a withdrawn release the exit code that publish does, and change
   })
 }
 
+test "docs checks release.json and docs.zip before any variable" {
+  offline_scene(() => {
+    (version, platform, reason) = each(
+      ("2.1.0+local", "cp313-cp313-win_amd64", "2.1.0+local isn't a public version"),
+      ("2.1.0", "windows", "windows isn't a platform"),
+    )
+    write_docs_folder("fix", version, [platform])
+    expect_stop("docs fix", 1, reason)
+
+    write_docs_folder("fix", "2.1.0")
+    expect_stop("docs fix", 2, "INDEX_URL")
+    expect_stop("check fix", 1, "dist")
+
+    write_file("fix/docs.zip", damaged("docs.zip"))
+    expect_stop("docs fix", 1, "docs.zip is damaged")
+    remove_file("fix/docs.zip")
+    expect_stop("docs fix", 1, "docs.zip")
+  })
+}
+
+test "docs doesn't mind what dist/ holds, or what's promised of its files" {
+  scene(() => {
+    expect run_command("publish new").exit_code == 0
+    write_promise(`{"summary": "Fast sums"}`)
+    write_file("new/dist/SHA256SUMS", "none\n")
+    write_file("new/dist/{windows}", "not a wheel\n")
+    expect run_command("docs new") == CommandResult { stdout: documented }
+    expect_stop("INDEX_URL= docs new", 2, "INDEX_URL")
+  })
+}
+
+test "docs names the first variable that's missing or wrong, and only that one" {
+  docs_scene(() => {
+    (settings, name) = each(
+      ("INDEX_URL= DOCS_URL= DOCS_TOKEN=", "INDEX_URL"),
+      ("INDEX_URL=index.example DOCS_URL=", "INDEX_URL"),
+      ("INDEX_URL=https://index.example/a/../b DOCS_URL=", "INDEX_URL"),
+      ("DOCS_URL= DOCS_TOKEN=", "DOCS_URL"),
+      ("DOCS_URL=docs.example DOCS_TOKEN=", "DOCS_URL"),
+      ("DOCS_URL=https://docs.example/a/../b DOCS_TOKEN=", "DOCS_URL"),
+      ("DOCS_URL=http://docs.example", "DOCS_URL"),
+      ("DOCS_TOKEN=", "DOCS_TOKEN"),
+      ("DOCS_TOKEN='Bearer docs-secret'", "DOCS_TOKEN"),
+    )
+    since = checkpoint()
+    ran = run_command("{settings} {fix_docs}")
+    variables = ["INDEX_URL", "UPLOAD_URL", "UPLOAD_TOKEN", "DOCS_URL", "DOCS_TOKEN"]
+    expect ran.exit_code == 2 and variables.filter(word => ran.stderr.contains(word)) == [name]
+    expect since.outgoing_calls("").is_empty()
+  })
+}
+
+test "docs ignores the upload's variables, even if they're wrong" {
+  docs_scene(() => {
+    publish("2.1.0")
+    expect run_command("UPLOAD_URL=nowhere UPLOAD_TOKEN=' ' docs fix")
+      == CommandResult { stdout: documented }
+  })
+}
+
 test "the help has docs" {
   scene(() => { expect run_command("--help").stdout.contains("docs FOLDER") })
 }
