@@ -987,6 +987,83 @@ test "docs gives a withdrawn release the exit code that publish does, and change
   })
 }
 
+test "a version that the index has no file of isn't found, even if the site has it marked" {
+  docs_scene(() => {
+    Peers.site = `{"versions": [{"version": "2.1", "withdrawn": true}]}`
+    expect_stop(fix_docs, 1, "the index lists no file of numlib 2.1.0")
+  })
+}
+
+test "docs takes a release with a late platform, or with another spelling of its version" {
+  docs_scene(() => {
+    publish("2.1.0")
+    Peers.preload(windows.replace("win_amd64", "win_arm64"))
+    write_docs_folder("fix", "2.1")
+    expect run_command(fix_docs) == CommandResult { stdout: "numlib 2.1 is documented.\n" }
+    expect Peers.documentation("2.1.0") == corrected_hash() and Peers.documentation("2.1") is none
+  })
+}
+
+test "docs gives the stable link to no preview or older series" {
+  docs_scene(() => {
+    publish("2.1.0")
+    (version, stable) = each(("2.0.1", "2.1.0"), ("2.2.0rc1", "2.1.0"), ("2.2.0", "2.2.0"))
+    for name in [linux, windows, source] { Peers.preload(name.replace("2.1.0", version)) }
+    write_docs_folder("fix", version)
+    expect run_command(fix_docs).exit_code == 0
+    expect Peers.documentation(version) == corrected_hash() and Peers.stable() == stable
+  })
+}
+
+test "a server that fails gets the same tries and exit code from docs as from publish" {
+  set_time_limit(120s)
+  docs_scene(() => {
+    for name in [linux, windows, source] { Peers.preload(name) }
+    (peer, exit_code) = each(("index", 6), ("docs", 3))
+    set_peer(peer, each(:status(401), :status(503), :drop))
+    runs = [fix_docs, "publish new"].map(command => {
+      since = checkpoint()
+      ran = run_command(command)
+      (ran, since.outgoing_calls("").count(call => call.peer == peer))
+    })
+
+    expect runs[0].0.exit_code == exit_code and runs[1].0.exit_code == exit_code
+    expect runs[0].1 == runs[1].1
+    expect runs[0].0.stderr.ends_with("run docs again.\n")
+  })
+}
+
+test "docs doesn't succeed while the site refuses or loses its change" {
+  set_time_limit(120s)
+  docs_scene(() => {
+    publish("2.1.0")
+    refused: Text? = each("bundles", "versions.json", none)
+    Peers.refused_puts = refused
+    if refused is none { Peers.lost_saves = 6 }
+    ran = run_command(fix_docs)
+    expect ran.exit_code == 3 and ran.stdout == "" and ran.stderr.ends_with("run docs again.\n")
+    expect Peers.documentation("2.1.0") == docs_hash("2.1.0") and Peers.lost_saves == 0
+
+    Peers.refused_puts = none
+    Peers.lost_saves = 5
+    expect run_command(fix_docs).exit_code == 0 and Peers.documentation("2.1.0") == corrected_hash()
+  })
+}
+
+test "docs changes no documentation if the release is deleted or yanked while it runs" {
+  set_time_limit(120s)
+  docs_scene(() => {
+    publish("2.1.0")
+    set_peer_behavior("docs", Behavior { delay: 10s })
+    running = start_command(fix_docs)
+    wait(5s + 10s * each(0..4))  // The site gets four calls before the save.
+    is_yanked = each(false, true)
+    if is_yanked { Peers.yank("2.1.0") } else { _ = Peers.files.remove(0) }
+    expect running.wait_for_exit(1h) == if is_yanked { 7 } else { 3 }
+    expect Peers.documentation("2.1.0") == docs_hash("2.1.0")
+  })
+}
+
 test "docs checks release.json and docs.zip before any variable" {
   offline_scene(() => {
     (version, platform, reason) = each(
@@ -1313,6 +1390,20 @@ test "whatever fails, a withdrawal can be finished" {
   })
 }
 
+test "whatever fails, docs succeeds only if the site has changed, and can be run again" {
+  set_time_limit(120s)
+  docs_scene(() => {
+    publish("2.1.0")
+    since = checkpoint()
+    ran = simulate(() => run_command(fix_docs))
+    expect ran.exit_code is not (4 | 5 | 7 | 8)
+    if ran.exit_code == 0 { expect Peers.documentation("2.1.0") == corrected_hash() }
+
+    expect run_command(fix_docs).exit_code == 0 and Peers.documentation("2.1.0") == corrected_hash()
+    expect since.outgoing_calls("POST").is_empty()
+  })
+}
+
 test "whichever listings go missing for a moment, the stable link ends up in the right place" {
   set_time_limit(120s)
   scene(() => {
@@ -1387,6 +1478,19 @@ test "two withdrawals and a publish at once lose neither a mark nor documentatio
     expect simulate(only: [], () => exit_codes_of(commands)) == [0, 0, 0]
     expect Peers.marked() == ["2.1.1", "2.1.2"] and Peers.yanked().size == 6
     expect Peers.stable() == "2.1.0" and Peers.documentation("2.0.1") == docs_hash("2.0.1")
+  })
+}
+
+test "docs, a withdrawal and a publish at once lose neither a mark nor documentation" {
+  set_time_limit(120s)
+  docs_scene(() => {
+    for version in ["2.1.0", "2.1.1"] { publish(version) }
+    write_folder("old", "2.0.1")
+    commands: List<Text> = [fix_docs, withdrawal("2.1.1"), "publish old"]
+    expect simulate(only: [], () => exit_codes_of(commands)) == [0, 0, 0]
+    expect Peers.marked() == ["2.1.1"] and Peers.stable() == "2.1.0"
+    expect Peers.documentation("2.1.0") == corrected_hash()
+    expect Peers.documentation("2.0.1") == docs_hash("2.0.1")
   })
 }
 

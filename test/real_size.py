@@ -145,8 +145,8 @@ settings = {
 }
 
 
-def run(exit_code, *arguments):
-    ran = subprocess.run([os.environ["PROGRAM"], *arguments], env={**os.environ, **settings},
+def run(exit_code, *arguments, **changes):
+    ran = subprocess.run([os.environ["PROGRAM"], *arguments], env={**os.environ, **settings, **changes},
                          capture_output=True, text=True, timeout=300)
     assert ran.returncode == exit_code, ran
     return ran.stdout + ran.stderr
@@ -168,7 +168,19 @@ run(0, "status", "folder")
 
 write_zip(dist / wheels[0], 1000)
 assert "other bytes" in run(8, "publish", "folder")
+
+# The documentation is corrected with no upload token, and a dist that isn't even a folder.
+pathlib.Path("fix").mkdir()
+os.mkfifo("fix/dist")
+pathlib.Path("fix/release.json").write_text(json.dumps(manifest))
+write_zip("fix/docs.zip", 100 << 20)
+for _ in range(2):
+    assert run(0, "docs", "fix", UPLOAD_URL="nowhere", UPLOAD_TOKEN="") == "numlib 2.0.1 is documented.\n"
+assert bundles[1:] == [sha256(pathlib.Path("fix/docs.zip").read_bytes())]
+assert json.loads(site)["versions"][-1]["bundle"] == bundles[1]
+
 run(0, "withdraw", "numlib", "2.0.1", "--reason", "wrong sums on s390x")
 assert listing[source]["yanked"] == "wrong sums on s390x"
 assert json.loads(site)["stable"] == "2.0.0"
 run(5, "status", "folder")
+run(5, "docs", "fix")
