@@ -191,6 +191,29 @@ fn run(command: Command) {
       and Docs.store_bundle never called
   }
 
+  claim if succeeds and command is :docs(_) {
+    last folders.read_without_dist returned folder and grounds.is_documented(:without_dist(folder))
+  }
+
+  // `docs` condemns no release, and has grounds for whatever else it says.
+  claim if fails Stop(stop) and command is :docs(_) {
+    stop.outcome is not (:must_withdraw | :other_files)
+      and (stop.outcome is :not_ready | :bad_setting
+        or (last folders.read_without_dist returned folder
+          and grounds.docs_warrant(stop.outcome, folder)))
+  }
+
+  claim if command is :docs(_) {
+    Uploader.upload never called and Uploader.withdraw never called
+  }
+
+  // Only `docs` does without dist/, and it does without the upload token too.
+  claim if command is :docs(_) {
+    folders.read never called and index.from_env never called
+  } else {
+    folders.read_without_dist never called
+  }
+
   claim if command is :check(_) | :describe(_, _) | :status(_) { added_nothing() }
   claim if command is :check(_) | :describe(_, _) {
     connect never called and Index.list never called and Docs.read never called
@@ -236,6 +259,11 @@ fn describe(file: File) {
 }
 
 fn document(folder: DocsFolder) {
+  claim if succeeds { grounds.is_documented(:without_dist(folder)) }
+  claim if fails Stop(stop) {
+    stop.outcome is :bad_setting or grounds.docs_warrant(stop.outcome, folder)
+  }
+
   (packages, server) = connect_for_docs()
   target = folder.target
   listing = packages.list(target.project)
