@@ -36,9 +36,14 @@ wheel those `requires_dist`, if any are listed.
     release describe numlib-2.1.0 --file numlib-2.1.0.tar.gz
     release status numlib-2.1.0     # says whether it can be finished, and changes nothing
     release publish numlib-2.1.0    # uploads what's missing, then updates the documentation
+    release docs numlib-2.1.0       # updates only the documentation, and needs no dist/
     release withdraw numlib 2.1.0 --reason "wrong sums on ARM"
 
-All but `check` and `describe` need these variables.
+`docs` adds or corrects the documentation of a release that's on the index, whoever uploaded it. It
+checks release.json and docs.zip, and never looks at dist/. The index has to list a source bundle of
+that version, and a build for every promised platform. It updates the stable link as `publish` does.
+
+All but `check` and `describe` need these variables, but `docs` ignores the two for uploads.
 
 | Variable | What it is |
 |-|-|
@@ -49,7 +54,7 @@ All but `check` and `describe` need these variables.
 | Exit code | Meaning |
 |-|-|
 | 0 | Done |
-| 1 | The folder isn't ready, or there's nothing to withdraw. Nothing was sent |
+| 1 | The folder isn't ready, or the index lacks the release to withdraw or document. Nothing was sent |
 | 2 | An argument or a variable is wrong. Nothing was sent |
 | 3 | **It can be finished.** Mend the cause, and publish again |
 | 4 | **It must be withdrawn,** unless someone has the files that the index has |
@@ -57,6 +62,9 @@ All but `check` and `describe` need these variables.
 | 6 | The servers didn't say enough to decide. Try again later |
 | 7 | A withdrawal has begun, and may be unfinished. Run `withdraw` |
 | 8 | The index already has a whole release from other files. Don't withdraw it for this |
+
+From `docs`, 3 means only that the documentation isn't known to be up. After that or 6, run `docs`
+again. It never exits with 4 or 8.
 
 ## What the servers have to do
 
@@ -80,7 +88,7 @@ Uploads
   bundle, all are of this project and version, and there's no other file. What a file is said to be
   is always what was read from its name.
 - Nothing is uploaded, and docs.zip isn't stored, unless every archive in the folder was put through
-  its check and passed. The checks themselves are only tested.
+  its check and passed. For `docs`, that's docs.zip alone. The checks themselves are only tested.
 - Nothing is uploaded unless every file's metadata has one Metadata-Version, one Name and one
   Version, which are this release's, and at most one Requires-Python, on which all the files agree.
   Which spellings count as equal is only tested.
@@ -94,13 +102,15 @@ Uploads
 - The site is asked first. If it has shown the release as withdrawn, nothing is uploaded, and you're
   never told that it can be finished, must be withdrawn, or is whole from other files.
 - `check` and `describe` call no server, and `status` sends no change. Only `withdraw` marks a
-  release, and it uploads nothing.
+  release, and it uploads nothing. `docs` sends no change to the index.
 
 The documentation
 - No save clears a withdrawn mark, removes an entry or its documentation, or changes a field that
   this command doesn't know.
 - `withdraw` marks only its own version, and adds or replaces no documentation. `publish` sets only
   its own version's, once the index has every file with your hash and the server has taken docs.zip.
+- `docs` sets only its own version's, once the server has taken docs.zip and the index has a source
+  bundle and a build for every promised platform, with no file of that version withdrawn.
 - The stable link moves only to a good release that has documentation. A good one has a source
   bundle on the index, and is neither a preview nor withdrawn on either server, before or after the
   save. Its series is never older than the one that the link leaves. It's the newest series that
@@ -112,20 +122,25 @@ The documentation
 What you're told
 - `publish` and `status` succeed only if the index has every file with your hash, and the site has
   your docs.zip's hash for that version and no withdrawn mark.
+- `docs` succeeds only if the index has the release whole with no file withdrawn, and the site has
+  your docs.zip's hash for that version and no withdrawn mark.
+- `docs` never gives "must be withdrawn" or "whole from other files". It says that the release isn't
+  all on the index only if it isn't, and that a withdrawal has begun only if a server has a mark.
 - `withdraw` succeeds, and the others say "already withdrawn", only if the index lists the release
   with every file withdrawn, and the site has it marked.
 - A command that succeeds has read the site again since its last accepted save.
-- "Can be finished" needs an index that has nothing of that version but your files, with your
-  hashes and none withdrawn. If an upload was told that its name is taken, the index also has to
-  have listed that file with your hash.
+- "Can be finished", from `publish` or `status`, needs an index that has nothing of that version but
+  your files, with your hashes and none withdrawn. If an upload was told that its name is taken, the
+  index also has to have listed that file with your hash.
 - "Must be withdrawn" needs an index that has a file that isn't yours, or has answered that a name
   is used up. An outage is never enough.
 - If the index has a file of that version marked, `publish` and `status` exit with 5 or 7, and they
   do so only if one of the servers has a mark.
-- With no mark, a file that isn't yours always gives 8 if the index lists a source bundle and a build
-  for every promised platform, and "must be withdrawn" if it doesn't. Nothing else gives 8.
-- A run that says its folder or a setting is wrong, or that there's nothing to withdraw, has sent
-  no change. The exit code is that of the outcome.
+- With no mark, a file that isn't yours always makes `publish` and `status` exit with 8 if the index
+  lists a source bundle and a build for every promised platform, and say "must be withdrawn" if it
+  doesn't. Nothing else gives 8.
+- A run that says its folder or a setting is wrong, or that the index lacks the release to withdraw
+  or document, has sent no change. The exit code is that of the outcome.
 
 Names and versions
 - Releases that aren't previews are ordered as PEP 440 says, by the numbers that were read.
@@ -156,13 +171,15 @@ Names and versions
   messages and the numbers of the exit codes.
 - That a release does get finished or withdrawn, and that the link does move to the newest release,
   which is compared with a model.
+- That `docs` ignores dist/ and the upload's variables, names the first variable at fault, sends
+  nothing to a site that already matches, and retries and exits as `publish` does.
 - That a finished withdrawal is reported as one, and that a used-up name is believed only after a
   wait for the listing.
 - Kills, lost and late calls, saves that are taken and not stored, a listing that lags, and
   several volunteers at once.
 - All of it against fake servers, and never a real index. The largest run has 60 wheels, one of them
-  100 MB, two files with 10 MB of metadata, and 300 earlier releases. Every file's metadata is held
-  in memory, which takes its own size and about 100 bytes more for each field.
+  100 MB, two files with 10 MB of metadata, a docs.zip of 100 MB, and 300 earlier releases. Every
+  file's metadata is held in memory, which takes its own size and about 100 bytes more for each field.
 
 ## What's checked as it runs
 
