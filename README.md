@@ -81,12 +81,13 @@ The documentation server takes a bearer token, and these calls:
 ## What's proved
 
 "The index" here means the last listing that the command read, and "the site" the versions.json that
-it last read. Either may have changed since.
+it last read. A release is "whole" if the index lists a source bundle and a build for every promised
+platform, whoever uploaded them. A "mark" says that a release is withdrawn.
 
 Uploads
 - Nothing is uploaded unless every promised platform has exactly one build, there's one source
-  bundle, all are of this project and version, and there's no other file. What a file is said to be
-  is always what was read from its name.
+  bundle, all are of this project and version, and there's no other file. A file's project, version
+  and platforms are those that were read from its name.
 - Nothing is uploaded, and docs.zip isn't stored, unless every archive in the folder was put through
   its check and passed. For `docs`, that's docs.zip alone. The checks themselves are only tested.
 - Nothing is uploaded unless every file's metadata has one Metadata-Version, one Name and one
@@ -99,8 +100,9 @@ Uploads
   another hash, another file type or other contents.
 - No file is uploaded if the index has any of that version withdrawn, or not the same as yours by
   name and hash. The source bundle goes only once the index has every build with your hash.
-- The site is asked first. If it has shown the release as withdrawn, nothing is uploaded, and you're
-  never told that it can be finished, must be withdrawn, or is whole from other files.
+- The site is asked before any upload. Once it has shown the release as withdrawn, nothing more is
+  uploaded, and you're never told that it can be finished, must be withdrawn, or is whole from other
+  files.
 - `check` and `describe` call no server, and `status` sends no change. Only `withdraw` marks a
   release, and it uploads nothing. `docs` sends no change to the index.
 
@@ -109,15 +111,15 @@ The documentation
   this command doesn't know.
 - `withdraw` marks only its own version, and adds or replaces no documentation. `publish` sets only
   its own version's, once the index has every file with your hash and the server has taken docs.zip.
-- `docs` sets only its own version's, once the server has taken docs.zip and the index has a source
-  bundle and a build for every promised platform, with no file of that version withdrawn.
+- `docs` sets only its own version's, once the server has taken docs.zip and the index has the
+  release whole, with no file withdrawn.
 - The stable link moves only to a good release that has documentation. A good one has a source
-  bundle on the index, and is neither a preview nor withdrawn on either server, before or after the
-  save. Its series is never older than the one that the link leaves. It's the newest series that
-  has a good release, or else the link's own, while the newest has none with documentation. The
-  listing that's used for this is read after the site.
-- The site that's worked out for a save never leaves the link on a withdrawn release, if its series
-  has a good one with documentation.
+  bundle on the index, and is neither a preview nor withdrawn on either server. The index is read
+  after the site for this.
+- The link never moves to an older series. It enters only the newest series that has a good release.
+  While no good release there has documentation, it may move within its own.
+- Each new versions.json is worked out with the link off a withdrawn release, if that series has a
+  good one with documentation. That the link then moves on the site is only tested.
 
 What you're told
 - `publish` and `status` succeed only if the index has every file with your hash, and the site has
@@ -132,15 +134,16 @@ What you're told
 - "Can be finished", from `publish` or `status`, needs an index that has nothing of that version but
   your files, with your hashes and none withdrawn. If an upload was told that its name is taken, the
   index also has to have listed that file with your hash.
-- "Must be withdrawn" needs an index that has a file that isn't yours, or has answered that a name
-  is used up. An outage is never enough.
+- "Must be withdrawn" needs a file on the index that isn't yours, or an answer to an upload that was
+  read as "this name is used up". That an outage is never read that way is only tested. Another
+  refusal can be, if it has words such as "previously used" (REVIEWS.md).
 - If the index has a file of that version marked, `publish` and `status` exit with 5 or 7, and they
   do so only if one of the servers has a mark.
-- With no mark, a file that isn't yours always makes `publish` and `status` exit with 8 if the index
-  lists a source bundle and a build for every promised platform, and say "must be withdrawn" if it
-  doesn't. Nothing else gives 8.
+- With no mark, a file that isn't yours always makes `publish` and `status` exit with 8 if the
+  release is whole, and say "must be withdrawn" if it isn't. Nothing else gives 8.
 - A run that says its folder or a setting is wrong, or that the index lacks the release to withdraw
-  or document, has sent no change. The exit code is that of the outcome.
+  or document, has sent no change.
+- The exit code always goes with the result, and a command that fails never exits with 0.
 
 Names and versions
 - Releases that aren't previews are ordered as PEP 440 says, by the numbers that were read.
@@ -148,6 +151,12 @@ Names and versions
 
 ## Where the proofs stop
 
+- A listing may be minutes behind, and either server may have changed since it was read. So you can
+  be told to withdraw a release that someone else is finishing or has just finished, and the stable
+  link can move to one that was just yanked by hand.
+- A 404 counts as a project with no files or no documentation, even if the address is wrong.
+- If the site doesn't answer when it's first asked, or is marked after that, uploads go ahead.
+- The stable link stays on a withdrawn release while it has nowhere to go.
 - A file on the index is judged by its name and hash, so a release that's whole there may not work.
 - Only a file's Name and Version, and a wheel's .dist-info folder and `Tag:` lines, are compared with
   its name. Whether the index will take the values of its other fields isn't checked.
