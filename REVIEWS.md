@@ -29,7 +29,7 @@ I saw each of these. README.md and NOTES.md allow them, but they could hurt a us
 2. **Should `publish` undo a correction?** After `docs` mends a typo, `status` on the original folder
    exits with 3 and says to run `publish`. That puts the typo back, and prints only "is published".
 3. **Should a site that hangs hold up a withdrawal?** With a site that takes calls and never answers,
-   `withdraw` printed no progress, and marked the index only after 386 s.
+   `withdraw` logged its timeouts, and marked the index only after 386 s.
 4. **Should uploads go on when the site's one check fails?** With 2.1.0 marked on the site alone, one
    503 let `publish` upload every file, the source bundle too, before it exited with 7.
 5. **Should any zip do as documentation?** `docs` puts up one with no entries, with exit 0. It also
