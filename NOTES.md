@@ -1,10 +1,7 @@
 # Notes
 
 ## Open questions
-- **What if the index has only part of the release that `docs` is run for?** The ticket refuses only
-  a version with no file, but rule 5 asks for all of it. So `docs` needs a source bundle, and a build
-  for every platform in release.json. Otherwise it names what's lacking, changes nothing and exits
-  with 1. That also stops a release that was never meant to have a source bundle.
+None.
 
 ## Rules that must always hold
 1. Nothing is uploaded until every promised platform has exactly one matching build.
@@ -108,8 +105,9 @@
 - Documentation can be replaced: run `docs`, or publish again, with another docs.zip.
 - After a late platform is added, `publish` takes a folder that has every file on the index, and
   promises that platform too. One without it gets exit code 8. `docs` takes either release.json.
-- `docs` needs the index to have the release whole, and doesn't look at the files' hashes. It doesn't
-  wait for a release to be listed. One that stops being listed while it runs gives exit code 3.
+- `docs` needs the index to have the release whole, or else names what's lacking and exits with 1. It
+  doesn't look at the files' hashes, or wait for a release to be listed. One that stops being listed
+  while it runs gives exit code 3.
 - If the index lists no file of the version, `docs` exits with 1 even if the site has it marked.
   Otherwise a withdrawn mark comes first. With exit code 7, it leaves `withdraw` to whoever began.
 - `docs` refuses a release.json that promises no platform, or whose `metadata` is malformed. It counts
