@@ -435,6 +435,41 @@ test "a whole release from other files is left alone, and isn't to be withdrawn"
   })
 }
 
+const macos = "cp313-cp313-macosx_14_0_arm64"
+
+// Adds a platform to the folder `new`, with its build.
+fn promise_late(platform: Text) {
+  manifest = json.object().put("project", "numlib").put("version", "2.1.0")
+  write_file("new/release.json", manifest.put("platforms", promised + [platform]).finish())
+  name = "numlib-2.1.0-{platform}.whl"
+  write_file("new/dist/{name}", samples.contents(name))
+}
+
+test "a late platform doesn't get a published release condemned" {
+  scene(() => {
+    expect run_command("publish new").exit_code == 0
+    write_folder("new", "2.1.0", "rebuilt")
+    promise_late(macos)
+
+    since = checkpoint()
+    conflicts = [linux, windows, source].map(name => "the index has {name} with other bytes")
+    reasons = conflicts + ["the index doesn't list a build of numlib 2.1.0 for {macos}"]
+    expect run_command("{each("status", "publish")} new") == CommandResult {
+      exit_code: 8,
+      stderr: reasons.map(reason => "release: {reason}\n").join("")
+        + "Don't withdraw it for this. Add those platforms beside the index's own files,"
+        + " or in a new version.\n",
+    }
+
+    expect since.outgoing_calls("POST").is_empty() and since.outgoing_calls("PUT").is_empty()
+
+    // That advice works.
+    write_folder("new", "2.1.0")
+    promise_late(macos)
+    expect run_command("publish new").exit_code == 0 and Peers.files.size == 4
+  })
+}
+
 test "other files condemn a release only if the index doesn't have all that's promised" {
   set_time_limit(120s)
   scene(() => {
