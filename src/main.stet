@@ -141,6 +141,14 @@ fn run(command: Command) {
         and verdicts.is_spoiled(folder.release, listing))
   }
 
+  // Whatever a folder holds or promises, that can't condemn a release that may be out.
+  claim if fails Stop(stop) and stop.outcome is :must_withdraw {
+    Uploader.upload returned :name_spent
+      or (last folders.read returned folder
+        and last Index.list returned listing
+        and not verdicts.may_be_out(folder.release.target.version, listing))
+  }
+
   // Whatever else a release is told, the servers have given grounds for it.
   claim if fails Stop(stop) and command is :status(_) | :publish(_) {
     stop.outcome is :not_ready | :bad_setting

@@ -470,12 +470,16 @@ test "a late platform doesn't get a published release condemned" {
   })
 }
 
-test "other files condemn a release only if the index doesn't have all that's promised" {
+test "other files condemn a release only if the index lacks a source bundle, or has no build" {
   set_time_limit(120s)
   scene(() => {
     // Each has what the index may list, and whether that provides the promised file.
     (its_linux, its_windows, its_source) = (
-      each((linux, true), (linux.replace("2_28", "2_34"), false)),
+      each(
+        (linux, true),
+        (linux.replace("2_28", "2_34"), false),
+        (linux.replace("2.1.0", "2.0.0"), false),
+      ),
       each(
         (windows, true),
         ("NumLib-2.1-1-cp313-cp313-win32.win_amd64.whl", true),
@@ -483,13 +487,27 @@ test "other files condemn a release only if the index doesn't have all that's pr
       ),
       each((source, true), ("numlib-2.1.zip", true), ("numlib-2.0.0.tar.gz", false)),
     )
-    Peers.preload(its_linux.0, "rebuilt")
-    for name in [its_windows.0, its_source.0] { Peers.preload(name) }
+    for name in [its_linux.0, its_windows.0, its_source.0] { Peers.preload(name, "rebuilt") }
+    has_build = not its_linux.0.contains("2.0.0") or its_windows.1
+    if not has_build and not its_source.1 { return }  // The index has no file of this version.
+
+    is_late = each(false, true)
+    if is_late { promise_late(macos) }
 
     since = checkpoint()
-    is_whole = its_linux.1 and its_windows.1 and its_source.1
-    expect run_command("{each("status", "publish")} new").exit_code == if is_whole { 8 } else { 4 }
+    ran = run_command("{each("status", "publish")} new")
+    is_out = has_build and its_source.1
+    expect ran.exit_code == if is_out { 8 } else { 4 }
     expect since.outgoing_calls("POST").is_empty() and since.outgoing_calls("PUT").is_empty()
+
+    lacks = [not its_linux.1, not its_windows.1, is_late]
+    for at, platform in promised + [macos] {
+      expect ran.stderr.contains("a build of numlib 2.1.0 for {platform}") == (is_out and lacks[at])
+    }
+
+    expect ran.stderr.contains("Withdraw it") == not is_out
+    expect ran.stderr.contains("whole") == (is_out and not lacks.has(true))
+    expect ran.stderr.contains("beside the index's own files") == (is_out and lacks.has(true))
   })
 }
 

@@ -73,6 +73,13 @@ pub spec fn is_whole(target: Target, promised: [Platform], listing: [Listed]) ->
     }
 }
 
+// The index has a source bundle of this version, and a build. It can't show what was promised when
+// they went up, so that may be all that the release was meant to have.
+pub spec fn may_be_out(version: Version, listing: [Listed]) -> Bool {
+  (any listed in listing { listed.version == version and listed.kind is :source })
+    and any listed in listing { listed.version == version and listed.kind is :build(_) }
+}
+
 // ## The decision
 
 pub fn decide(release: Release, listing: [Listed]) -> Verdict {
