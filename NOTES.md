@@ -1,7 +1,9 @@
 # Notes
 
 ## Open questions
-None.
+- **Should a used-up name condemn a release that's out?** Say that the index has the source bundle
+  and some builds with my bytes, and a late platform's name was once used and deleted. No file
+  differs, so rule 11 doesn't apply, and `publish` exits with 4, as for any deleted name.
 
 ## Rules that must always hold
 1. Nothing is uploaded until every promised platform has exactly one matching build.
@@ -15,8 +17,8 @@ None.
 9. No change to the site clears a withdrawn mark, or touches another version's documentation.
 10. Nothing is uploaded unless every archive unpacks, and every wheel says inside that it's for the
     project, version and platforms in its name.
-11. Having different files never gets me told to withdraw a release that the index has whole, and is
-    never called success.
+11. Having different files never gets me told to withdraw a release whose source bundle and a build
+    are on the index, and is never called success.
 12. The metadata that goes with a file is exactly what the uploaded bytes say, and what `describe`
     shows.
 13. Nothing is uploaded unless every file's metadata is of this project and version, and all agree
@@ -81,8 +83,8 @@ None.
   every file and the site are marked, `status` and `publish` say to run `withdraw`. They say the same
   if the site doesn't answer, or the withdrawal began while they ran.
 - The index has a release whole if it lists a source bundle of that version, and a build for every
-  platform that I promise, whoever's they are. Files that aren't mine then give exit code 8, and
-  otherwise 4. A withdrawn mark comes before either.
+  platform that I promise, whoever's they are.
+- A withdrawn mark comes before the exit code 4 or 8 that other files give.
 - A file that the index lists without a SHA-256 hash is neither done nor a reason to withdraw.
 - A name that was deleted from the index means that the release must be withdrawn. The listing
   doesn't show such names, so `publish` finds this out and `status` can't. It first waits 3 to 6

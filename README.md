@@ -61,7 +61,12 @@ All but `check` and `describe` need these variables, but `docs` ignores the two 
 | 5 | It's already withdrawn, on both servers |
 | 6 | The servers didn't say enough to decide. Try again later |
 | 7 | A withdrawal has begun, and may be unfinished. Run `withdraw` |
-| 8 | The index already has a whole release from other files. Don't withdraw it for this |
+| 8 | The index already has this release from other files. Don't withdraw it for this |
+
+Files on the index that aren't yours give 8 if it lists a source bundle and at least one build of
+that version, and otherwise 4. With 8, each promised platform that it lacks is named. Add those from
+a folder that also has the index's own files, or in a new version. The index can't show what was
+first promised, so a release that another tool left half done can get 8 too.
 
 From `docs`, 3 means only that the documentation isn't known to be up. After that or 6, run `docs`
 again. It never exits with 4 or 8.
@@ -101,7 +106,7 @@ Uploads
 - No file is uploaded if the index has any of that version withdrawn, or not the same as yours by
   name and hash. The source bundle goes only once the index has every build with your hash.
 - The site is asked before any upload. Once it has shown the release as withdrawn, nothing more is
-  uploaded, and you're never told that it can be finished, must be withdrawn, or is whole from other
+  uploaded, and you're never told that it can be finished, must be withdrawn, or is there from other
   files.
 - `check` and `describe` call no server, and `status` sends no change. Only `withdraw` marks a
   release, and it uploads nothing. `docs` sends no change to the index.
@@ -126,7 +131,7 @@ What you're told
   your docs.zip's hash for that version and no withdrawn mark.
 - `docs` succeeds only if the index has the release whole with no file withdrawn, and the site has
   your docs.zip's hash for that version and no withdrawn mark.
-- `docs` never gives "must be withdrawn" or "whole from other files". It says that the release isn't
+- `docs` never gives "must be withdrawn" or "there from other files". It says that the release isn't
   all on the index only if it isn't, and that a withdrawal has begun only if a server has a mark.
 - `withdraw` succeeds, and the others say "already withdrawn", only if the index lists the release
   with every file withdrawn, and the site has it marked.
@@ -140,7 +145,9 @@ What you're told
 - If the index has a file of that version marked, `publish` and `status` exit with 5 or 7, and they
   do so only if one of the servers has a mark.
 - With no mark, a file that isn't yours always makes `publish` and `status` exit with 8 if the
-  release is whole, and say "must be withdrawn" if it isn't. Nothing else gives 8.
+  index has a source bundle and a build of that version, and say "must be withdrawn" if it hasn't.
+  Nothing else gives 8, and the release is called whole only if it is. Which platforms are named is
+  only tested.
 - A run that says its folder or a setting is wrong, or that the index lacks the release to withdraw
   or document, has sent no change.
 - The exit code always goes with the result, and a command that fails never exits with 0.

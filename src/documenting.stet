@@ -16,7 +16,7 @@ pub fn publish(origin: Origin, packages: Index, server: Docs) {
   claim before Docs.save(_, seen, site) { may_document(origin, seen, site) }
   claim if succeeds { grounds.is_documented(origin) }
   claim if fails Stop(stop) { may_stop(stop.outcome, origin) }
-  claim if fails Stop(stop) and stop.outcome is :can_finish | :must_withdraw | :other_files {
+  claim if fails Stop(stop) and stop.outcome.presumes_no_mark() {
     not grounds.site_has_shown_mark(origin.target())
   }
 
@@ -57,7 +57,7 @@ spec fn may_stop(outcome: Outcome, origin: Origin) -> Bool {
 pub fn status(folder: Folder, packages: Index, server: Docs) {
   claim if succeeds { grounds.is_published(folder) }
   claim if fails Stop(stop) { may_stop(stop.outcome, :full(folder)) }
-  claim if fails Stop(stop) and stop.outcome is :can_finish | :must_withdraw | :other_files {
+  claim if fails Stop(stop) and stop.outcome.presumes_no_mark() {
     not grounds.site_has_shown_mark(folder.release.target)
   }
 

@@ -78,11 +78,13 @@ spec fn fits_listing(outcome: Outcome, release: Release, listing: [Listed]) -> B
   is_yanked = has_yank(release.target, listing)
   is_spoiled = verdicts.is_spoiled(release, listing)
   is_whole = verdicts.is_whole(release.target, release.promised, listing)
+  may_be_out = verdicts.may_be_out(version, listing)
   match outcome {
     :can_finish => verdicts.is_sound(release, listing)
     :must_withdraw => not is_yanked
-      and if is_spoiled { not is_whole } else { Uploader.upload returned :name_spent }
-    :other_files => not is_yanked and is_spoiled and is_whole
+      and if is_spoiled { not may_be_out } else { Uploader.upload returned :name_spent }
+    :other_files => not is_yanked and is_spoiled and may_be_out and is_whole
+    :fewer_platforms => not is_yanked and is_spoiled and may_be_out and not is_whole
     :withdrawn => is_withdrawn(release.target)
     :undecided => not is_yanked and not is_spoiled
     :half_withdrawn =>

@@ -156,7 +156,7 @@ fn run(command: Command) {
   }
 
   // A mark on the site comes before what the index's files show.
-  claim if fails Stop(stop) and stop.outcome is :can_finish | :must_withdraw | :other_files {
+  claim if fails Stop(stop) and stop.outcome.presumes_no_mark() {
     (last folders.read returned folder and grounds.site_allows(folder.release.target))
       or (last folders.read_without_dist returned folder and grounds.site_allows(folder.target))
   }
@@ -205,7 +205,7 @@ fn run(command: Command) {
 
   // `docs` condemns no release, and has grounds for whatever else it says.
   claim if fails Stop(stop) and command is :docs(_) {
-    stop.outcome is not (:must_withdraw | :other_files)
+    stop.outcome is not (:must_withdraw | :other_files | :fewer_platforms)
       and (stop.outcome is :not_ready | :bad_setting
         or (last folders.read_without_dist returned folder
           and grounds.docs_warrant(stop.outcome, folder)))

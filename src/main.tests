@@ -400,11 +400,11 @@ test "status says what's left, until nothing is" {
 test "status says why a release must be withdrawn" {
   scene(() => {
     Peers.preload(linux, "rebuilt")
-    Peers.preload("numlib-2.1.zip")
+    Peers.preload("numlib-2.1-py3-none-any.whl")
     expect run_command("status new") == CommandResult {
       exit_code: 4,
       stderr: "release: the index has {linux} with other bytes\n"
-        + "release: the index has numlib-2.1.zip, which isn't in the folder\n"
+        + "release: the index has numlib-2.1-py3-none-any.whl, which isn't in the folder\n"
         + "These files can't finish the release. Withdraw it, and use a new version.\n",
     }
   })

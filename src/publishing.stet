@@ -146,9 +146,13 @@ pub fn missing_files(release: Release, listing: [Listed]) -> List<File> {
       outcome: :must_withdraw,
       reasons: files.map(listed => describe_conflict(listed, release)),
     }
-    :other_files(files) => fail Stop {
-      outcome: :other_files,
-      reasons: files.map(listed => describe_conflict(listed, release)),
+    :other_files(files) => {
+      gaps = verdicts.gaps(release.target, release.promised, listing)
+      fail Stop {
+        outcome: if gaps.is_empty() { :other_files } else { :fewer_platforms },
+        reasons: files.map(listed => describe_conflict(listed, release))
+          + gaps.map(file => "the index doesn't list {file}"),
+      }
     }
     :withdrawn => fail Stop(:half_withdrawn, marked_on_index(release.target))
   }

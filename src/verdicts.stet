@@ -14,7 +14,7 @@ pub type Verdict =
   | can_finish(missing: List<File>)
   | unverified(List<Listed>)     // these have no hash to compare
   | must_withdraw(List<Listed>)  // these aren't ours, and can never be replaced
-  | other_files(List<Listed>)    // these aren't ours, but the index has a whole release
+  | other_files(List<Listed>)    // these aren't ours, but the release may be out
   | withdrawn
 
 // ## The rules
@@ -88,8 +88,8 @@ pub fn decide(release: Release, listing: [Listed]) -> Verdict {
     (result is :must_withdraw(_) | :other_files(_)) == is_spoiled(release, listing)
   }
 
-  claim if result is :must_withdraw(_) { not is_whole(release.target, release.promised, listing) }
-  claim if result is :other_files(_) { is_whole(release.target, release.promised, listing) }
+  claim if result is :must_withdraw(_) { not may_be_out(release.target.version, listing) }
+  claim if result is :other_files(_) { may_be_out(release.target.version, listing) }
 
   claim (result is :finished) == is_finished(release, listing)
   claim (result is :finished | :can_finish(_)) == is_sound(release, listing)
@@ -104,8 +104,9 @@ pub fn decide(release: Release, listing: [Listed]) -> Verdict {
   present = listing.filter(listed => listed.version == release.target.version)
   foreign = present.filter(listed => not release.files.any(file => listed.may_be(file)))
   if not foreign.is_empty() {
-    has_all = gaps(release.target, release.promised, listing).is_empty()
-    return if has_all { :other_files(foreign) } else { :must_withdraw(foreign) }
+    has_source = present.any(listed => listed.is_source())
+    has_build = present.any(listed => not listed.is_source())
+    return if has_source and has_build { :other_files(foreign) } else { :must_withdraw(foreign) }
   }
 
   unhashed = present.filter(listed => listed.sha256 is none)

@@ -17,6 +17,7 @@ test "the right name with other bytes can never be finished" {
   rebuilt = Listed { ..listed(windows), sha256: "another hash" }
   expect verdict([listed(linux), rebuilt]) == :must_withdraw([rebuilt])
   expect verdict([listed(linux), rebuilt, listed(source)]) == :other_files([rebuilt])
+  expect verdict([rebuilt, listed(source)]) == :other_files([rebuilt])
 }
 
 test "a file that the folder doesn't have spoils the release, however its version is spelled" {
