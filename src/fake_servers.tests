@@ -19,6 +19,8 @@ pub shared data Servers {
   files: List<Stored> = [],
   deleted: List<Text> = [],
   unyankable: List<Text> = [],  // a withdrawal skips these files, and doesn't say so
+  yanked_as: Text = "true",     // the JSON that's listed as `yanked` for a withdrawn file
+  live_as: Text = "false",      // and for any other
   listing_delay: Duration = 0s,
   blanks: List<Bool> = [],  // for each of the next listings, whether it's a 404 from a bad cache
   forms: Map<Text, List<(Text, Text)>> = Map(),  // the fields that were last sent with each file
@@ -73,7 +75,8 @@ fn Servers.listing(edit self, now: Moment) -> FakeResponse {
   entries = listed.map(file => {
     hashes = Map.of_pairs([("sha256", file.sha256)])
     entry = json.object().put("filename", file.name).put("hashes", hashes)
-    entry.put("yanked", file.is_yanked and file.mark_listed_from <= now).finish()
+    is_marked = file.is_yanked and file.mark_listed_from <= now
+    entry.raw("yanked", if is_marked { @yanked_as } else { @live_as }).finish()
   })
 
   FakeResponse { body: json.object().raw_list("files", entries).finish() }

@@ -1402,6 +1402,31 @@ test "a mark that's only on the site outlasts later changes, and keeps the link 
   })
 }
 
+test "an empty reason is refused before any variable is read" {
+  offline_scene(() => {
+    (reason, fault) = each(
+      ("", "--reason"),
+      ("   ", "--reason"),
+      ("\t \r\n", "--reason"),
+      ("wrong sums", "INDEX_URL"),
+      (" x\n", "INDEX_URL"),
+    )
+    ran = run_command("withdraw numlib 2.1.1 --reason '{reason}'")
+    expect ran.exit_code == 2 and ran.stdout == ""
+    expect ["--reason", "INDEX_URL"].filter(name => ran.stderr.contains(name)) == [fault]
+  })
+}
+
+test "a release that's listed with an empty reason still gets withdrawn" {
+  scene(() => {
+    publish("2.1.0")
+    Peers.site = (Peers.site else "").replace(`"withdrawn":false`, `"withdrawn":true`)
+    Peers.live_as = `""`
+    expect run_command(withdrawal("2.1.0")).exit_code == 0
+    expect Peers.yanked() == [linux, windows, source]
+  })
+}
+
 test "a mistyped version changes nothing" {
   scene(() => {
     publish("2.1.0")
