@@ -185,8 +185,13 @@ fn describe(response: web.Response) -> Text {
 
 pub const withdraw_by_hand = "if it has no call for that, mark the release on its web site first"
 
+// An index may list the reason as a file's mark, and installers take an empty one for none.
+pub type Reason = Text where not it.trim_chars(blanks).is_empty(), "can't be blank"
+
+const blanks = ascii_set(" \t\r\n")
+
 // Only the listing can say whether this worked.
-pub fn Uploader.withdraw(self, target: Target, reason: Str) fails Stop {
+pub fn Uploader.withdraw(self, target: Target, reason: Reason) fails Stop {
   form = web.form([
     (":action", "yank"),
     ("name", target.project),

@@ -1427,6 +1427,28 @@ test "a release that's listed with an empty reason still gets withdrawn" {
   })
 }
 
+// PEP 691 has installers skip a file only if its `yanked` is truthy.
+test "every command sees a mark on the index just where an installer does" {
+  set_time_limit(120s)
+  docs_scene(() => {
+    Peers.live_as = each("false", "null", `""`, "0", "-0.0", "[]", `{}`)
+    expect run_command("publish new").exit_code == 0 and Peers.stable() == "2.1.0"
+    expect run_command("status new").exit_code == 0 and run_command(fix_docs).exit_code == 0
+
+    // An index that takes the call and marks nothing hasn't withdrawn the release.
+    Peers.unyankable = [windows]
+    expect run_command(withdrawal("2.1.0")).exit_code == 7
+    expect run_command("status new").exit_code == 7
+
+    Peers.unyankable = []
+    expect run_command(withdrawal("2.1.0")).exit_code == 0 and Peers.yanked().size == 3
+    for mark in ["true", `"wrong sums"`, `" "`, `"false"`, "1", "[0]", `{"reason": ""}`] {
+      Peers.yanked_as = mark
+      expect run_command("status new").exit_code == 5
+    }
+  })
+}
+
 test "a mistyped version changes nothing" {
   scene(() => {
     publish("2.1.0")
