@@ -79,6 +79,8 @@
 - Files on the index that aren't wheels or source bundles, such as eggs, are ignored.
 - In a listing, a source bundle's version is all that follows the project's name, so
   numlib-1.0-3.tar.gz is 1.0.post3. In the folder, a file's version can't have a dash.
+- A file is withdrawn only if its `yanked` is truthy, as installers read it. So `""` is no mark, and
+  nor are `0`, `[]` and `{}`.
 - One withdrawn file is enough to stop a release's uploads, and to keep the stable link away. Until
   every file and the site are marked, `status` and `publish` say to run `withdraw`. They say the same
   if the site doesn't answer, or the withdrawal began while they ran.

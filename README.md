@@ -43,6 +43,9 @@ wheel those `requires_dist`, if any are listed.
 checks release.json and docs.zip, and never looks at dist/. The index has to list a source bundle of
 that version, and a build for every promised platform. It updates the stable link as `publish` does.
 
+`withdraw` refuses a reason that's empty, or only spaces, tabs and line ends, before it reads any
+variable.
+
 All but `check` and `describe` need these variables, but `docs` ignores the two for uploads.
 
 | Variable | What it is |
@@ -189,6 +192,8 @@ Names and versions
   which is compared with a model.
 - That `docs` ignores dist/ and the upload's variables, names the first variable at fault, sends
   nothing to a site that already matches, and retries and exits as `publish` does.
+- That a file counts as withdrawn just when installers would skip it, on each kind of JSON value, and
+  that a blank reason is refused.
 - That a finished withdrawal is reported as one, and that a used-up name is believed only after a
   wait for the listing.
 - Kills, lost and late calls, saves that are taken and not stored, a listing that lags, and

@@ -74,7 +74,19 @@ fn PageFile.listed(self, project: Str) -> Listed? {
     version: says.version,
     kind: says.kind,
     sha256: @hashes.valid_sha256(),
-    is_withdrawn: @yanked is not (none | some(:null | :bool(false))),
+    is_withdrawn: @yanked is some(mark) and is_truthy(mark),
+  }
+}
+
+// Installers skip a file only if its `yanked` is truthy, as Python has it.
+fn is_truthy(value: json.Tree) -> Bool {
+  match value {
+    :null => false
+    :bool(is_true) => is_true
+    :number(number) => number.float() != 0.0
+    :text(text) => not text.is_empty()
+    :list(items) => not items.is_empty()
+    :object(fields) => not fields.names.is_empty()
   }
 }
 

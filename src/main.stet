@@ -6,7 +6,7 @@ import ./docs { Docs }
 import ./documenting
 import ./folders { DocsFolder }
 import ./grounds
-import ./index { Index, Uploader }
+import ./index { Index, Reason, Uploader }
 import ./names
 import ./publishing
 import ./releases { File, Release, Target }
@@ -100,7 +100,7 @@ data Choice {
 Choice is cli.Cli { file as "--file NAME" }
 
 data Withdrawal {
-  reason: Text,  // what to tell the people who have installed it
+  reason: Reason,  // what to tell the people who have installed it
 }
 
 Withdrawal is cli.Cli { reason as "--reason TEXT" }
@@ -292,7 +292,7 @@ fn parse_target(project: Str, spelling: Str) -> Target {
   Target(name, spelling) else fail Stop(:bad_setting, "{spelling} isn't a public version")
 }
 
-fn withdraw(target: Target, reason: Str) {
+fn withdraw(target: Target, reason: Reason) {
   (packages, uploader, server) = connect()
   site = withdrawing.withdraw(target, reason, packages, uploader, server)
   Console.print("{target} is withdrawn.")

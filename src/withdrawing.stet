@@ -3,7 +3,7 @@ import backoff { Backoff }
 import ./docs { Docs, Trouble }
 import ./documenting
 import ./grounds
-import ./index { Index, Uploader }
+import ./index { Index, Reason, Uploader }
 import ./releases { Target }
 import ./sites { Site }
 import ./stops { Stop }
@@ -12,7 +12,7 @@ import ./verdicts { Listed }
 // Succeeds once the index lists every file as withdrawn, and returns the site as it was left.
 pub fn withdraw(
   target: Target,
-  reason: Str,
+  reason: Reason,
   packages: Index,
   uploader: Uploader,
   server: Docs,
