@@ -15,6 +15,8 @@ pub data Stored {
   mark_listed_from: Moment = Moment.epoch(),
 }
 
+pub type Etags = strong | weak | absent
+
 pub shared data Servers {
   files: List<Stored> = [],
   deleted: List<Text> = [],
@@ -27,7 +29,8 @@ pub shared data Servers {
   bundles: Set<Text> = Set(),
   site: Text? = none,
   revision: Int = 0,
-  has_weak_etags: Bool = false,
+  etags: Etags = :strong,
+  failed_reads: Int = 0,  // how many of the next readings of the site are answered with 503
   refused_puts: Text? = none,  // "bundles" or "versions.json"
   lost_saves: Int = 0,  // how many of the next saves are answered with 200, and not stored
   loses_only_link: Bool = false,  // those saves are stored, but for the stable link
@@ -163,10 +166,16 @@ pub fn Servers.marked(self) -> List<Text> {
 
 fn Servers.entries(self) -> List<Entry> { parse_site(@site else return []).versions }
 
-fn Servers.etag(self) -> Text { "{if @has_weak_etags { "W/" } else { "" }}\"{@revision}\"" }
+fn Servers.etag(self) -> Text { "{if @etags is :weak { "W/" } else { "" }}\"{@revision}\"" }
 
-fn Servers.read_site(self) -> FakeResponse {
+fn Servers.read_site(edit self) -> FakeResponse {
+  if @failed_reads > 0 {
+    @failed_reads -= 1
+    return FakeResponse { status: 503 }
+  }
+
   body = @site else return FakeResponse { status: 404 }
+  if @etags is :absent { return FakeResponse { body } }
   FakeResponse { body, headers: [("etag", @etag())] }
 }
 

@@ -5,7 +5,7 @@ import server/scenarios {
   set_peer_behavior, start_command, wait, write_file,
 }
 import tasks
-import ./fake_servers { Servers, Stored }
+import ./fake_servers { Etags, Servers, Stored }
 import ./packing
 import ./promises { Promise }
 import ./samples { linux, promised, source, windows }
@@ -938,7 +938,7 @@ test "a release isn't called published if the site takes its saves and stores no
 test "a site with no strong ETag is left alone" {
   scene(() => {
     publish("2.0.0")
-    Peers.has_weak_etags = true
+    Peers.etags = :weak
     expect_stop("publish new", 3, "no strong ETag")
     expect Peers.stable() == "2.0.0"
   })
@@ -1300,6 +1300,30 @@ test "a release whose withdrawal has reached only the site gets no more files" {
     set_peer("upload", :ok)
     expect_stop("{each("status", "publish")} new", 7, "withdrawn on the documentation site")
     expect Peers.names() == [linux]
+  })
+}
+
+test "a mark on the site stops the uploads, whatever its ETag and after a 503" {
+  scene(() => {
+    Peers.preload(linux)
+    Peers.site = `{"versions": [{"version": "2.1.0", "withdrawn": true}]}`
+    (etags, failed_reads) = each((Etags.weak, 0), (Etags.absent, 0), (Etags.strong, 1))
+    Peers.etags = etags
+    Peers.failed_reads = failed_reads
+    ran = run_command("{each("publish", "status")} new")
+    expect Peers.names() == [linux]
+    expect ran.exit_code == 7 and ran.stderr.contains("withdrawn on the documentation site")
+  })
+}
+
+test "nothing is uploaded while the site's marks can't be understood" {
+  scene(() => {
+    Peers.preload(linux)
+    Peers.site = `{"versions": [{"version": "2.0.0", "withdrawn": "old"}, `
+      + `{"version": "2.1.0", "withdrawn": true}]}`
+    ran = run_command("{each("publish", "status")} new")
+    expect Peers.names() == [linux]
+    expect ran.exit_code == 6 and ran.stderr.contains("versions.json")
   })
 }
 
