@@ -61,6 +61,11 @@ pub spec fn site_allows(target: Target) -> Bool {
   Docs.read(_, target.project) called and not site_has_shown_mark(target)
 }
 
+// Besides that, it gave an answer that was understood.
+pub spec fn site_is_clear(target: Target) -> Bool {
+  Docs.read(_, target.project) returned _ and not site_has_shown_mark(target)
+}
+
 pub spec fn site_has_shown_mark(target: Target) -> Bool {
   any Docs.read returned seen { sites.is_marked(target.version, seen.site) }
 }

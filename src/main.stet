@@ -36,8 +36,8 @@ claim before Docs.store_bundle(_, origin) {
   }
 }
 
-// The site is asked before any upload, and none follows an answer that has the release marked.
-claim before Uploader.upload(_, folder, _) { grounds.site_allows(folder.release.target) }
+// The site is read before any upload, and none follows an answer that has the release marked.
+claim before Uploader.upload(_, folder, _) { grounds.site_is_clear(folder.release.target) }
 
 // Every change to the site keeps the stable link's rule, by the latest listing of its project.
 claim before Docs.save(_, seen, site) {
@@ -159,6 +159,13 @@ fn run(command: Command) {
   claim if fails Stop(stop) and stop.outcome.presumes_no_mark() {
     (last folders.read returned folder and grounds.site_allows(folder.release.target))
       or (last folders.read_without_dist returned folder and grounds.site_allows(folder.target))
+  }
+
+  // Nobody is sent off to upload files while the site may have a mark that wasn't read.
+  claim if fails Stop(stop) and stop.outcome is :can_finish and command is not :docs(_) {
+    last folders.read returned folder
+      and (grounds.site_is_clear(folder.release.target)
+        or grounds.index_has_finished(folder.release))
   }
 
   claim if fails Stop(stop) and command is :withdraw(_, _, _) {

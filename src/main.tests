@@ -1327,6 +1327,94 @@ test "nothing is uploaded while the site's marks can't be understood" {
   })
 }
 
+// How the site answers, and whether a mark can be read from that within the usual six tries.
+table SiteFault | is_readable: Bool {
+  weak_etag     | true
+  no_etag       | true
+  five_errors   | true
+  six_errors    | false
+  denied        | false
+  dropped       | false
+  odd_entry     | false
+}
+
+fn set_site(fault: SiteFault, is_marked: Bool) {
+  site = `{"versions": [{"version": "2.1", "withdrawn": MARK}]}`.replace("MARK", "{is_marked}")
+  Peers.site = site
+  match fault {
+    :weak_etag => Peers.etags = :weak
+    :no_etag => Peers.etags = :absent
+    :five_errors => Peers.failed_reads = 5
+    :six_errors => Peers.failed_reads = 6
+    :denied => set_peer("docs", :status(401))
+    :dropped => set_peer("docs", :drop)
+    :odd_entry => Peers.site = site.replace("[", `[{"version": "2.0", "withdrawn": "old"}, `)
+  }
+}
+
+test "however the site answers, files go up only once it has been read, and has no mark" {
+  set_time_limit(120s)
+  scene(() => {
+    present = [linux, windows].first_items(each(0, 2))
+    for name in present { Peers.preload(name) }
+    (fault, is_marked) = (each(SiteFault.all), each(false, true))
+    set_site(fault, is_marked)
+
+    command = each("status", "publish")
+    since = checkpoint()
+    ran = run_command("{command} new")
+    if is_marked or not fault.is_readable {
+      expect since.outgoing_calls("POST").is_empty() and since.outgoing_calls("PUT").is_empty()
+      expect ran.exit_code == if fault.is_readable { 7 } else { 6 }
+      expect ran.stderr.contains("versions.json") == not fault.is_readable
+    } else if command == "publish" {
+      expect Peers.names() == [linux, windows, source]
+      expect ran.exit_code == if fault is :five_errors { 0 } else { 3 }
+      expect fault is :five_errors or since.outgoing_calls("PUT").is_empty()
+    } else {
+      expect ran.exit_code == 3
+    }
+  })
+}
+
+test "with nothing to upload, a mark that can be read comes first, and otherwise the index does" {
+  set_time_limit(120s)
+  docs_scene(() => {
+    // What the index has, and the exit codes of status, publish and docs if the site isn't read.
+    (count, edition, is_yanked, unread) = each(
+      (3, "first", false, [6, 3, 3]),
+      (3, "first", true, [7, 7, 7]),
+      (3, "rebuilt", false, [8, 8, 3]),
+      (1, "rebuilt", false, [4, 4, 1]),
+    )
+    for name in [linux, windows, source].first_items(count) { Peers.preload(name, edition) }
+    if is_yanked { Peers.yank("2.1.0") }
+
+    fault = each(SiteFault.all)
+    since = checkpoint()
+    for at, command in ["status new", "publish new", fix_docs] {
+      set_site(fault, true)
+      expect run_command(command).exit_code
+        == if not fault.is_readable { unread[at] } else if is_yanked { 5 } else { 7 }
+    }
+
+    expect since.outgoing_calls("POST").is_empty() and since.outgoing_calls("PUT").is_empty()
+  })
+}
+
+test "without a strong ETag, withdraw counts the site's mark, but never saves one" {
+  scene(() => {
+    Peers.preload(linux)
+    is_marked = each(false, true)
+    set_site(each(SiteFault.weak_etag, SiteFault.no_etag), is_marked)
+    since = checkpoint()
+    ran = run_command(withdrawal("2.1.0"))
+    expect ran.exit_code == if is_marked { 0 } else { 7 }
+    expect ran.stderr.contains("no strong ETag") == not is_marked
+    expect Peers.yanked() == [linux] and since.outgoing_calls("PUT").is_empty()
+  })
+}
+
 test "a release that's yanked by hand isn't called withdrawn while the stable link is on it" {
   scene(() => {
     for version in ["2.1.0", "2.1.1"] { publish(version) }
