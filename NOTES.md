@@ -26,6 +26,7 @@
 14. No metadata can change which file is uploaded, its hash or its type.
 15. `docs` never changes anything on the index, and never tells me that a release must be withdrawn.
 16. `docs` succeeds only once the site has been read, and shows this docs.zip for that version.
+17. Nothing is uploaded until the site has been read, and shows no mark for that version.
 
 ## Other rules
 - The index is a Python one, with wheels, PyPI's upload form and the JSON listing of PEP 691. The
@@ -96,8 +97,11 @@
 - The listing may be up to 3 minutes behind. Beyond that, an index that answers "already been used"
   for a file that it has can get a good release condemned. `withdraw` doesn't wait for a release to
   be listed, and says that there's nothing to withdraw.
-- Uploads don't wait for the site. It's asked once, before the first, whether the release is being
-  withdrawn. If it doesn't answer, or is marked later, only a mark on the index stops them.
+- The site is read before the first upload. If it's marked later, only a mark on the index stops them.
+- While the site can't be read or understood, a mark or other files on the index still give 7, 4 or
+  8. With every file uploaded, `publish` exits with 3 and `status` with 6.
+- Without a strong ETag, a mark counts for every command, and uploads go ahead if there's none. But
+  nothing is sent to the site, and the release isn't called published or documented.
 - While the index says that a name is taken and doesn't list it, the release is undecided.
 - A file that the index refuses for any other reason hasn't used its name, and may be rebuilt.
 - Builds go up one at a time in order of name, and the first has to be listed before the rest go.

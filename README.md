@@ -43,6 +43,9 @@ wheel those `requires_dist`, if any are listed.
 checks release.json and docs.zip, and never looks at dist/. The index has to list a source bundle of
 that version, and a build for every promised platform. It updates the stable link as `publish` does.
 
+A withdrawal marks the site first, so uploads wait until that has been read. If files are left to
+upload and it can't be read or understood, `status` and `publish` say why and exit with 6.
+
 `withdraw` refuses a reason that's empty, or only spaces, tabs and line ends, before it reads any
 variable.
 
@@ -108,9 +111,9 @@ Uploads
   another hash, another file type or other contents.
 - No file is uploaded if the index has any of that version withdrawn, or not the same as yours by
   name and hash. The source bundle goes only once the index has every build with your hash.
-- The site is asked before any upload. Once it has shown the release as withdrawn, nothing more is
-  uploaded, and you're never told that it can be finished, must be withdrawn, or is there from other
-  files.
+- Nothing is uploaded until the site has been read and understood. Once such a reading has shown the
+  release as withdrawn, nothing more is uploaded, and you're never told that it can be finished, must
+  be withdrawn, or is there from other files. That a mark is read whatever the ETag is only tested.
 - `check` and `describe` call no server, and `status` sends no change. Only `withdraw` marks a
   release, and it uploads nothing. `docs` sends no change to the index.
 
@@ -141,7 +144,8 @@ What you're told
 - A command that succeeds has read the site again since its last accepted save.
 - "Can be finished", from `publish` or `status`, needs an index that has nothing of that version but
   your files, with your hashes and none withdrawn. If an upload was told that its name is taken, the
-  index also has to have listed that file with your hash.
+  index also has to have listed that file with your hash. While any file is left to upload, the site
+  has to have been read.
 - "Must be withdrawn" needs a file on the index that isn't yours, or an answer to an upload that was
   read as "this name is used up". That an outage is never read that way is only tested. Another
   refusal can be, if it has words such as "previously used" (REVIEWS.md).
@@ -165,7 +169,7 @@ Names and versions
   be told to withdraw a release that someone else is finishing or has just finished, and the stable
   link can move to one that was just yanked by hand.
 - A 404 counts as a project with no files or no documentation, even if the address is wrong.
-- If the site doesn't answer when it's first asked, or is marked after that, uploads go ahead.
+- If the site is marked after it was first read, uploads go ahead.
 - The stable link stays on a withdrawn release while it has nowhere to go.
 - A file on the index is judged by its name and hash, so a release that's whole there may not work.
 - Only a file's Name and Version, and a wheel's .dist-info folder and `Tag:` lines, are compared with
@@ -173,8 +177,8 @@ Names and versions
 - The proofs say what may happen, and not that it does. A command that always gave up would meet
   most.
 - docs.zip counts as stored once the server has accepted it. It isn't read back.
-- "Can be finished" doesn't look at a deleted name that this run hasn't tried, or at a site that
-  doesn't answer (NOTES.md).
+- "Can be finished" doesn't look at a deleted name that this run hasn't tried. Once every file is
+  uploaded, it doesn't wait for a site that can't be read.
 
 ## What's only tested
 

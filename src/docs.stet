@@ -30,8 +30,24 @@ fn url_from_env() -> Url {
   settings.url("DOCS_URL") else fail error.other("DOCS_URL isn't set")
 }
 
-// A project's site as it was read. It has no `etag` if it didn't exist yet.
-pub type Snapshot { pub readonly project: Text, pub readonly site: Site, etag: Text? }
+// A project's site as it was read.
+pub type Snapshot { pub readonly project: Text, pub readonly site: Site, etag: Etag }
+
+type Etag = strong(Text) | weak_or_none | no_site_yet
+
+// Returns the header that has a save refused if the site has changed since.
+fn Snapshot.condition(self) -> (Str, Str) fails Trouble {
+  match @etag {
+    :strong(etag) => ("if-match", etag)
+    :no_site_yet => ("if-none-match", "*")
+    :weak_or_none => fail Trouble {
+      reason: "versions.json has no strong ETag, so it can't be changed safely",
+      may_pass: false,
+    }
+  }
+}
+
+pub fn Snapshot.check_etag(self) fails Trouble { _ = @condition() }
 
 pub fn Docs.read(self, project: Str) -> Snapshot fails Trouble {
   claim if succeeds { result.project == project }
@@ -39,7 +55,7 @@ pub fn Docs.read(self, project: Str) -> Snapshot fails Trouble {
   call = web.Request { headers: [("cache-control", "no-cache")] }
   sent = @api.send("/{project}/versions.json", call)
   if sent.status() == 404 {
-    return Snapshot { project, site: Site { versions: [] }, etag: none }
+    return Snapshot { project, site: Site { versions: [] }, etag: :no_site_yet }
   }
 
   response = success(sent, "read versions.json")
@@ -51,18 +67,15 @@ pub fn Docs.read(self, project: Str) -> Snapshot fails Trouble {
   }
 
   if response.header("etag") is some(etag) and not etag.starts_with("W/") {
-    return Snapshot { project, site, etag }
+    return Snapshot { project, site, etag: :strong(etag) }
   }
 
-  fail Trouble {
-    reason: "versions.json has no strong ETag, so it can't be changed safely",
-    may_pass: false,
-  }
+  Snapshot { project, site, etag: :weak_or_none }
 }
 
 // Replaces the site only if it's still as it was seen, even if the call arrives late.
 pub fn Docs.save(self, seen: Snapshot, site: Site) fails Trouble {
-  condition = if seen.etag is some(etag) { ("if-match", etag[..]) } else { ("if-none-match", "*") }
+  condition = seen.condition()
   body = json.encode(site)
   call = web.Request { method: "PUT", headers: [condition], body: :json(body) }
   _ = success(@api.send("/{seen.project}/versions.json", call), "save versions.json")

@@ -30,6 +30,7 @@ pub fn publish(origin: Origin, packages: Index, server: Docs) {
         fail Stop(:half_withdrawn, marked_on_site(target))
       }
 
+      saved.seen.check_etag()
       saved.confirm()
     })
   } catch Trouble(trouble) {
@@ -130,6 +131,7 @@ fn draft_for(origin: Origin, packages: Index, server: Docs) -> Draft {
     fail Trouble { reason: "the index has stopped listing {file}", may_pass: true }
   }
 
+  seen.check_etag()  // This comes last, since a mark counts whatever the ETag.
   Draft(seen, listing, target, :document(origin.docs().sha256))
 }
 
@@ -152,7 +154,7 @@ fn read_both(project: Str, packages: Index, server: Docs) -> (Snapshot, List<Lis
   (seen, packages.list(project))
 }
 
-fn patiently<T, E>(step: fn() -> T fails E | Trouble) -> T fails E | Trouble {
+pub fn patiently<T, E>(step: fn() -> T fails E | Trouble) -> T fails E | Trouble {
   var patience = Backoff.new(max_attempts: 6, first_delay: 1s, max_delay: 30s)
   loop {
     return step() catch Trouble(trouble) {

@@ -2,7 +2,7 @@
 import cli
 import io
 import ./core_metadata
-import ./docs { Docs }
+import ./docs { Docs, Trouble }
 import ./documenting
 import ./folders { DocsFolder }
 import ./grounds
@@ -12,7 +12,7 @@ import ./publishing
 import ./releases { File, Release, Target }
 import ./sites
 import ./stops { Stop }
-import ./verdicts
+import ./verdicts { Listed }
 import ./withdrawing
 
 // Every upload is of a release that's fit, and is allowed by the latest listing of its project.
@@ -243,7 +243,10 @@ fn run(command: Command) {
     :status(path) => {
       (packages, _, server) = connect()
       folder = folders.read(path.path())
-      withdrawing.refuse_if_begun(folder.release.target, packages, server)
+      withdrawing.refuse_if_begun(folder.release.target, packages, server) catch Trouble(trouble) {
+        fail Stop(publishing.without_site(folder.release, packages, :undecided), trouble.reason)
+      }
+
       publishing.status(folder.release, packages)
       documenting.status(folder, packages, server)
       Console.print("{folder.release.target} is published.")
@@ -251,7 +254,10 @@ fn run(command: Command) {
     :publish(path) => {
       (packages, uploader, server) = connect()
       folder = folders.read(path.path())
-      withdrawing.refuse_if_begun(folder.release.target, packages, server)
+      withdrawing.refuse_if_begun(folder.release.target, packages, server) catch Trouble(trouble) {
+        fail Stop(publishing.without_site(folder.release, packages, :can_finish), trouble.reason)
+      }
+
       publishing.upload_all(folder, packages, uploader)
       documenting.publish(:full(folder), packages, server)
       Console.print("{folder.release.target} is published.")
@@ -279,6 +285,8 @@ fn document(folder: DocsFolder) {
     stop.outcome is :bad_setting or grounds.docs_warrant(stop.outcome, folder)
   }
 
+  claim if fails Stop(stop) and stop.outcome is :can_finish { grounds.site_allows(folder.target) }
+
   (packages, server) = connect_for_docs()
   target = folder.target
   listing = packages.list(target.project)
@@ -286,12 +294,19 @@ fn document(folder: DocsFolder) {
     fail Stop(:not_found, "the index lists no file of {target}")
   }
 
-  withdrawing.refuse_if_begun(target, packages, server)
-  reasons = documenting.gaps(folder, listing).map(file => "the index doesn't list {file}")
-  if not reasons.is_empty() { fail Stop { outcome: :not_found, reasons } }
+  withdrawing.refuse_if_begun(target, packages, server) catch Trouble(trouble) {
+    refuse_gaps(folder, listing)
+    fail Stop(:can_finish, trouble.reason)
+  }
 
+  refuse_gaps(folder, listing)
   documenting.publish(:without_dist(folder), packages, server)
   Console.print("{target} is documented.")
+}
+
+fn refuse_gaps(folder: DocsFolder, listing: [Listed]) {
+  reasons = documenting.gaps(folder, listing).map(file => "the index doesn't list {file}")
+  if not reasons.is_empty() { fail Stop { outcome: :not_found, reasons } }
 }
 
 fn parse_target(project: Str, spelling: Str) -> Target {

@@ -878,11 +878,14 @@ test "documentation can be corrected after the release" {
   })
 }
 
-test "a documentation server that fails holds up only the documentation" {
+test "a documentation server that fails holds up the uploads, and then the documentation" {
   scene(() => {
     set_peer("docs", each(:status(401), :status(503), :drop))
+    expect_stop("publish new", 6, "can't read versions.json")
+    expect Peers.files.is_empty()
+
+    for name in [linux, windows, source] { Peers.preload(name) }
     expect_stop("publish new", 3, "can't read versions.json")
-    expect Peers.names() == [linux, windows, source]
     expect run_command("status new").exit_code == 6
 
     set_peer("docs", :ok)
@@ -948,6 +951,8 @@ test "a versions.json that can't be read is left alone" {
   scene(() => {
     damaged = each("<html>", `{}`)
     Peers.site = damaged
+    expect_stop("publish new", 6, "versions.json")
+    for name in [linux, windows, source] { Peers.preload(name) }
     expect_stop("publish new", 3, "versions.json")
     expect Peers.site == damaged
   })
@@ -1339,7 +1344,7 @@ table SiteFault | is_readable: Bool {
 }
 
 fn set_site(fault: SiteFault, is_marked: Bool) {
-  site = `{"versions": [{"version": "2.1", "withdrawn": MARK}]}`.replace("MARK", "{is_marked}")
+  site = `{"versions": [{"version": "2.1.0", "withdrawn": MARK}]}`.replace("MARK", "{is_marked}")
   Peers.site = site
   match fault {
     :weak_etag => Peers.etags = :weak

@@ -41,14 +41,15 @@ pub fn withdraw(
   site
 }
 
-// A withdrawal marks the site first, so the other commands begin here. It asks only once, and a
-// site that doesn't answer holds nothing up.
+// A withdrawal marks the site first, so the other commands begin here. It fails with Trouble if
+// the site can't be read.
 pub fn refuse_if_begun(target: Target, packages: Index, server: Docs) {
-  claim if succeeds { grounds.site_allows(target) }
+  claim if succeeds { grounds.site_is_clear(target) }
+  claim if fails Trouble(_) { grounds.site_allows(target) }
   claim if fails Stop(stop) { grounds.mark_warrant(stop.outcome, target) }
   claim if fails Stop(stop) { stop.outcome is :withdrawn | :half_withdrawn | :undecided }
 
-  seen = server.read(target.project) catch _ { return }
+  seen = documenting.patiently(() => server.read(target.project))
   if not seen.site.has_mark(target.version) { return }
 
   listing = packages.list(target.project)
