@@ -725,6 +725,26 @@ test "after a refusal or an outage, the release can be finished" {
   })
 }
 
+fn refuse_uploads(status: Int, words: Text) {
+  set_peer_behavior("upload", Behavior { response: :status(status), body: words })
+}
+
+test "a refusal that quotes the Summary isn't taken for one of the file's name" {
+  scene(() => {
+    summary = each("Caches previously used results", "Skips what already exists")
+    words = "'{summary}' is an invalid value for Summary."
+    refuse_uploads(400, words)
+    start = Clock.now()
+    expect run_command("publish new") == CommandResult {
+      exit_code: 3,
+      stderr: "release: can't upload {linux}: the index answered 400 {words}\n"
+        + "The release can be finished. Keep the files that were uploaded, and run publish.\n",
+    }
+
+    expect Clock.now() - start < 1s
+  })
+}
+
 test "a conflict that the listing doesn't explain decides nothing" {
   scene(() => {
     set_peer("upload", :status(409))
