@@ -745,6 +745,67 @@ test "a refusal that quotes the Summary isn't taken for one of the file's name" 
   })
 }
 
+// The exit code that each gives in a 400, if the listing never shows the file.
+table Phrase      | words: Str                            | exit_code: Int {
+  been_used       | "This filename has already been used" | 4
+  previously_used | "This filename was previously used"   | 4
+  exists          | "File already exists"                 | 6
+}
+
+test "only a whole phrase, in a 400 or a 409, says anything of a file's name" {
+  set_time_limit(120s)
+  scene(() => {
+    (status, phrase) = (each(400, 409, 403), each(Phrase.all))
+    var words = phrase.words.split(' ').list()
+    cut = each(-1..words.size)
+    if cut >= 0 { _ = words.remove(cut) }
+
+    // The last of these has two phrases, and a name that's used up comes first.
+    text = "<p>{words.join(" ")}.</p>"
+    bodies: List<Text> = if cut < 0 {
+      [text, text.upper_ascii(), "{text} file already exists"]
+    } else {
+      [text]
+    }
+
+    expected = match status {
+      400 | 409 if cut < 0 and phrase.exit_code == 4 => 4
+      409 => 6
+      400 if cut < 0 => 6
+      else => 3
+    }
+
+    for body in bodies {
+      refuse_uploads(status, body)
+      (since, start) = (checkpoint(), Clock.now())
+      expect_stop("publish new", expected, "the index answered {status} {body}\n")
+      expect since.outgoing_calls("POST").size == 1
+      expect (Clock.now() - start < 1s) == (expected == 3)
+    }
+  })
+}
+
+test "a refusal's words are shown, whatever the next listing makes of it" {
+  scene(() => {
+    words = each("Too large", Phrase.exists.words, Phrase.been_used.words)
+    set_peer_behavior("upload", Behavior { response: :status(400), body: words, delay: 10s })
+    running = start_command("publish new")
+    wait(5s)
+    is_down = each(false, true)
+    if is_down { set_peer("index", :status(503)) } else { Peers.preload(linux, "rebuilt") }
+    expect running.wait_for_exit(1h) == if is_down { 6 } else { 4 }
+    expect running.stderr().count("can't upload {linux}: the index answered 400 {words}") == 1
+  })
+}
+
+test "a refused withdrawal shows the index's words" {
+  scene(() => {
+    Peers.preload(linux)
+    refuse_uploads(each(400, 403), "Only an owner may yank")
+    expect_stop(withdrawal("2.1.0"), 7, "Only an owner may yank")
+  })
+}
+
 test "a conflict that the listing doesn't explain decides nothing" {
   scene(() => {
     set_peer("upload", :status(409))
