@@ -104,6 +104,8 @@
   nothing is sent to the site, and the release isn't called published or documented.
 - While the index says that a name is taken and doesn't list it, the release is undecided.
 - A file that the index refuses for any other reason hasn't used its name, and may be rebuilt.
+- When the index refuses an upload or a withdrawal, the first 500 bytes of its answer are shown, on
+  one line. All of the answer is searched for README.md's phrases.
 - Builds go up one at a time in order of name, and the first has to be listed before the rest go.
 - `publish` gives up after 12 tries with no progress, which wait for up to 6 minutes in all, or
   longer if the index asks. Each listing gets 4 tries, and each step at the documentation server 6.

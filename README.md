@@ -83,6 +83,13 @@ The index gives listings as JSON (PEP 691) with SHA-256 hashes, and takes PyPI's
 withdraw, the command posts a form of `:action=yank`, `name`, `version` and `reason` to `UPLOAD_URL`.
 PyPI has no such call, so there run `withdraw`, yank the release on the web site, and run it again.
 
+A refused upload is judged by its status and these phrases, in any case. The file's name is used up
+only if a 400 or a 409 contains "This filename has already been used" or "This filename was
+previously used". Otherwise it's taken only on a 409, or a 400 that contains "File already exists".
+So an index that words these differently is misread, and so is a refusal that quotes a whole phrase
+from your metadata. Whenever a refusal stops the run, the index's words are shown. Read them before
+you withdraw.
+
 The documentation server takes a bearer token, and these calls:
 - `PUT /PROJECT/bundles/HASH.zip` stores docs.zip under its SHA-256 hash.
 - `GET` and `PUT /PROJECT/versions.json` read and replace what the site shows. It has to give a
@@ -147,8 +154,7 @@ What you're told
   index also has to have listed that file with your hash. While any file is left to upload, the site
   has to have been read.
 - "Must be withdrawn" needs a file on the index that isn't yours, or an answer to an upload that was
-  read as "this name is used up". That an outage is never read that way is only tested. Another
-  refusal can be, if it has words such as "previously used" (REVIEWS.md).
+  read as "this name is used up". Which answers are read that way is only tested.
 - If the index has a file of that version marked, `publish` and `status` exit with 5 or 7, and they
   do so only if one of the servers has a mark.
 - With no mark, a file that isn't yours always makes `publish` and `status` exit with 8 if the
@@ -198,6 +204,8 @@ Names and versions
   nothing to a site that already matches, and retries and exits as `publish` does.
 - That a file counts as withdrawn just when installers would skip it, on each kind of JSON value, and
   that a blank reason is refused.
+- That only the phrases above make a name used up or taken, with each of their words left out in
+  turn, and that a refusal's words are shown.
 - That a finished withdrawal is reported as one, and that a used-up name is believed only after a
   wait for the listing.
 - Kills, lost and late calls, saves that are taken and not stored, a listing that lags, and

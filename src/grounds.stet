@@ -87,7 +87,7 @@ spec fn fits_listing(outcome: Outcome, release: Release, listing: [Listed]) -> B
   match outcome {
     :can_finish => verdicts.is_sound(release, listing)
     :must_withdraw => not is_yanked
-      and if is_spoiled { not may_be_out } else { Uploader.upload returned :name_spent }
+      and if is_spoiled { not may_be_out } else { Uploader.upload returned :name_spent(_) }
     :other_files => not is_yanked and is_spoiled and may_be_out and is_whole
     :fewer_platforms => not is_yanked and is_spoiled and may_be_out and not is_whole
     :withdrawn => is_withdrawn(release.target)

@@ -98,10 +98,11 @@ fn Hashes.valid_sha256(self) -> Text? {
 
 // ## Uploading
 
+// Each Text says what the index answered, or why it didn't.
 pub type Answer =
   | accepted
-  | name_taken                           // the index has such a file, which may not be ours
-  | name_spent                           // it had such a file once, and will never take another
+  | name_taken(Text)                     // the index has such a file, which may not be ours
+  | name_spent(Text)                     // it had such a file once, and will never take another
   | refused(Text)                        // trying again won't help until a person does something
   | failed(Text, retry_after: Duration)  // the file may have arrived, or may yet
 
@@ -112,13 +113,15 @@ pub fn Uploader.upload(self, folder: Folder, file: File) -> Answer {
   :response(response) = sent else return :failed(sent.describe(), 0s)
   if response.ok() { return :accepted }
 
-  // PyPI answers 400 to all of these, and tells them apart only in words.
+  // PyPI answers 400 to all of these, and tells them apart only in words. It may also quote the
+  // file's metadata, so only a whole phrase counts.
   words = response.lossy_text().lower_ascii()
+  is_spent = words.contains("this filename has already been used")
+    or words.contains("this filename was previously used")
   match response.status {
-    400 | 409 if words.contains("already been used") or words.contains("previously used") =>
-      :name_spent
-    400 if words.contains("already exists") => :name_taken
-    409 => :name_taken
+    400 | 409 if is_spent => :name_spent(describe(response))
+    400 if words.contains("file already exists") => :name_taken(describe(response))
+    409 => :name_taken(describe(response))
     408 | 429 | 500..=599 =>
       :failed(describe(response), response.retry_after(Clock.now(), 10m) else 0s)
     else => :refused(describe(response))
@@ -210,11 +213,14 @@ pub fn Uploader.withdraw(self, target: Target, reason: Reason) fails Stop {
     ("version", target.spelling),
     ("reason", reason),
   ])
-  _ = @uploads.post("/", :form(form), effect: :repeatable) catch e {
+  call = web.Request { method: "POST", body: :form(form), effect: :repeatable }
+  sent = @uploads.send("/", call)
+  answer: Text? = if sent is :response(response) { describe(response) } else { none }
+  _ = sent.require_success(call) catch e {
     fail Stop {
       outcome: :half_withdrawn,
       reasons: [
-        "the index didn't confirm the withdrawal: {e.operator_message()}",
+        "the index didn't confirm the withdrawal: {answer else e.operator_message()}",
         withdraw_by_hand,
       ],
     }

@@ -135,7 +135,7 @@ fn run(command: Command) {
   }
 
   claim if fails Stop(stop) and stop.outcome is :must_withdraw {
-    Uploader.upload returned :name_spent
+    Uploader.upload returned :name_spent(_)
       or (last folders.read returned folder
         and last Index.list returned listing
         and verdicts.is_spoiled(folder.release, listing))
@@ -143,7 +143,7 @@ fn run(command: Command) {
 
   // Whatever a folder holds or promises, that can't condemn a release that may be out.
   claim if fails Stop(stop) and stop.outcome is :must_withdraw {
-    Uploader.upload returned :name_spent
+    Uploader.upload returned :name_spent(_)
       or (last folders.read returned folder
         and last Index.list returned listing
         and not verdicts.may_be_out(folder.release.target.version, listing))

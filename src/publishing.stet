@@ -30,7 +30,7 @@ pub fn upload_all(folder: Folder, packages: Index, uploader: Uploader) {
 
   // Only the index's own word can condemn a release. An outage can't.
   claim if fails Stop(stop) and stop.outcome is :must_withdraw {
-    Uploader.upload returned :name_spent
+    Uploader.upload returned :name_spent(_)
       or (last Index.list returned listing and verdicts.is_spoiled(folder.release, listing))
   }
 
@@ -38,22 +38,30 @@ pub fn upload_all(folder: Folder, packages: Index, uploader: Uploader) {
   claim if fails Stop(stop) and stop.outcome is :can_finish {
     last Index.list returned listing
       and every Uploader.upload(_, _, file) returned answer {
-        answer is not (:name_taken | :name_spent) or verdicts.is_done(file, folder.release, listing)
+        answer is not (:name_taken(_) | :name_spent(_))
+          or verdicts.is_done(file, folder.release, listing)
       }
   }
 
   var uploads = Uploads { fewest_missing: folder.release.files.size }
+  var missing = folder.release.files
   loop {
-    invariant uploads.spent.is_empty() or Uploader.upload returned :name_spent
+    invariant uploads.spent.is_empty() or Uploader.upload returned :name_spent(_)
     invariant every Uploader.upload(_, _, file) returned answer {
       folder.release.files.has(file)
-        and (answer is not :name_taken or uploads.taken.has(file.name))
-        and (answer is not :name_spent or uploads.spent.has(file.name))
+        and (answer is not :name_taken(_) or uploads.taken.has(file.name))
+        and (answer is not :name_spent(_) or uploads.spent.has(file.name))
     }
 
-    missing = missing_files(folder.release, packages.list(folder.release.target.project))
+    missing = missing_files(
+      folder.release,
+      packages.list(folder.release.target.project),
+    ) catch Stop(stop) {
+      fail uploads.with_refusals(stop, missing)
+    }
+
     if missing.is_empty() { return }
-    if uploads.stop(missing) is some(stop) { fail stop }
+    if uploads.stop(missing) is some(stop) { fail uploads.with_refusals(stop, missing) }
 
     uploads.note_progress(missing.size)
     match next_upload(folder.release, missing, uploads.accepted) {
@@ -87,6 +95,7 @@ type Uploads {
   accepted: Set<Text> = Set(),
   taken: Set<Text> = Set(),
   spent: Set<Text> = Set(),
+  refusals: Map<Text, Text> = Map(),  // the index's words, by the name of the file
   fewest_missing: Size,
   patience: Backoff = Backoff.new(max_attempts: 12, first_delay: 1s, max_delay: 1m),
   obstacle: Text? = none,  // why to give up, unless the next listing says otherwise
@@ -100,26 +109,31 @@ fn Uploads.note_progress(edit self, missing: Size) {
 }
 
 fn Uploads.note_answer(edit self, file: File, answer: index.Answer) {
-  claim answer is :name_spent or identical(@spent, old @spent)
+  claim answer is :name_spent(_) or identical(@spent, old @spent)
   claim every name in old @taken { @taken.has(name) }
   claim every name in old @spent { @spent.has(name) }
-  claim if answer is :name_taken { @taken.has(file.name) }
-  claim if answer is :name_spent { @spent.has(file.name) }
+  claim if answer is :name_taken(_) { @taken.has(file.name) }
+  claim if answer is :name_spent(_) { @spent.has(file.name) }
 
   // The index may have our file now, so the listing gets its full time.
-  if answer is :accepted | :name_taken | :name_spent { @patience.reset() }
+  if answer is :accepted | :name_taken(_) | :name_spent(_) { @patience.reset() }
+  if answer is :name_taken(words) | :name_spent(words) | :refused(words) {
+    @refusals[file.name] = words
+  }
 
   match answer {
     :accepted => {
       Console.print("Uploaded {file.name}")
       @accepted.add(file.name)
     }
-    :name_taken => @taken.add(file.name)
-    :name_spent => @spent.add(file.name)
-    :refused(reason) => @obstacle = "can't upload {file.name}: {reason}"
-    :failed(reason, delay) => @wait("can't upload {file.name}: {reason}", delay)
+    :name_taken(_) => @taken.add(file.name)
+    :name_spent(_) => @spent.add(file.name)
+    :refused(reason) => @obstacle = cant_upload(file, reason)
+    :failed(reason, delay) => @wait(cant_upload(file, reason), delay)
   }
 }
+
+fn cant_upload(file: File, reason: Str) -> Text { "can't upload {file.name}: {reason}" }
 
 fn Uploads.wait(edit self, take otherwise: Text, at_least: Duration = 0s) {
   if not @patience.wait(at_least) { @obstacle = otherwise }
@@ -137,6 +151,17 @@ fn Uploads.stop(self, missing: [File]) -> Stop? {
   }
 
   Stop(:can_finish, reason)
+}
+
+// Whatever ends the run, it shows what the index said of each file that's still missing.
+fn Uploads.with_refusals(self, take stop: Stop, missing: [File]) -> Stop {
+  for file in missing {
+    if @refusals.get(file.name) is some(words) {
+      stop.reasons.push_unique(cant_upload(file, words))
+    }
+  }
+
+  stop
 }
 
 // Fails unless the release is finished or can be.
