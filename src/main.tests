@@ -1083,6 +1083,20 @@ test "docs adds or replaces documentation, whoever uploaded, and a second run se
   })
 }
 
+const published = "numlib 2.1.0 is published.\n"
+const has_other_docs = "The site has other documentation for it. To replace that, run docs.\n"
+
+test "publishing again doesn't undo a correction" {
+  docs_scene(() => {
+    expect run_command("publish new").exit_code == 0 and run_command(fix_docs).exit_code == 0
+    since = checkpoint()
+    ran = run_command("{each("publish", "status")} new")
+    expect Peers.documentation("2.1.0") == corrected_hash()
+    expect ran == CommandResult { stdout: published + has_other_docs }
+    expect since.outgoing_calls("POST").is_empty() and since.outgoing_calls("PUT").is_empty()
+  })
+}
+
 test "docs changes nothing until all of the release is on the index" {
   docs_scene(() => {
     publish("2.0.0")
