@@ -55,6 +55,11 @@ claim before Docs.save(_, seen, _) {
 // No change to the site clears a mark or removes documentation.
 claim before Docs.save(_, seen, site) { sites.loses_nothing(seen.site, site) }
 
+// Only `docs`, which alone reads a folder without its dist/, replaces documentation.
+claim before Docs.save(_, seen, site) {
+  sites.replaces_nothing(seen.site, site) or folders.read_without_dist returned _
+}
+
 // A change to the site either marks the release that was named on the command line, or documents
 // the folder's, which is then all on the index and has its bundle stored. It does nothing else.
 claim before Docs.save(_, seen, site) {

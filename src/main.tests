@@ -1097,6 +1097,49 @@ test "publishing again doesn't undo a correction" {
   })
 }
 
+test "publish adds documentation only where there's none, and does the rest either way" {
+  set_time_limit(120s)
+  scene(() => {
+    publish("2.0.0")
+    for name in [linux, windows, source] { Peers.preload(name) }
+    had: Text? = each(none, docs_hash("2.1.0"), corrected_hash())
+    if had is some(bundle) { Peers.bundles.add("{bundle}.zip") }
+    stable = each("2.0.0", "2.1.0")
+    entries = [("2.0.0", some(docs_hash("2.0.0"))), ("2.1.0", had)].map(((version, bundle)) => {
+      json.object().put("version", version).put("bundle", bundle).put("withdrawn", false).finish()
+    })
+
+    Peers.site = json.object().put("stable", stable).raw_list("versions", entries).finish()
+    is_late = each(false, true)
+    if is_late { promise_late(macos) }
+
+    is_other = had == corrected_hash()
+    success = CommandResult { stdout: published + if is_other { has_other_docs } else { "" } }
+    is_done = had is not none and stable == "2.1.0" and not is_late
+    expect run_command("status new").exit_code == if is_done { 0 } else { 3 }
+
+    since = checkpoint()
+    ran = run_command("publish new")
+    expect ran.exit_code == 0 and ran.stdout.ends_with(success.stdout)
+    expect Peers.documentation("2.1.0") == (had else docs_hash("2.1.0"))
+    expect Peers.stable() == "2.1.0" and run_command("status new") == success
+    expect not is_other or since.outgoing_calls("PUT /numlib/bundles").is_empty()
+  })
+}
+
+test "a correction stays, whichever of publish's calls to the site it comes after" {
+  set_time_limit(120s)
+  docs_scene(() => {
+    for name in [linux, windows, source] { Peers.preload(name) }
+    set_peer_behavior("docs", Behavior { delay: 10s })
+    running = start_command("publish new")
+    wait(5s + 10s * each(0..6))
+    set_peer("docs", :ok)
+    expect run_command(fix_docs).exit_code == 0
+    expect running.wait_for_exit(1h) == 0 and Peers.documentation("2.1.0") == corrected_hash()
+  })
+}
+
 test "docs changes nothing until all of the release is on the index" {
   docs_scene(() => {
     publish("2.0.0")
@@ -1803,6 +1846,15 @@ test "docs, a withdrawal and a publish at once lose neither a mark nor documenta
     expect Peers.marked() == ["2.1.1"] and Peers.stable() == "2.1.0"
     expect Peers.documentation("2.1.0") == corrected_hash()
     expect Peers.documentation("2.0.1") == docs_hash("2.0.1")
+  })
+}
+
+test "of docs and a publish of the same release at once, docs has the last word" {
+  set_time_limit(120s)
+  docs_scene(() => {
+    for name in [linux, windows, source] { Peers.preload(name) }
+    expect simulate(only: [], () => exit_codes_of([fix_docs, "publish new"])) == [0, 0]
+    expect Peers.documentation("2.1.0") == corrected_hash() and Peers.stable() == "2.1.0"
   })
 }
 

@@ -118,6 +118,13 @@ spec fn is_kept(before: Entry, after: Entry) -> Bool {
     and (after.bundle is not none or before.bundle is none)
 }
 
+// Every entry that had documentation has the same.
+pub spec fn replaces_nothing(before: Site, after: Site) -> Bool {
+  after.versions.size >= before.versions.size and every at in 0..before.versions.size {
+    before.versions[at].bundle is none or after.versions[at].bundle == before.versions[at].bundle
+  }
+}
+
 // Each entry's documentation and mark are as they were, unless this change to this version sets
 // them.
 pub spec fn changes_only(before: Site, after: Site, version: Version, change: Change) -> Bool {
