@@ -27,6 +27,7 @@
 15. `docs` never changes anything on the index, and never tells me that a release must be withdrawn.
 16. `docs` succeeds only once the site has been read, and shows this docs.zip for that version.
 17. Nothing is uploaded until the site has been read, and shows no mark for that version.
+18. `publish` never replaces documentation that the site already has.
 
 ## Other rules
 - The index is a Python one, with wheels, PyPI's upload form and the JSON listing of PEP 691. The
@@ -112,7 +113,8 @@
 - versions.json is read again after each save, and has to show the change, with the stable link in
   its place. If it never does, `publish` exits with 3, and `withdraw` still marks the index and exits
   with 7. docs.zip isn't read back.
-- Documentation can be replaced: run `docs`, or publish again, with another docs.zip.
+- While the site has other documentation for a version, under any spelling, `publish` doesn't send
+  docs.zip. If that goes while it's moving the stable link, it exits with 3.
 - After a late platform is added, `publish` takes a folder that has every file on the index, and
   promises that platform too. One without it gets exit code 8. `docs` takes either release.json.
 - `docs` needs the index to have the release whole, or else names what's lacking and exits with 1. It

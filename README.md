@@ -39,6 +39,10 @@ wheel those `requires_dist`, if any are listed.
     release docs numlib-2.1.0       # updates only the documentation, and needs no dist/
     release withdraw numlib 2.1.0 --reason "wrong sums on ARM"
 
+Only `docs` replaces documentation. `publish` adds it where there's none, and still updates the
+stable link. If the only difference is that the site has other documentation for that version,
+`status` and `publish` say so, and exit with 0.
+
 `docs` adds or corrects the documentation of a release that's on the index, whoever uploaded it. It
 checks release.json and docs.zip, and never looks at dist/. The index has to list a source bundle of
 that version, and a build for every promised platform. It updates the stable link as `publish` does.
@@ -129,6 +133,7 @@ The documentation
   this command doesn't know.
 - `withdraw` marks only its own version, and adds or replaces no documentation. `publish` sets only
   its own version's, once the index has every file with your hash and the server has taken docs.zip.
+- No command but `docs` replaces documentation that the site has.
 - `docs` sets only its own version's, once the server has taken docs.zip and the index has the
   release whole, with no file withdrawn.
 - The stable link moves only to a good release that has documentation. A good one has a source
@@ -141,7 +146,8 @@ The documentation
 
 What you're told
 - `publish` and `status` succeed only if the index has every file with your hash, and the site has
-  your docs.zip's hash for that version and no withdrawn mark.
+  documentation for that version and no withdrawn mark. That they say when it isn't yours is only
+  tested.
 - `docs` succeeds only if the index has the release whole with no file withdrawn, and the site has
   your docs.zip's hash for that version and no withdrawn mark.
 - `docs` never gives "must be withdrawn" or "there from other files". It says that the release isn't

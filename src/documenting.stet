@@ -10,8 +10,9 @@ import ./sites { Change, Site }
 import ./stops { Outcome, Stop }
 import ./verdicts { Listed }
 
-// Adds the documentation of a release that's all on the index.
-pub fn publish(origin: Origin, packages: Index, server: Docs) {
+// Puts up the documentation of a release that's all on the index. It returns true if the site has
+// other documentation for it, which a full folder leaves in place.
+pub fn publish(origin: Origin, packages: Index, server: Docs) -> Bool {
   claim before Docs.store_bundle(_, _) { grounds.index_has_all(origin) }
   claim before Docs.save(_, seen, site) { may_document(origin, seen, site) }
   claim if succeeds { grounds.is_documented(origin) }
@@ -21,17 +22,25 @@ pub fn publish(origin: Origin, packages: Index, server: Docs) {
   }
 
   {
-    if patiently(() => draft_for(origin, packages, server)).is_done() { return }
-    patiently(() => server.store_bundle(origin))
+    first = patiently(() => draft_for(origin, packages, server))
+    had_other_docs = first.keeps_other_docs()
+    if first.is_done() { return had_other_docs }
+    if not had_other_docs { patiently(() => server.store_bundle(origin)) }
     patiently(() => {
       target = origin.target()
-      saved = draft_for(origin, packages, server).save(server)
+      draft = draft_for(origin, packages, server)
+      if had_other_docs and not draft.keeps_other_docs() {
+        fail Trouble { reason: "the site's documentation of {target} has changed", may_pass: false }
+      }
+
+      saved = draft.save(server)
       if saved.seen.site.has_mark(target.version) {
         fail Stop(:half_withdrawn, marked_on_site(target))
       }
 
       saved.seen.check_etag()
       saved.confirm()
+      saved.keeps_other_docs()
     })
   } catch Trouble(trouble) {
     fail Stop(:can_finish, trouble.reason)
@@ -41,9 +50,9 @@ pub fn publish(origin: Origin, packages: Index, server: Docs) {
 pub spec fn may_document(origin: Origin, seen: Snapshot, site: Site) -> Bool {
   target = origin.target()
   grounds.index_has_all(origin)
-    and Docs.store_bundle(_, origin) returned _
+    and (Docs.store_bundle(_, origin) returned _ or identical(site.versions, seen.site.versions))
     and seen.project == target.project
-    and sites.changes_only(seen.site, site, target.version, :document(origin.docs().sha256))
+    and sites.changes_only(seen.site, site, target.version, grounds.change_from(origin))
 }
 
 // If the index wasn't asked again, then its caller's listing is the last one.
@@ -54,8 +63,9 @@ spec fn may_stop(outcome: Outcome, origin: Origin) -> Bool {
   }) or (Index.list never called and outcome is :can_finish | :undecided)
 }
 
-// Succeeds only if `publish` would have nothing to do. It changes nothing.
-pub fn status(folder: Folder, packages: Index, server: Docs) {
+// Succeeds only if `publish` would have nothing to do, and returns what it would. It changes
+// nothing.
+pub fn status(folder: Folder, packages: Index, server: Docs) -> Bool {
   claim if succeeds { grounds.is_published(folder) }
   claim if fails Stop(stop) { may_stop(stop.outcome, :full(folder)) }
   claim if fails Stop(stop) and stop.outcome.presumes_no_mark() {
@@ -69,6 +79,8 @@ pub fn status(folder: Folder, packages: Index, server: Docs) {
   if not draft.is_done() {
     fail Stop(:can_finish, "the documentation doesn't match yet")
   }
+
+  draft.keeps_other_docs()
 }
 
 // Marks the release's documentation, and returns the site as it was left.
@@ -102,6 +114,8 @@ fn Draft.new(
 
 fn Draft.is_done(self) -> Bool { @wanted == @seen.site }
 
+fn Draft.keeps_other_docs(self) -> Bool { @seen.site.keeps_other_docs(@target.version, @change) }
+
 // A server may take a save and store nothing, so this returns a new draft, from reading it again.
 fn Draft.save(take self, server: Docs) -> Draft {
   if @is_done() { return self }
@@ -132,7 +146,8 @@ fn draft_for(origin: Origin, packages: Index, server: Docs) -> Draft {
   }
 
   seen.check_etag()  // This comes last, since a mark counts whatever the ETag.
-  Draft(seen, listing, target, :document(origin.docs().sha256))
+  bundle = origin.docs().sha256
+  Draft(seen, listing, target, if origin is :full(_) { :add(bundle) } else { :replace(bundle) })
 }
 
 // Names what the index lacks of the release. It fails if the index has the release marked.

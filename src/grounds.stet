@@ -12,9 +12,16 @@ pub spec fn is_published(folder: Folder) -> Bool { is_documented(:full(folder)) 
 pub spec fn is_documented(origin: Origin) -> Bool {
   target = origin.target()
   index_has_all(origin)
-    and site_shows(target, :document(origin.docs().sha256))
+    and site_shows(target, change_from(origin))
     and last Docs.read returned seen
     and not sites.is_marked(target.version, seen.site)
+}
+
+pub spec fn change_from(origin: Origin) -> Change {
+  match origin {
+    :full(folder) => :add(folder.docs.sha256)
+    :without_dist(folder) => :replace(folder.docs.sha256)
+  }
 }
 
 pub spec fn is_withdrawn(target: Target) -> Bool {

@@ -61,7 +61,8 @@ claim before Docs.save(_, seen, site) {
 }
 
 // A change to the site either marks the release that was named on the command line, or documents
-// the folder's, which is then all on the index and has its bundle stored. It does nothing else.
+// the folder's, which is then all on the index. A bundle that it sets has been stored. It does
+// nothing else.
 claim before Docs.save(_, seen, site) {
   (last parse_target returned target
       and seen.project == target.project
@@ -253,8 +254,8 @@ fn run(command: Command) {
       }
 
       publishing.status(folder.release, packages)
-      documenting.status(folder, packages, server)
-      Console.print("{folder.release.target} is published.")
+      has_other_docs = documenting.status(folder, packages, server)
+      report_published(folder.release.target, has_other_docs)
     }
     :publish(path) => {
       (packages, uploader, server) = connect()
@@ -264,11 +265,18 @@ fn run(command: Command) {
       }
 
       publishing.upload_all(folder, packages, uploader)
-      documenting.publish(:full(folder), packages, server)
-      Console.print("{folder.release.target} is published.")
+      has_other_docs = documenting.publish(:full(folder), packages, server)
+      report_published(folder.release.target, has_other_docs)
     }
     :docs(path) => document(folders.read_without_dist(path.path()))
     :withdraw(project, version, options) => withdraw(parse_target(project, version), options.reason)
+  }
+}
+
+fn report_published(target: Target, has_other_docs: Bool) {
+  Console.print("{target} is published.")
+  if has_other_docs {
+    Console.print("The site has other documentation for it. To replace that, run docs.")
   }
 }
 
@@ -305,7 +313,7 @@ fn document(folder: DocsFolder) {
   }
 
   refuse_gaps(folder, listing)
-  documenting.publish(:without_dist(folder), packages, server)
+  _ = documenting.publish(:without_dist(folder), packages, server)
   Console.print("{target} is documented.")
 }
 

@@ -953,8 +953,9 @@ test "documentation can be corrected after the release" {
     expect run_command("publish new").exit_code == 0
     corrected = samples.contents("corrected docs")
     write_file("new/docs.zip", corrected)
-    expect_stop("status new", 3, "the documentation doesn't match yet")
-    expect run_command("publish new").exit_code == 0
+    expect run_command("status new") == CommandResult { stdout: published + has_other_docs }
+    expect run_command("docs new").exit_code == 0
+    expect run_command("status new") == CommandResult { stdout: published }
     expect (Peers.site else "").contains(fake_servers.hash(corrected))
   })
 }
@@ -1124,6 +1125,20 @@ test "publish adds documentation only where there's none, and does the rest eith
     expect Peers.documentation("2.1.0") == (had else docs_hash("2.1.0"))
     expect Peers.stable() == "2.1.0" and run_command("status new") == success
     expect not is_other or since.outgoing_calls("PUT /numlib/bundles").is_empty()
+  })
+}
+
+test "publish never links a bundle that it didn't store, if other documentation goes meanwhile" {
+  docs_scene(() => {
+    publish("2.1.0")
+    expect run_command(fix_docs).exit_code == 0
+    Peers.site = (Peers.site else "").replace(`"stable":"2.1.0",`, "")
+    set_peer_behavior("docs", Behavior { delay: 10s })
+    running = start_command("publish new")
+    wait(15s)  // The site's second answer is on its way, and has the correction.
+    Peers.site = none
+    expect running.wait_for_exit(1h) == 3 and Peers.site is none
+    expect run_command("publish new") == CommandResult { stdout: published }
   })
 }
 

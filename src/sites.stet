@@ -134,7 +134,7 @@ pub spec fn changes_only(before: Site, after: Site, version: Version, change: Ch
     is_target = entry.version.number == version
     (is_target or not is_new)
       and (entry.bundle == (if is_new { none } else { before.versions[at].bundle })
-        or (is_target and change is :document(bundle) and entry.bundle == bundle))
+        or (is_target and change is :add(bundle) | :replace(bundle) and entry.bundle == bundle))
       and (entry.withdrawn == (not is_new and before.versions[at].withdrawn)
         or (is_target and change is :withdraw))
   }
@@ -146,16 +146,26 @@ pub spec fn shows(site: Site, version: Version, change: Change) -> Bool {
     and every entry in site.versions {
       if entry.version.number == version {
         match change {
-          :document(bundle) => entry.bundle == bundle
+          :add(bundle) => entry.bundle == bundle or has_other_bundle(site, version, bundle)
+          :replace(bundle) => entry.bundle == bundle
           :withdraw => entry.withdrawn
         }
       }
     }
 }
 
+spec fn has_other_bundle(site: Site, version: Version, bundle: Str) -> Bool {
+  any entry in site.versions {
+    entry.version.number == version and entry.bundle is some(other) and other != bundle
+  }
+}
+
 // ## Changes
 
-pub type Change = document(bundle: Text) | withdraw
+pub type Change =
+  | add(bundle: Text)  // sets the version's documentation, unless it has other documentation
+  | replace(bundle: Text)
+  | withdraw
 
 // Makes the change to the target's entry, and moves the stable link if there's a better place.
 pub fn Site.changed(self, target: Target, change: Change, listing: [Listed]) -> Site {
@@ -164,10 +174,23 @@ pub fn Site.changed(self, target: Target, change: Change, listing: [Listed]) -> 
   claim loses_nothing(self, result)
   claim changes_only(self, result, target.version, change)
   claim shows(result, target.version, change)
+  claim change is :replace(_) or replaces_nothing(self, result)
 
-  site = Site { ..self, versions: changed_entries(@versions, target, change) }
+  var site = self
+  if not @keeps_other_docs(target.version, change) {
+    site.versions = changed_entries(site.versions, target, change)
+  }
+
   best = site.better_stable(listing) else return site
   Site { ..site, stable: best }
+}
+
+// The change would add documentation, but the version has other documentation, which stays.
+pub fn Site.keeps_other_docs(self, version: Version, change: Change) -> Bool {
+  :add(bundle) = change else return false
+  @versions.any(
+    entry => entry.version.number == version and entry.bundle is some(other) and other != bundle
+  )
 }
 
 fn changed_entries(take entries: List<Entry>, target: Target, change: Change) -> List<Entry> {
@@ -178,7 +201,7 @@ fn changed_entries(take entries: List<Entry>, target: Target, change: Change) ->
   for edit entry in entries {
     if entry.version.number != target.version { continue }
     match change {
-      :document(bundle) => entry.bundle = bundle
+      :add(bundle) | :replace(bundle) => entry.bundle = bundle
       :withdraw => entry.withdrawn = true
     }
   }

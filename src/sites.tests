@@ -22,7 +22,7 @@ fn World.play(edit self, steps: [Str]) -> Text {
   for step in steps {
     (verb, some(version)) = step.cut(' ') else panic("not a step")
     if verb is "upload" | "publish" { @upload(version) }
-    if verb == "publish" { @apply(version, :document("hash")) }
+    if verb == "publish" { @apply(version, :add("hash")) }
     if verb == "withdraw" { @apply(version, :withdraw) }
     if verb is "yank" | "withdraw" { @yank(version) }
   }
@@ -68,6 +68,15 @@ test "what others have written is kept, and so is a link that isn't to a version
   expect world.play(["publish 2.1"]) == "nightly"
   expect json.encode(world.site)
     == before.replace("}]", `},{"version":"2.1","bundle":"hash","withdrawn":false}]`)
+}
+
+test "documentation isn't added under one spelling of a version while another has its own" {
+  before = `{"stable":"2.1","versions":[{"version":"2.1.0"},{"version":"2.1","bundle":"other"}]}`
+  var world = World { site: json.decode<Site>(before) }
+  expect world.play(["publish 2.1.0"]) == "2.1" and world.site == json.decode<Site>(before)
+
+  world.apply("2.1.0", :replace("hash"))
+  expect world.site.versions.all(entry => entry.bundle == "hash")
 }
 
 test "a link that was set to a preview moves to the release" {

@@ -166,9 +166,6 @@ assert bundles == [sha256(pathlib.Path("folder/docs.zip").read_bytes())]
 assert json.loads(site)["stable"] == "2.0.1"
 run(0, "status", "folder")
 
-write_zip(dist / wheels[0], 1000)
-assert "other bytes" in run(8, "publish", "folder")
-
 # The documentation is corrected with no upload token, and a dist that isn't even a folder.
 pathlib.Path("fix").mkdir()
 os.mkfifo("fix/dist")
@@ -177,7 +174,12 @@ write_zip("fix/docs.zip", 100 << 20)
 for _ in range(2):
     assert run(0, "docs", "fix", UPLOAD_URL="nowhere", UPLOAD_TOKEN="") == "numlib 2.0.1 is documented.\n"
 assert bundles[1:] == [sha256(pathlib.Path("fix/docs.zip").read_bytes())]
-assert json.loads(site)["versions"][-1]["bundle"] == bundles[1]
+for command in ("status", "publish"):
+    assert run(0, command, "folder").endswith("To replace that, run docs.\n")
+assert len(bundles) == 2 and json.loads(site)["versions"][-1]["bundle"] == bundles[1]
+
+write_zip(dist / wheels[0], 1000)
+assert "other bytes" in run(8, "publish", "folder")
 
 run(0, "withdraw", "numlib", "2.0.1", "--reason", "wrong sums on s390x")
 assert listing[source]["yanked"] == "wrong sums on s390x"
