@@ -87,8 +87,8 @@ The index gives listings as JSON (PEP 691) with SHA-256 hashes, and takes PyPI's
 withdraw, the command posts a form of `:action=yank`, `name`, `version` and `reason` to `UPLOAD_URL`.
 PyPI has no such call, so there run `withdraw`, yank the release on the web site, and run it again.
 
-A refused upload is judged by its status and these phrases, in any case. The file's name is used up
-only if a 400 or a 409 contains "This filename has already been used" or "This filename was
+A refused upload is judged by its status and these phrases, ignoring case. The file's name is used
+up only if a 400 or a 409 contains "This filename has already been used" or "This filename was
 previously used". Otherwise it's taken only on a 409, or a 400 that contains "File already exists".
 So an index that words these differently is misread, and so is a refusal that quotes a whole phrase
 from your metadata. Whenever a refusal stops the run, the index's words are shown. Read them before
@@ -212,6 +212,7 @@ Names and versions
   that a blank reason is refused.
 - That only the phrases above make a name used up or taken, with each of their words left out in
   turn, and that a refusal's words are shown.
+- That `publish` adds documentation where there's none, and moves the link beside other documentation.
 - That a finished withdrawal is reported as one, and that a used-up name is believed only after a
   wait for the listing.
 - Kills, lost and late calls, saves that are taken and not stored, a listing that lags, and

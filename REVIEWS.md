@@ -1,5 +1,7 @@
 # Reviews
 
+Bugs 1 to 3 have since been mended, and so have the owner's points 2, 4 and 10. The rest are open.
+
 ## 2027-01-07, at 9420221
 
 I ran the built command against an index and a site written in Python, and found one bug.

@@ -445,6 +445,17 @@ fn promise_late(platform: Text) {
   write_file("new/dist/{name}", samples.contents(name))
 }
 
+test "a late platform needs its build, like any other" {
+  offline_scene(() => {
+    promise_late(macos)
+    expect run_command("check new")
+      == CommandResult { stdout: "numlib 2.1.0 is ready, with 4 files.\n" }
+
+    remove_file("new/dist/numlib-2.1.0-{macos}.whl")
+    expect_stop("check new", 1, "{macos} has no build")
+  })
+}
+
 test "a late platform doesn't get a published release condemned" {
   scene(() => {
     expect run_command("publish new").exit_code == 0
