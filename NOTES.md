@@ -1,10 +1,5 @@
 # Notes
 
-## Open questions
-- **Should a used-up name condemn a release that's out?** Say that the index has the source bundle
-  and some builds with my bytes, and a late platform's name was once used and deleted. No file
-  differs, so rule 11 doesn't apply, and `publish` exits with 4, as for any deleted name.
-
 ## Rules that must always hold
 1. Nothing is uploaded until every promised platform has exactly one matching build.
 2. A file that's already on the index counts as done only if its bytes match mine.

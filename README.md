@@ -78,6 +78,9 @@ that version, and otherwise 4. With 8, each promised platform that it lacks is n
 a folder that also has the index's own files, or in a new version. The index can't show what was
 first promised, so a release that another tool left half done can get 8 too.
 
+A file name that was once deleted from the index is used up. That gives 4, even for a release that's
+already out. A wheel with a build number has a new name, and can still be added.
+
 From `docs`, 3 means only that the documentation isn't known to be up. After that or 6, run `docs`
 again. It never exits with 4 or 8.
 

@@ -722,6 +722,21 @@ test "a name that was deleted means that the release must be withdrawn" {
   })
 }
 
+test "a used-up name condemns even a release that's out, but a build number gives a new name" {
+  scene(() => {
+    expect run_command("publish new").exit_code == 0
+    promise_late(macos)
+    (late, renamed) = ("numlib-2.1.0-{macos}.whl", "numlib-2.1.0-1-{macos}.whl")
+    Peers.deleted = [late]
+    expect_stop("publish new", 4, "{late} was deleted")
+
+    remove_file("new/dist/{late}")
+    write_file("new/dist/{renamed}", samples.contents(renamed))
+    expect run_command("publish new").exit_code == 0
+    expect Peers.names() == [linux, windows, source, renamed]
+  })
+}
+
 test "after a refusal or an outage, the release can be finished" {
   scene(() => {
     (status, tries) = each((400, 1), (403, 1), (413, 1), (429, 12), (503, 12))
