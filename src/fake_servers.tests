@@ -1,4 +1,5 @@
-// The servers, as they behave on a good day. They fail the test if a call breaks a rule.
+// A fake index and documentation server. They behave well until a test sets one of their faults,
+// and they fail the test if a call breaks a rule.
 import codec
 import json
 import multipart
@@ -18,17 +19,24 @@ pub data Stored {
 pub type Etags = strong | weak | absent
 
 pub shared data Servers {
+  // What the index holds.
   files: List<Stored> = [],
-  deleted: List<Text> = [],
+  deleted: List<Text> = [],                      // the names that are used up
+  forms: Map<Text, List<(Text, Text)>> = Map(),  // the fields that were last sent with each file
+
+  // The index's faults and quirks.
   unyankable: List<Text> = [],  // a withdrawal skips these files, and doesn't say so
   yanked_as: Text = "true",     // the JSON that's listed as `yanked` for a withdrawn file
   live_as: Text = "false",      // and for any other
   listing_delay: Duration = 0s,
   blanks: List<Bool> = [],  // for each of the next listings, whether it's a 404 from a bad cache
-  forms: Map<Text, List<(Text, Text)>> = Map(),  // the fields that were last sent with each file
+
+  // What the documentation server holds.
   bundles: Set<Text> = Set(),
-  site: Text? = none,
+  site: Text? = none,  // versions.json
   revision: Int = 0,
+
+  // The documentation server's faults.
   etags: Etags = :strong,
   failed_reads: Int = 0,  // how many of the next readings of the site are answered with 503
   refused_puts: Text? = none,  // "bundles" or "versions.json"
@@ -62,6 +70,11 @@ pub fn hash(bytes: [u8]) -> Text { codec.hex(sha256.sha256(bytes)) }
 // Puts a file on the index, as an earlier run would have.
 pub fn Servers.preload(edit self, name: Str, edition: Str = "first") {
   @files.push(Stored { name, sha256: hash(samples.contents(name, edition)) })
+}
+
+// Puts every file of numlib 2.1.0 on the index.
+pub fn Servers.preload_release(edit self, edition: Str = "first") {
+  for name in [samples.linux, samples.windows, samples.source] { @preload(name, edition) }
 }
 
 pub fn Servers.yanked(self) -> List<Text> {
@@ -150,6 +163,17 @@ data Entry { version: Text, bundle: Text?, withdrawn: Bool }
 
 fn parse_site(text: Str) -> Site {
   json.decode_strict<Site>(text) catch _ { panic("versions.json is malformed") }
+}
+
+// Replaces the site with one that has just this version, with no documentation.
+pub fn Servers.preload_site(edit self, version: Str, is_marked: Bool) {
+  entry = json.object().put("version", version).put("withdrawn", is_marked).finish()
+  @site = json.object().raw_list("versions", [entry]).finish()
+}
+
+// Marks every version that the command has saved on the site, and changes nothing else.
+pub fn Servers.mark_saved_versions(edit self) {
+  @site = (@site else panic("nothing is saved")).replace(`"withdrawn":false`, `"withdrawn":true`)
 }
 
 pub fn Servers.stable(self) -> Text? { parse_site(try @site).stable }

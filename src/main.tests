@@ -524,12 +524,10 @@ test "other files condemn a release only if the index lacks a source bundle, or 
 
 test "a withdrawn mark comes before a whole release from other files" {
   scene(() => {
-    for name in [linux, windows, source] { Peers.preload(name, "rebuilt") }
+    Peers.preload_release("rebuilt")
     (is_on_index, is_on_site, exit_code) = each((true, false, 7), (false, true, 7), (true, true, 5))
     if is_on_index { Peers.yank("2.1.0") }
-    if is_on_site {
-      Peers.site = `{"versions": [{"version": "2.1", "withdrawn": true}]}`
-    }
+    if is_on_site { Peers.preload_site("2.1", is_marked: true) }
 
     expect run_command("{each("status", "publish")} new").exit_code == exit_code
   })
@@ -537,16 +535,14 @@ test "a withdrawn mark comes before a whole release from other files" {
 
 test "a mark comes first even if it and another's file appear while the command runs" {
   scene(() => {
-    for name in [linux, windows, source] { Peers.preload(name) }
+    Peers.preload_release()
     set_peer_behavior("docs", Behavior { delay: 10s })
     running = start_command("{each("status", "publish")} new")
     wait(5s)  // The site's first answer is on its way, so only its second can show a mark.
     Peers.preload(windows.replace("win_amd64", "win_arm64"))
     Peers.files[3].listed_from = Clock.now() + 10s
     is_on_site = each(false, true)
-    if is_on_site {
-      Peers.site = `{"versions": [{"version": "2.1", "withdrawn": true}]}`
-    }
+    if is_on_site { Peers.preload_site("2.1", is_marked: true) }
 
     expect running.wait_for_exit(1h) == if is_on_site { 7 } else { 8 }
   })
@@ -992,7 +988,7 @@ test "a documentation server that fails holds up the uploads, and then the docum
     expect_stop("publish new", 6, "can't read versions.json")
     expect Peers.files.is_empty()
 
-    for name in [linux, windows, source] { Peers.preload(name) }
+    Peers.preload_release()
     expect_stop("publish new", 3, "can't read versions.json")
     expect run_command("status new").exit_code == 6
 
@@ -1060,7 +1056,7 @@ test "a versions.json that can't be read is left alone" {
     damaged = each("<html>", `{}`)
     Peers.site = damaged
     expect_stop("publish new", 6, "versions.json")
-    for name in [linux, windows, source] { Peers.preload(name) }
+    Peers.preload_release()
     expect_stop("publish new", 3, "versions.json")
     expect Peers.site == damaged
   })
@@ -1092,11 +1088,7 @@ const documented = "numlib 2.1.0 is documented.\n"
 test "docs adds or replaces documentation, whoever uploaded, and a second run sends nothing" {
   docs_scene(() => {
     publish("2.0.0")
-    if each(false, true) {
-      publish("2.1.0")
-    } else {
-      for name in [linux, windows, source] { Peers.preload(name, "rebuilt") }
-    }
+    if each(false, true) { publish("2.1.0") } else { Peers.preload_release("rebuilt") }
 
     since = checkpoint()
     expect run_command(fix_docs) == CommandResult { stdout: documented }
@@ -1128,7 +1120,7 @@ test "publish adds documentation only where there's none, and does the rest eith
   set_time_limit(120s)
   scene(() => {
     publish("2.0.0")
-    for name in [linux, windows, source] { Peers.preload(name) }
+    Peers.preload_release()
     had: Text? = each(none, docs_hash("2.1.0"), corrected_hash())
     if had is some(bundle) { Peers.bundles.add("{bundle}.zip") }
     stable = each("2.0.0", "2.1.0")
@@ -1171,7 +1163,7 @@ test "publish never links a bundle that it didn't store, if other documentation 
 test "a correction stays, whichever of publish's calls to the site it comes after" {
   set_time_limit(120s)
   docs_scene(() => {
-    for name in [linux, windows, source] { Peers.preload(name) }
+    Peers.preload_release()
     set_peer_behavior("docs", Behavior { delay: 10s })
     running = start_command("publish new")
     wait(5s + 10s * each(0..6))
@@ -1209,9 +1201,7 @@ test "docs gives a withdrawn release the exit code that publish does, and change
     yanks = each(0..=files.size)
     for at in 0..yanks { Peers.files[at].is_yanked = true }
     is_on_site = each(false, true)
-    if is_on_site {
-      Peers.site = `{"versions": [{"version": "2.1", "withdrawn": true}]}`
-    }
+    if is_on_site { Peers.preload_site("2.1", is_marked: true) }
 
     if yanks == 0 and not is_on_site { return }  // That's no withdrawal.
 
@@ -1226,7 +1216,7 @@ test "docs gives a withdrawn release the exit code that publish does, and change
 
 test "a version that the index has no file of isn't found, even if the site has it marked" {
   docs_scene(() => {
-    Peers.site = `{"versions": [{"version": "2.1", "withdrawn": true}]}`
+    Peers.preload_site("2.1", is_marked: true)
     expect_stop(fix_docs, 1, "the index lists no file of numlib 2.1.0")
   })
 }
@@ -1255,7 +1245,7 @@ test "docs gives the stable link to no preview or older series" {
 test "a server that fails gets the same tries and exit code from docs as from publish" {
   set_time_limit(120s)
   docs_scene(() => {
-    for name in [linux, windows, source] { Peers.preload(name) }
+    Peers.preload_release()
     (peer, exit_code) = each(("index", 6), ("docs", 3))
     set_peer(peer, each(:status(401), :status(503), :drop))
     runs = [fix_docs, "publish new"].map(command => {
@@ -1490,7 +1480,7 @@ test "a release whose withdrawal has reached only the site gets no more files" {
 test "a mark on the site stops the uploads, whatever its ETag and after a 503" {
   scene(() => {
     Peers.preload(linux)
-    Peers.site = `{"versions": [{"version": "2.1.0", "withdrawn": true}]}`
+    Peers.preload_site("2.1.0", is_marked: true)
     (etags, failed_reads) = each((Etags.weak, 0), (Etags.absent, 0), (Etags.strong, 1))
     Peers.etags = etags
     Peers.failed_reads = failed_reads
@@ -1523,8 +1513,7 @@ table SiteFault | is_readable: Bool {
 }
 
 fn set_site(fault: SiteFault, is_marked: Bool) {
-  site = `{"versions": [{"version": "2.1.0", "withdrawn": MARK}]}`.replace("MARK", "{is_marked}")
-  Peers.site = site
+  Peers.preload_site("2.1.0", is_marked)
   match fault {
     :weak_etag => Peers.etags = :weak
     :no_etag => Peers.etags = :absent
@@ -1532,7 +1521,8 @@ fn set_site(fault: SiteFault, is_marked: Bool) {
     :six_errors => Peers.failed_reads = 6
     :denied => set_peer("docs", :status(401))
     :dropped => set_peer("docs", :drop)
-    :odd_entry => Peers.site = site.replace("[", `[{"version": "2.0", "withdrawn": "old"}, `)
+    :odd_entry =>
+      Peers.site = (Peers.site else "").replace("[", `[{"version": "2.0", "withdrawn": "old"}, `)
   }
 }
 
@@ -1627,8 +1617,7 @@ test "any mark stops a release, and only every mark makes it withdrawn" {
     yanks = each(0..=files.size)
     for at in 0..yanks { Peers.files[at].is_yanked = true }
     is_on_site = each(false, true)
-    Peers.site =
-      `{"versions": [{"version": "2.1", "withdrawn": MARK}]}`.replace("MARK", "{is_on_site}")
+    Peers.preload_site("2.1", is_marked: is_on_site)
     if yanks == 0 and not is_on_site { return }  // That's no withdrawal.
 
     since = checkpoint()
@@ -1716,7 +1705,7 @@ test "an empty reason is refused before any variable is read" {
 test "a release that's listed with an empty reason still gets withdrawn" {
   scene(() => {
     publish("2.1.0")
-    Peers.site = (Peers.site else "").replace(`"withdrawn":false`, `"withdrawn":true`)
+    Peers.mark_saved_versions()
     Peers.live_as = `""`
     expect run_command(withdrawal("2.1.0")).exit_code == 0
     expect Peers.yanked() == [linux, windows, source]
@@ -1837,7 +1826,7 @@ test "a release that's marked just after its documentation is saved isn't called
     set_peer_behavior("docs", Behavior { delay: 10s })
     running = start_command("publish new")
     while Peers.site is none { wait(1s) }
-    Peers.site = (Peers.site else "").replace(`"withdrawn":false`, `"withdrawn":true`)
+    Peers.mark_saved_versions()
     expect running.wait_for_exit(1h) == 7
   })
 }
@@ -1893,7 +1882,7 @@ test "docs, a withdrawal and a publish at once lose neither a mark nor documenta
 test "of docs and a publish of the same release at once, docs has the last word" {
   set_time_limit(120s)
   docs_scene(() => {
-    for name in [linux, windows, source] { Peers.preload(name) }
+    Peers.preload_release()
     expect simulate(only: [], () => exit_codes_of([fix_docs, "publish new"])) == [0, 0]
     expect Peers.documentation("2.1.0") == corrected_hash() and Peers.stable() == "2.1.0"
   })
