@@ -339,7 +339,7 @@ fn withdraw(target: Target, reason: Reason) {
   }
 }
 
-fn main() -> u8 {
+pub fn main() -> u8 {
   // The exit code is the outcome's, so the claims on `run` are about what a script sees.
   claim if run returned _ { result == 0 }
   claim every run failed stop { result != 0 and result == stop.outcome.exit_code }

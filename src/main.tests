@@ -7,51 +7,15 @@ import server/scenarios {
 import tasks
 import ./fake_servers { Etags, Servers, Stored }
 import ./packing
-import ./promises { Promise }
-import ./samples { linux, promised, source, windows }
+import ./samples { damaged, full_metadata, linux, macos, promised, python, source, windows }
+import ./scenes {
+  corrected_hash, docs_hash, docs_scene, expect_stop, fix_docs, offline_scene, promise_late,
+  publish, refuse_uploads, scene, sent_no_change, server_settings, withdrawal, write_docs_folder,
+  write_folder, write_metadata, write_promise,
+}
 
 with scenarios
 with Peers = Servers {}
-
-// Writes the folder for one version of numlib.
-fn write_folder(folder: Str, version: Str, edition: Str = "first") {
-  manifest = json.object().put("project", "NumLib").put("version", version)
-  metadata = Promise { requires_python: ">=3.13", requires_dist: ["blas", "lapack"] }
-  write_file(
-    "{folder}/release.json",
-    manifest.put("platforms", promised).put("metadata", metadata).finish(),
-  )
-  write_file("{folder}/docs.zip", samples.contents("docs for {version}", edition))
-  for sample in [linux, windows, source] {
-    name = sample.replace("2.1.0", version)
-    write_file("{folder}/dist/{name}", samples.contents(name, edition))
-  }
-}
-
-fn server_settings() -> List<Text> {
-  [
-    "INDEX_URL={peer_address("index")}/simple",
-    "UPLOAD_URL={peer_address("upload")}/legacy/",
-    "UPLOAD_TOKEN=index-secret",
-    "DOCS_URL={peer_address("docs")}",
-    "DOCS_TOKEN=docs-secret",
-  ]
-}
-
-// Each scene begins with numlib 2.1.0 in the folder `new`.
-fn scene(story: fn()) {
-  settings = server_settings()
-  scenarios.run(main, autostart: false, settings: settings.map(setting => setting[..]), () => {
-    write_folder("new", "2.1.0")
-    story()
-  })
-}
-
-fn expect_stop(command: Str, exit_code: Int, reason: Str) {
-  ran = run_command(command)
-  expect ran.stderr.contains(reason)
-  expect ran.exit_code == exit_code
-}
 
 // ## Checking a folder
 
@@ -107,9 +71,6 @@ test "no file of the folder passes if it's cut short, wherever the cut is" {
     expect run_command("check new").exit_code == 0
   })
 }
-
-// Changes one letter of a stored entry, and leaves the zip's records as they were.
-fn damaged(name: Str) -> List<u8> { samples.contents(name).replace("edition", "editiom") }
 
 test "a zip that's damaged in the middle is never sent" {
   scene(() => {
@@ -184,42 +145,6 @@ test "a mistake in release.json is named" {
 }
 
 // ## Metadata
-
-const python = "Requires-Python: >=3.13\n"
-
-// Rewrites release.json, with this JSON as its `metadata`.
-fn write_promise(promise: Str) {
-  manifest = json.object().put("project", "numlib").put("version", "2.1.0")
-  write_file(
-    "new/release.json",
-    manifest.put("platforms", promised).raw("metadata", promise).finish(),
-  )
-}
-
-fn write_metadata(name: Str, text: Str) {
-  write_file("new/dist/{name}", samples.saying(name, text))
-}
-
-// Each of these scenes begins with no promise, and no variable is set.
-fn offline_scene(story: fn()) {
-  scenarios.run(main, autostart: false, () => {
-    write_folder("new", "2.1.0")
-    write_promise(`{}`)
-    story()
-  })
-}
-
-const full_metadata = samples.identity
-  + "Summary: Fast sums\n"
-  + "License: Copyright the numlib authors.\n        \n        Terms: use it freely.\n"
-  + "Classifier: Topic :: Scientific/Engineering\n"
-  + "Project-URL: Source, https://numlib.example/source\n"
-  + "Classifier: Typing :: Typed\n"
-  + "Requires-Python: >=3.13\n"
-  + "Requires-Dist: blas>=1\n"
-  + "Requires-Dist: pytest; extra == \"test\"\n"
-  + "Description-Content-Type: text/markdown\n"
-  + "\n# numlib\n\nVersion: 9.9 is a long way off.{"\n".repeat(110)}"
 
 test "describe shows the first build's fields as they would be sent" {
   offline_scene(() => {
@@ -431,18 +356,8 @@ test "a whole release from other files is left alone, and isn't to be withdrawn"
         + "The index already has a whole release from other files. Don't withdraw it for this.\n",
     }
 
-    expect since.outgoing_calls("POST").is_empty() and since.outgoing_calls("PUT").is_empty()
+    expect sent_no_change(since)
   })
-}
-
-const macos = "cp313-cp313-macosx_14_0_arm64"
-
-// Adds a platform to the folder `new`, with its build.
-fn promise_late(platform: Text) {
-  manifest = json.object().put("project", "numlib").put("version", "2.1.0")
-  write_file("new/release.json", manifest.put("platforms", promised + [platform]).finish())
-  name = "numlib-2.1.0-{platform}.whl"
-  write_file("new/dist/{name}", samples.contents(name))
 }
 
 test "a late platform needs its build, like any other" {
@@ -472,7 +387,7 @@ test "a late platform doesn't get a published release condemned" {
         + " or in a new version.\n",
     }
 
-    expect since.outgoing_calls("POST").is_empty() and since.outgoing_calls("PUT").is_empty()
+    expect sent_no_change(since)
 
     // That advice works.
     write_folder("new", "2.1.0")
@@ -509,7 +424,7 @@ test "other files condemn a release only if the index lacks a source bundle, or 
     ran = run_command("{each("status", "publish")} new")
     is_out = has_build and its_source.1
     expect ran.exit_code == if is_out { 8 } else { 4 }
-    expect since.outgoing_calls("POST").is_empty() and since.outgoing_calls("PUT").is_empty()
+    expect sent_no_change(since)
 
     lacks = [not its_linux.1, not its_windows.1, is_late]
     for at, platform in promised + [macos] {
@@ -626,7 +541,7 @@ test "the builds go up and then the source bundle, and a second run sends nothin
 
     since = checkpoint()
     expect run_command("publish new") == CommandResult { stdout: "numlib 2.1.0 is published.\n" }
-    expect since.outgoing_calls("POST").is_empty() and since.outgoing_calls("PUT").is_empty()
+    expect sent_no_change(since)
   })
 }
 
@@ -745,10 +660,6 @@ test "after a refusal or an outage, the release can be finished" {
     set_peer("upload", :ok)
     expect run_command("publish new").exit_code == 0
   })
-}
-
-fn refuse_uploads(status: Int, words: Text) {
-  set_peer_behavior("upload", Behavior { response: :status(status), body: words })
 }
 
 test "a refusal that quotes the Summary isn't taken for one of the file's name" {
@@ -941,12 +852,8 @@ test "a file that changes after it was checked never arrives" {
 
 // ## The documentation
 
-fn publish(version: Str) {
-  write_folder(version, version)
-  expect run_command("publish {version}").exit_code == 0
-}
-
-fn docs_hash(version: Str) -> Text { fake_servers.hash(samples.contents("docs for {version}")) }
+const published = "numlib 2.1.0 is published.\n"
+const has_other_docs = "The site has other documentation for it. To replace that, run docs.\n"
 
 test "previews and older series get documentation, but not the stable link" {
   scene(() => {
@@ -1064,25 +971,6 @@ test "a versions.json that can't be read is left alone" {
 
 // ## Documentation without the builds
 
-fn write_docs_folder(folder: Str, version: Str, platforms: [Text] = promised) {
-  manifest = json.object().put("project", "NumLib").put("version", version)
-  write_file("{folder}/release.json", manifest.put("platforms", platforms).finish())
-  write_file("{folder}/docs.zip", samples.contents("corrected docs"))
-}
-
-fn corrected_hash() -> Text { fake_servers.hash(samples.contents("corrected docs")) }
-
-// Each of these scenes also has numlib 2.1.0 in the folder `fix`, with no dist/ and other
-// documentation.
-fn docs_scene(story: fn()) {
-  scene(() => {
-    write_docs_folder("fix", "2.1.0")
-    story()
-  })
-}
-
-// Runs `docs` as someone who can't upload.
-const fix_docs = "UPLOAD_URL= UPLOAD_TOKEN= docs fix"
 const documented = "numlib 2.1.0 is documented.\n"
 
 test "docs adds or replaces documentation, whoever uploaded, and a second run sends nothing" {
@@ -1098,12 +986,9 @@ test "docs adds or replaces documentation, whoever uploaded, and a second run se
 
     again = checkpoint()
     expect run_command(fix_docs) == CommandResult { stdout: documented }
-    expect again.outgoing_calls("POST").is_empty() and again.outgoing_calls("PUT").is_empty()
+    expect sent_no_change(again)
   })
 }
-
-const published = "numlib 2.1.0 is published.\n"
-const has_other_docs = "The site has other documentation for it. To replace that, run docs.\n"
 
 test "publishing again doesn't undo a correction" {
   docs_scene(() => {
@@ -1112,7 +997,7 @@ test "publishing again doesn't undo a correction" {
     ran = run_command("{each("publish", "status")} new")
     expect Peers.documentation("2.1.0") == corrected_hash()
     expect ran == CommandResult { stdout: published + has_other_docs }
-    expect since.outgoing_calls("POST").is_empty() and since.outgoing_calls("PUT").is_empty()
+    expect sent_no_change(since)
   })
 }
 
@@ -1189,7 +1074,7 @@ test "docs changes nothing until all of the release is on the index" {
         + "This run sent nothing. Once all of the release is on the index, run docs again.\n",
     }
 
-    expect since.outgoing_calls("POST").is_empty() and since.outgoing_calls("PUT").is_empty()
+    expect sent_no_change(since)
   })
 }
 
@@ -1209,7 +1094,7 @@ test "docs gives a withdrawn release the exit code that publish does, and change
     ran = run_command(fix_docs)
     expect ran.exit_code == if is_on_site and yanks == files.size { 5 } else { 7 }
     expect not ran.stderr.contains("Run withdraw")
-    expect since.outgoing_calls("POST").is_empty() and since.outgoing_calls("PUT").is_empty()
+    expect sent_no_change(since)
     expect run_command("publish new").exit_code == ran.exit_code
   })
 }
@@ -1356,8 +1241,6 @@ test "the help has docs" {
 }
 
 // ## Withdrawing
-
-fn withdrawal(version: Str) -> Text { "withdraw numlib {version} --reason 'wrong sums'" }
 
 test "a spoiled release is withdrawn, and can't be finished afterward" {
   scene(() => {
@@ -1538,7 +1421,7 @@ test "however the site answers, files go up only once it has been read, and has 
     since = checkpoint()
     ran = run_command("{command} new")
     if is_marked or not fault.is_readable {
-      expect since.outgoing_calls("POST").is_empty() and since.outgoing_calls("PUT").is_empty()
+      expect sent_no_change(since)
       expect ran.exit_code == if fault.is_readable { 7 } else { 6 }
       expect ran.stderr.contains("versions.json") == not fault.is_readable
     } else if command == "publish" {
@@ -1572,7 +1455,7 @@ test "with nothing to upload, a mark that can be read comes first, and otherwise
         == if not fault.is_readable { unread[at] } else if is_yanked { 5 } else { 7 }
     }
 
-    expect since.outgoing_calls("POST").is_empty() and since.outgoing_calls("PUT").is_empty()
+    expect sent_no_change(since)
   })
 }
 
@@ -1623,7 +1506,7 @@ test "any mark stops a release, and only every mark makes it withdrawn" {
     since = checkpoint()
     expected = if is_on_site and yanks == files.size { 5 } else { 7 }
     expect run_command("{each("status", "publish")} new").exit_code == expected
-    expect since.outgoing_calls("POST").is_empty() and since.outgoing_calls("PUT").is_empty()
+    expect sent_no_change(since)
   })
 }
 
@@ -1742,7 +1625,7 @@ test "a mistyped version changes nothing" {
     expect_stop(withdrawal("two"), 2, "two isn't a public version")
     expect_stop("withdraw num/lib 2.1.0 --reason none", 2, "num/lib isn't a project's name")
     expect_stop("withdraw numlib 2.1.0", 2, "--reason")
-    expect since.outgoing_calls("POST").is_empty() and since.outgoing_calls("PUT").is_empty()
+    expect sent_no_change(since)
   })
 }
 

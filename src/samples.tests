@@ -11,6 +11,7 @@ pub const linux = "numlib-2.1.0-cp313-cp313-manylinux_2_28_x86_64.whl"
 pub const windows = "numlib-2.1.0-cp313-cp313-win_amd64.whl"
 pub const source = "numlib-2.1.0.tar.gz"
 pub const promised: List<Text> = ["cp313-cp313-manylinux_2_28_x86_64", "cp313-cp313-win_amd64"]
+pub const macos = "cp313-cp313-macosx_14_0_arm64"  // a platform that isn't promised
 
 pub fn version(text: Str) -> Version { versions.parse(text) else panic("not a version") }
 
@@ -44,6 +45,21 @@ pub fn assemble(platforms: [Text], files: [Str]) -> Release {
 // The fields that every file needs.
 pub const identity = "Metadata-Version: 2.4\nName: numlib\nVersion: 2.1.0\n"
 
+pub const python = "Requires-Python: >=3.13\n"
+
+// Metadata with a continued value, repeated fields and a description.
+pub const full_metadata = identity
+  + "Summary: Fast sums\n"
+  + "License: Copyright the numlib authors.\n        \n        Terms: use it freely.\n"
+  + "Classifier: Topic :: Scientific/Engineering\n"
+  + "Project-URL: Source, https://numlib.example/source\n"
+  + "Classifier: Typing :: Typed\n"
+  + "Requires-Python: >=3.13\n"
+  + "Requires-Dist: blas>=1\n"
+  + "Requires-Dist: pytest; extra == \"test\"\n"
+  + "Description-Content-Type: text/markdown\n"
+  + "\n# numlib\n\nVersion: 9.9 is a long way off.{"\n".repeat(110)}"
+
 // Returns metadata that passes for a file of this name.
 pub fn metadata(name: Str) -> Text {
   parts = name.trim_suffix(".tar.gz").trim_suffix(".zip").split('-').list()
@@ -56,6 +72,9 @@ pub fn contents(name: Str, edition: Str = "first") -> List<u8> {
   if names.parse(name) is none { return packing.zip([("text", "{name}, {edition} edition")]) }
   saying(name, metadata(name), edition)
 }
+
+// Changes one letter of a stored entry, and leaves the zip's records as they were.
+pub fn damaged(name: Str) -> List<u8> { contents(name).replace("edition", "editiom") }
 
 // Returns a wheel or a source bundle that has this metadata.
 pub fn saying(name: Str, text: Str, edition: Str = "first") -> List<u8> {
