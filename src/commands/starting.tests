@@ -2,7 +2,7 @@
 import server/scenarios {
   Behavior, Peers, checkpoint, run_command, set_peer, set_peer_behavior, start_command, wait,
 }
-import ../fake_servers { Etags, Servers }
+import ../fake_servers { Servers }
 import ../samples { linux, source, windows }
 import ../scenes { docs_scene, expect_stop, fix_docs, scene, sent_no_change, withdrawal }
 
@@ -13,6 +13,7 @@ with Peers = Servers {}
 table SiteFault | is_readable: Bool {
   weak_etag     | true
   no_etag       | true
+  one_error     | true
   five_errors   | true
   six_errors    | false
   denied        | false
@@ -25,6 +26,7 @@ fn set_site(fault: SiteFault, is_marked: Bool) {
   match fault {
     :weak_etag => Peers.etags = :weak
     :no_etag => Peers.etags = :absent
+    :one_error => Peers.failed_reads = 1
     :five_errors => Peers.failed_reads = 5
     :six_errors => Peers.failed_reads = 6
     :denied => set_peer("docs", :status(401))
@@ -122,34 +124,10 @@ test "a mark comes first even if it and another's file appear while the command 
 
 // ## A site that answers badly
 
-test "a mark on the site stops the uploads, whatever its ETag and after a 503" {
-  scene(() => {
-    Peers.preload(linux)
-    Peers.preload_site("2.1.0", is_marked: true)
-    (etags, failed_reads) = each((Etags.weak, 0), (Etags.absent, 0), (Etags.strong, 1))
-    Peers.etags = etags
-    Peers.failed_reads = failed_reads
-    ran = run_command("{each("publish", "status")} new")
-    expect Peers.names() == [linux]
-    expect ran.exit_code == 7 and ran.stderr.contains("withdrawn on the documentation site")
-  })
-}
-
-test "nothing is uploaded while the site's marks can't be understood" {
-  scene(() => {
-    Peers.preload(linux)
-    Peers.site = `{"versions": [{"version": "2.0.0", "withdrawn": "old"}, `
-      + `{"version": "2.1.0", "withdrawn": true}]}`
-    ran = run_command("{each("publish", "status")} new")
-    expect Peers.names() == [linux]
-    expect ran.exit_code == 6 and ran.stderr.contains("versions.json")
-  })
-}
-
 test "however the site answers, files go up only once it has been read, and has no mark" {
   set_time_limit(120s)
   scene(() => {
-    present = [linux, windows].first_items(each(0, 2))
+    present: List<Text> = each([], [linux], [linux, windows])
     for name in present { Peers.preload(name) }
     (fault, is_marked) = (each(SiteFault.all), each(false, true))
     set_site(fault, is_marked)
@@ -158,13 +136,15 @@ test "however the site answers, files go up only once it has been read, and has 
     since = checkpoint()
     ran = run_command("{command} new")
     if is_marked or not fault.is_readable {
-      expect sent_no_change(since)
+      expect sent_no_change(since) and Peers.names() == present
       expect ran.exit_code == if fault.is_readable { 7 } else { 6 }
+      expect ran.stderr.contains("withdrawn on the documentation site") == fault.is_readable
       expect ran.stderr.contains("versions.json") == not fault.is_readable
     } else if command == "publish" {
       expect Peers.names() == [linux, windows, source]
-      expect ran.exit_code == if fault is :five_errors { 0 } else { 3 }
-      expect fault is :five_errors or since.outgoing_calls("PUT").is_empty()
+      has_strong_etag = fault is :one_error | :five_errors
+      expect ran.exit_code == if has_strong_etag { 0 } else { 3 }
+      expect has_strong_etag or since.outgoing_calls("PUT").is_empty()
     } else {
       expect ran.exit_code == 3
     }
