@@ -1,9 +1,10 @@
 // The arguments and the variables. The other tests of main are in commands/, by subject.
-import server/scenarios { Peers, checkpoint, remove_file, run_command, write_file }
+import server/scenarios { CommandResult, Peers, checkpoint, remove_file, run_command, write_file }
 import ./fake_servers { Servers }
-import ./samples { damaged }
+import ./samples { damaged, windows }
 import ./scenes {
-  docs_scene, expect_stop, fix_docs, offline_scene, scene, server_settings, write_docs_folder,
+  docs_scene, expect_stop, fix_docs, offline_scene, scene, server_settings, withdrawal,
+  write_docs_folder,
 }
 
 with scenarios
@@ -17,6 +18,16 @@ test "a missing setting is named" {
   })
 }
 
+test "status and publish read the variables before the folder" {
+  offline_scene(() => {
+    remove_file("new/dist/{windows}")
+    expect run_command("{each("status", "publish")} new") == CommandResult {
+      exit_code: 2,
+      stderr: "release: INDEX_URL isn't set\nThis run sent nothing.\n",
+    }
+  })
+}
+
 test "docs checks release.json and docs.zip before any variable" {
   offline_scene(() => {
     (version, platform, reason) = each(
@@ -25,6 +36,9 @@ test "docs checks release.json and docs.zip before any variable" {
     )
     write_docs_folder("fix", version, [platform])
     expect_stop("docs fix", 1, reason)
+
+    write_docs_folder("fix", "2.1.0", [])
+    expect_stop("docs fix", 1, "no platform is promised")
 
     write_docs_folder("fix", "2.1.0")
     expect_stop("docs fix", 2, "INDEX_URL")
@@ -71,6 +85,10 @@ test "an empty reason is refused before any variable is read" {
     expect ran.exit_code == 2 and ran.stdout == ""
     expect ["--reason", "INDEX_URL"].filter(name => ran.stderr.contains(name)) == [fault]
   })
+}
+
+test "withdraw refuses a local version before any variable is read" {
+  offline_scene(() => expect_stop(withdrawal("2.1.0+cpu"), 2, "2.1.0+cpu isn't a public version"))
 }
 
 test "the help has docs" {

@@ -1,7 +1,8 @@
 // Helpers for the tests that run the real main on a simulated machine, against fake servers.
 import json
 import server/scenarios {
-  Behavior, Checkpoint, peer_address, run_command, set_peer_behavior, write_file,
+  Behavior, Checkpoint, CommandResult, checkpoint, peer_address, run_command, set_peer_behavior,
+  write_file,
 }
 import ./fake_servers
 import ./main
@@ -90,6 +91,10 @@ pub fn write_promise(promise: Str) { write_manifest("new", "numlib", "2.1.0", pr
 // Adds a platform, with its build.
 pub fn promise_late(platform: Text) {
   write_manifest("new", "numlib", "2.1.0", promised + [platform])
+  write_build(platform)
+}
+
+pub fn write_build(platform: Str) {
   name = "numlib-2.1.0-{platform}.whl"
   write_file("new/dist/{name}", samples.contents(name))
 }
@@ -115,6 +120,20 @@ pub fn expect_stop(command: Str, exit_code: Int, reason: Str) {
   ran = run_command(command)
   expect ran.stderr.contains(reason)
   expect ran.exit_code == exit_code
+}
+
+// Every command that reads the folder gives these reasons, and calls no server.
+pub fn expect_not_ready(reasons: [Text]) {
+  since = checkpoint()
+  for command in ["check", "describe", "status", "publish"] {
+    expect run_command("{command} new") == CommandResult {
+      exit_code: 1,
+      stderr: reasons.map(reason => "release: {reason}\n").join("")
+        + "The folder isn't ready, so this run sent nothing.\n",
+    }
+  }
+
+  expect since.outgoing_calls("").is_empty()
 }
 
 // ## Calls to the servers

@@ -1,8 +1,10 @@
 // A folder that isn't ready is refused, and nothing is sent from it.
 import server/scenarios { CommandResult, Peers, checkpoint, remove_file, run_command, write_file }
 import ../fake_servers { Servers }
-import ../samples { damaged, linux, macos, source, windows }
-import ../scenes { expect_stop, offline_scene, promise_late, scene }
+import ../samples { damaged, linux, macos, promised, source, windows }
+import ../scenes {
+  expect_not_ready, expect_stop, offline_scene, promise_late, scene, write_build, write_manifest,
+}
 
 with scenarios
 with Peers = Servers {}
@@ -23,6 +25,41 @@ test "a missing build is named" {
       stderr: "release: cp313-cp313-win_amd64 has no build\n"
         + "The folder isn't ready, so this run sent nothing.\n",
     }
+  })
+}
+
+test "a missing source bundle is named" {
+  scene(() => {
+    remove_file("new/dist/{source}")
+    expect_not_ready(["there's no source bundle"])
+  })
+}
+
+test "a build that wasn't promised is named" {
+  scene(() => {
+    write_build(macos)
+    expect_not_ready(["numlib-2.1.0-{macos}.whl isn't for any promised platform"])
+  })
+}
+
+test "a platform can't have a build under both its old name and its new one" {
+  scene(() => {
+    (older, newer) = ("cp313-cp313-manylinux2014_x86_64", "cp313-cp313-manylinux_2_17_x86_64")
+    promise_late(newer)
+    write_build(older)
+    expect_not_ready([
+      "{newer} has several builds: numlib-2.1.0-{older}.whl, numlib-2.1.0-{newer}.whl",
+    ])
+  })
+}
+
+test "one build may keep the promise of two platforms" {
+  scene(() => {
+    write_manifest("new", "numlib", "2.1.0", promised + ["cp313-cp313-win32"])
+    remove_file("new/dist/{windows}")
+    write_build("cp313-cp313-win32.win_amd64")
+    expect run_command("check new")
+      == CommandResult { stdout: "numlib 2.1.0 is ready, with 3 files.\n" }
   })
 }
 

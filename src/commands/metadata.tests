@@ -3,7 +3,9 @@ import server/scenarios { CommandResult, Peers, checkpoint, remove_file, run_com
 import ../fake_servers { Servers }
 import ../packing
 import ../samples { damaged, full_metadata, linux, python, source, windows }
-import ../scenes { offline_scene, scene, sent_no_change, write_metadata, write_promise }
+import ../scenes {
+  expect_not_ready, offline_scene, scene, sent_no_change, write_metadata, write_promise,
+}
 
 with scenarios
 with Peers = Servers {}
@@ -73,20 +75,6 @@ test "describe names a file that isn't there, unless the folder isn't ready" {
 }
 
 // ## Refusing
-
-// Every command that reads the folder gives these reasons, and calls no server.
-fn expect_not_ready(reasons: [Text]) {
-  since = checkpoint()
-  for command in ["check", "describe", "status", "publish"] {
-    expect run_command("{command} new") == CommandResult {
-      exit_code: 1,
-      stderr: reasons.map(reason => "release: {reason}\n").join("")
-        + "The folder isn't ready, so this run sent nothing.\n",
-    }
-  }
-
-  expect since.outgoing_calls("").is_empty()
-}
 
 test "a renamed source bundle is never sent" {
   scene(() => {
