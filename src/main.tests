@@ -72,6 +72,22 @@ test "docs names the first variable that's missing or wrong, and only that one" 
   })
 }
 
+test "each command has its own words for an address that can't be used" {
+  docs_scene(() => {
+    (settings, from_docs, from_others) = each(
+      ("INDEX_URL=https://index.example/a/../b", "INDEX_URL: a site's address", "a site's address"),
+      ("INDEX_URL=https://index.example/a/../b UPLOAD_TOKEN=", "INDEX_URL:", `"UPLOAD_TOKEN":`),
+      ("DOCS_URL=https://docs.example/a/../b", "DOCS_URL: a site's address", "a site's address"),
+      ("DOCS_URL=https://docs.example/a/../b DOCS_TOKEN=", "DOCS_URL:", `"DOCS_TOKEN":`),
+      ("DOCS_URL=http://docs.example", "DOCS_URL has to be an https://", `"DOCS_TOKEN":`),
+    )
+    expect_stop("{settings} docs fix", 2, "release: {from_docs}")
+    for command in ["status new", "publish new", withdrawal("2.1.0")] {
+      expect_stop("{settings} {command}", 2, "release: {from_others}")
+    }
+  })
+}
+
 test "an empty reason is refused before any variable is read" {
   offline_scene(() => {
     (reason, fault) = each(
