@@ -1,7 +1,5 @@
 // The documentation server. README.md describes its calls.
-import error
 import json
-import settings
 import web
 import ./folders { Origin }
 import ./sites { Site }
@@ -11,23 +9,8 @@ pub type Docs { api: web.Client }
 // `may_pass` is true if the same step could work a little later.
 pub data Trouble { reason: Text, may_pass: Bool }
 
-pub fn from_env() -> Docs {
-  url = url_from_env()
-  auth = web.bearer_from_env("DOCS_TOKEN", url)
+pub fn Docs.new(url: Url, take auth: web.Auth) -> Docs {
   Docs { api: web.Client { site: web.site(url), auth, timeout: 60s } }
-}
-
-// Names DOCS_URL for the faults in it that `from_env` puts down to the token, or to no variable.
-pub fn check_url() {
-  url = url_from_env()
-  _ = web.site(url) catch e { fail error.other("DOCS_URL: {e}") }
-  _ = web.origin_for_secrets(url) catch _ {
-    fail error.other("DOCS_URL has to be an https:// address, or on this machine")
-  }
-}
-
-fn url_from_env() -> Url {
-  settings.url("DOCS_URL") else fail error.other("DOCS_URL isn't set")
 }
 
 // A project's site as it was read.

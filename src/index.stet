@@ -1,9 +1,7 @@
 // The package index.
 import codec
-import error
 import json { Json }
 import multipart
-import settings
 import web
 import ./core_metadata
 import ./folders { Folder }
@@ -16,25 +14,12 @@ import ./verdicts { Listed }
 pub type Index { pages: web.Client }
 pub type Uploader { uploads: web.Client }
 
-pub fn from_env() -> (Index, Uploader) {
-  url = settings.url("INDEX_URL") else fail error.other("INDEX_URL isn't set")
-  upload_url = settings.url("UPLOAD_URL") else fail error.other("UPLOAD_URL isn't set")
-  auth = web.basic_from_env("__token__", "UPLOAD_TOKEN", upload_url)
-  (
-    Index(url),
-    Uploader {
-      uploads: web.Client { site: web.site(upload_url), auth, timeout: 60s, retry: retry() },
-    },
-  )
-}
-
-pub fn reader_from_env() -> Index {
-  url = settings.url("INDEX_URL") else fail error.other("INDEX_URL isn't set")
-  Index(url) catch e { fail error.other("INDEX_URL: {e}") }
-}
-
-fn Index.new(url: Url) -> Index {
+pub fn Index.new(url: Url) -> Index {
   Index { pages: web.Client { site: web.site(url), timeout: 60s, retry: retry() } }
+}
+
+pub fn Uploader.new(url: Url, take auth: web.Auth) -> Uploader {
+  Uploader { uploads: web.Client { site: web.site(url), auth, timeout: 60s, retry: retry() } }
 }
 
 fn retry() -> web.Retry {

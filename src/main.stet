@@ -1,6 +1,7 @@
 // Publishes a library's builds to an index that never allows replacement. README.md has the rest.
 import cli
 import io
+import ./connecting
 import ./core_metadata
 import ./docs { Docs, Trouble }
 import ./documenting
@@ -111,26 +112,6 @@ data Withdrawal {
 
 Withdrawal is cli.Cli { reason as "--reason TEXT" }
 
-fn connect() -> (Index, Uploader, Docs) {
-  {
-    (packages, uploader) = index.from_env()
-    (packages, uploader, docs.from_env())
-  } catch e {
-    fail Stop(:bad_setting, "{e}")
-  }
-}
-
-// Whoever writes the documentation shouldn't hold the upload token.
-fn connect_for_docs() -> (Index, Docs) {
-  {
-    packages = index.reader_from_env()
-    docs.check_url()
-    (packages, docs.from_env())
-  } catch e {
-    fail Stop(:bad_setting, "{e}")
-  }
-}
-
 spec fn added_nothing() -> Bool {
   Uploader.upload never called and Docs.store_bundle never called and Docs.save never called
 }
@@ -230,14 +211,14 @@ fn run(command: Command) {
 
   // Only `docs` does without dist/, and it does without the upload token too.
   claim if command is :docs(_) {
-    folders.read never called and index.from_env never called
+    folders.read never called and connecting.with_uploader never called
   } else {
     folders.read_without_dist never called
   }
 
   claim if command is :check(_) | :describe(_, _) | :status(_) { added_nothing() }
   claim if command is :check(_) | :describe(_, _) {
-    connect never called and Index.list never called and Docs.read never called
+    connecting.with_uploader never called and Index.list never called and Docs.read never called
   }
 
   match command {
@@ -247,7 +228,7 @@ fn run(command: Command) {
     }
     :describe(folder, choice) => describe(choose(folders.read(folder.path()).release, choice))
     :status(path) => {
-      (packages, _, server) = connect()
+      (packages, _, server) = connecting.with_uploader()
       folder = folders.read(path.path())
       withdrawing.refuse_if_begun(folder.release.target, packages, server) catch Trouble(trouble) {
         fail Stop(publishing.without_site(folder.release, packages, :undecided), trouble.reason)
@@ -258,7 +239,7 @@ fn run(command: Command) {
       report_published(folder.release.target, has_other_docs)
     }
     :publish(path) => {
-      (packages, uploader, server) = connect()
+      (packages, uploader, server) = connecting.with_uploader()
       folder = folders.read(path.path())
       withdrawing.refuse_if_begun(folder.release.target, packages, server) catch Trouble(trouble) {
         fail Stop(publishing.without_site(folder.release, packages, :can_finish), trouble.reason)
@@ -300,7 +281,7 @@ fn document(folder: DocsFolder) {
 
   claim if fails Stop(stop) and stop.outcome is :can_finish { grounds.site_allows(folder.target) }
 
-  (packages, server) = connect_for_docs()
+  (packages, server) = connecting.without_uploader()
   target = folder.target
   listing = packages.list(target.project)
   if not listing.any(listed => listed.version == target.version) {
@@ -328,7 +309,7 @@ fn parse_target(project: Str, spelling: Str) -> Target {
 }
 
 fn withdraw(target: Target, reason: Reason) {
-  (packages, uploader, server) = connect()
+  (packages, uploader, server) = connecting.with_uploader()
   site = withdrawing.withdraw(target, reason, packages, uploader, server)
   Console.print("{target} is withdrawn.")
   if site.stable?.number == target.version {
