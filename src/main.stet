@@ -3,7 +3,7 @@ import cli
 import io
 import ./connecting
 import ./core_metadata
-import ./docs { Docs, Trouble }
+import ./docs { Docs }
 import ./documenting
 import ./folders { DocsFolder }
 import ./grounds
@@ -12,8 +12,9 @@ import ./names
 import ./publishing
 import ./releases { File, Release, Target }
 import ./sites
+import ./starting
 import ./stops { Stop }
-import ./verdicts { Listed }
+import ./verdicts
 import ./withdrawing
 
 // Every upload is of a release that's fit, and is allowed by the latest listing of its project.
@@ -227,37 +228,10 @@ fn run(command: Command) {
       Console.print("{release.target} is ready, with {release.files.size} files.")
     }
     :describe(folder, choice) => describe(choose(folders.read(folder.path()).release, choice))
-    :status(path) => {
-      (packages, _, server) = connecting.with_uploader()
-      folder = folders.read(path.path())
-      withdrawing.refuse_if_begun(folder.release.target, packages, server) catch Trouble(trouble) {
-        fail Stop(publishing.without_site(folder.release, packages, :undecided), trouble.reason)
-      }
-
-      publishing.status(folder.release, packages)
-      has_other_docs = documenting.status(folder, packages, server)
-      report_published(folder.release.target, has_other_docs)
-    }
-    :publish(path) => {
-      (packages, uploader, server) = connecting.with_uploader()
-      folder = folders.read(path.path())
-      withdrawing.refuse_if_begun(folder.release.target, packages, server) catch Trouble(trouble) {
-        fail Stop(publishing.without_site(folder.release, packages, :can_finish), trouble.reason)
-      }
-
-      publishing.upload_all(folder, packages, uploader)
-      has_other_docs = documenting.publish(:full(folder), packages, server)
-      report_published(folder.release.target, has_other_docs)
-    }
+    :status(path) => publish(path.path(), is_dry_run: true)
+    :publish(path) => publish(path.path(), is_dry_run: false)
     :docs(path) => document(folders.read_without_dist(path.path()))
     :withdraw(project, version, options) => withdraw(parse_target(project, version), options.reason)
-  }
-}
-
-fn report_published(target: Target, has_other_docs: Bool) {
-  Console.print("{target} is published.")
-  if has_other_docs {
-    Console.print("The site has other documentation for it. To replace that, run docs.")
   }
 }
 
@@ -273,6 +247,25 @@ fn describe(file: File) {
   if file.metadata.description is some(text) { Console.print("description: {text.size} bytes") }
 }
 
+// `status` is a dry run of `publish`, which stops where that would send something.
+fn publish(path: Path, is_dry_run: Bool) {
+  (packages, uploader, server) = connecting.with_uploader()
+  folder = folders.read(path)
+  starting.begin_release(folder.release, packages, server, is_dry_run)
+  has_other_docs = if is_dry_run {
+    publishing.status(folder.release, packages)
+    documenting.status(folder, packages, server)
+  } else {
+    publishing.upload_all(folder, packages, uploader)
+    documenting.publish(:full(folder), packages, server)
+  }
+
+  Console.print("{folder.release.target} is published.")
+  if has_other_docs {
+    Console.print("The site has other documentation for it. To replace that, run docs.")
+  }
+}
+
 fn document(folder: DocsFolder) {
   claim if succeeds { grounds.is_documented(:without_dist(folder)) }
   claim if fails Stop(stop) {
@@ -282,25 +275,9 @@ fn document(folder: DocsFolder) {
   claim if fails Stop(stop) and stop.outcome is :can_finish { grounds.site_allows(folder.target) }
 
   (packages, server) = connecting.without_uploader()
-  target = folder.target
-  listing = packages.list(target.project)
-  if not listing.any(listed => listed.version == target.version) {
-    fail Stop(:not_found, "the index lists no file of {target}")
-  }
-
-  withdrawing.refuse_if_begun(target, packages, server) catch Trouble(trouble) {
-    refuse_gaps(folder, listing)
-    fail Stop(:can_finish, trouble.reason)
-  }
-
-  refuse_gaps(folder, listing)
+  starting.begin_docs(folder, packages, server)
   _ = documenting.publish(:without_dist(folder), packages, server)
-  Console.print("{target} is documented.")
-}
-
-fn refuse_gaps(folder: DocsFolder, listing: [Listed]) {
-  reasons = documenting.gaps(folder, listing).map(file => "the index doesn't list {file}")
-  if not reasons.is_empty() { fail Stop { outcome: :not_found, reasons } }
+  Console.print("{folder.target} is documented.")
 }
 
 fn parse_target(project: Str, spelling: Str) -> Target {

@@ -4,7 +4,7 @@ import ./folders { Folder }
 import ./grounds
 import ./index { Index, Uploader }
 import ./releases { File, Release, Target }
-import ./stops { Outcome, Stop }
+import ./stops { Stop }
 import ./verdicts { Listed }
 
 // Succeeds only if there's nothing left to do. It changes nothing.
@@ -14,12 +14,6 @@ pub fn status(release: Release, packages: Index) {
     reasons = missing.map(file => "{file.name} isn't on the index yet")
     fail Stop { outcome: :can_finish, reasons }
   }
-}
-
-// Says how a release stands while its site can't be read, unless the index alone rules it out.
-pub fn without_site(release: Release, packages: Index, if_uploaded: Outcome) -> Outcome {
-  missing = missing_files(release, packages.list(release.target.project))
-  if missing.is_empty() { if_uploaded } else { :undecided }
 }
 
 // Succeeds once the index lists every file. It reads the listing again before each upload, and

@@ -41,29 +41,6 @@ pub fn withdraw(
   site
 }
 
-// A withdrawal marks the site first, so the other commands begin here. It fails with Trouble if
-// the site can't be read.
-pub fn refuse_if_begun(target: Target, packages: Index, server: Docs) {
-  claim if succeeds { grounds.site_is_clear(target) }
-  claim if fails Trouble(_) { grounds.site_allows(target) }
-  claim if fails Stop(stop) { grounds.mark_warrant(stop.outcome, target) }
-  claim if fails Stop(stop) { stop.outcome is :withdrawn | :half_withdrawn | :undecided }
-
-  seen = documenting.patiently(() => server.read(target.project))
-  if not seen.site.has_mark(target.version) { return }
-
-  listing = packages.list(target.project)
-  if lacking_mark(target, listing) is some(lack) {
-    fail Stop { outcome: :half_withdrawn, reasons: [documenting.marked_on_site(target), lack] }
-  }
-
-  if seen.site.changed(target, :withdraw, listing) != seen.site {
-    fail Stop(:half_withdrawn, "the documentation doesn't match yet")
-  }
-
-  fail Stop(:withdrawn, "both servers have {target} marked as withdrawn")
-}
-
 // An index that doesn't know the call may still answer 200, so only its listing is believed.
 fn wait_for_marks(target: Target, packages: Index) {
   var patience = Backoff.new(max_attempts: 12, first_delay: 1s, max_delay: 1m)
@@ -76,7 +53,7 @@ fn wait_for_marks(target: Target, packages: Index) {
 }
 
 // Says what's left to mark, or returns none if the listing has the whole release as withdrawn.
-fn lacking_mark(target: Target, listing: [Listed]) -> Text? {
+pub fn lacking_mark(target: Target, listing: [Listed]) -> Text? {
   files = files_of(target, listing)
   unmarked = files.first_where(listed => not listed.is_withdrawn)
   if unmarked is none and not files.is_empty() { return none }
