@@ -10,38 +10,52 @@ import ./sites { Change, Site }
 import ./stops { Outcome, Stop }
 import ./verdicts { Listed }
 
-// Puts up the documentation of a release that's all on the index. It returns true if the site has
-// other documentation for it, which a full folder leaves in place.
-pub fn publish(origin: Origin, packages: Index, server: Docs) -> Bool {
-  claim before Docs.store_bundle(_, _) { grounds.index_has_all(origin) }
-  claim before Docs.save(_, seen, site) { may_document(origin, seen, site) }
-  claim if succeeds { grounds.is_documented(origin) }
-  claim if fails Stop(stop) { may_stop(stop.outcome, origin) }
+// Whose documentation the site has for a release.
+pub type Documentation = ours | other
+
+// For `publish`. Puts up the documentation of a release that's all on the index, unless the site
+// has other documentation for it.
+pub fn add(folder: Folder, packages: Index, server: Docs) -> Documentation {
+  claim before Docs.store_bundle(_, _) { grounds.index_has_all(:full(folder)) }
+  claim before Docs.save(_, seen, site) { may_document(:full(folder), seen, site) }
+  claim if succeeds { grounds.is_published(folder) }
+  claim if fails Stop(stop) { may_stop(stop.outcome, :full(folder)) }
   claim if fails Stop(stop) and stop.outcome.presumes_no_mark() {
-    not grounds.site_has_shown_mark(origin.target())
+    not grounds.site_has_shown_mark(folder.release.target)
   }
 
+  job = Job.adding(folder)
   {
-    first = patiently(() => draft_for(origin, packages, server))
-    had_other_docs = first.keeps_other_docs()
-    if first.is_done() { return had_other_docs }
-    if not had_other_docs { patiently(() => server.store_bundle(origin)) }
-    patiently(() => {
-      target = origin.target()
-      draft = draft_for(origin, packages, server)
-      if had_other_docs and not draft.keeps_other_docs() {
-        fail Trouble { reason: "the site's documentation of {target} has changed", may_pass: false }
-      }
+    draft = patiently(() => job.draft(packages, server))
+    done = if draft.is_done() {
+      draft
+    } else if draft.keeps_other_docs() {
+      job.move_link(packages, server)
+    } else {
+      job.put_up(packages, server)
+    }
 
-      saved = draft.save(server)
-      if saved.seen.site.has_mark(target.version) {
-        fail Stop(:half_withdrawn, marked_on_site(target))
-      }
+    done.documentation()
+  } catch Trouble(trouble) {
+    fail Stop(:can_finish, trouble.reason)
+  }
+}
 
-      saved.seen.check_etag()
-      saved.confirm()
-      saved.keeps_other_docs()
-    })
+// For `docs`. Puts up the documentation of a release that's all on the index, in place of any
+// other.
+pub fn replace(folder: DocsFolder, packages: Index, server: Docs) {
+  claim before Docs.store_bundle(_, _) { grounds.index_has_all(:without_dist(folder)) }
+  claim before Docs.save(_, seen, site) { may_document(:without_dist(folder), seen, site) }
+  claim if succeeds { grounds.is_documented(:without_dist(folder)) }
+  claim if fails Stop(stop) { may_stop(stop.outcome, :without_dist(folder)) }
+  claim if fails Stop(stop) and stop.outcome.presumes_no_mark() {
+    not grounds.site_has_shown_mark(folder.target)
+  }
+
+  job = Job { origin: :without_dist(folder), change: :replace(folder.docs.sha256) }
+  {
+    draft = patiently(() => job.draft(packages, server))
+    if not draft.is_done() { _ = job.put_up(packages, server) }
   } catch Trouble(trouble) {
     fail Stop(:can_finish, trouble.reason)
   }
@@ -63,16 +77,17 @@ spec fn may_stop(outcome: Outcome, origin: Origin) -> Bool {
   }) or (Index.list never called and outcome is :can_finish | :undecided)
 }
 
-// Succeeds only if `publish` would have nothing to do, and returns what it would. It changes
+// Succeeds only if `add` would have nothing to do, and returns what it would. It changes
 // nothing.
-pub fn status(folder: Folder, packages: Index, server: Docs) -> Bool {
+pub fn status(folder: Folder, packages: Index, server: Docs) -> Documentation {
   claim if succeeds { grounds.is_published(folder) }
   claim if fails Stop(stop) { may_stop(stop.outcome, :full(folder)) }
   claim if fails Stop(stop) and stop.outcome.presumes_no_mark() {
     not grounds.site_has_shown_mark(folder.release.target)
   }
 
-  draft = patiently(() => draft_for(:full(folder), packages, server)) catch Trouble(trouble) {
+  job = Job.adding(folder)
+  draft = patiently(() => job.draft(packages, server)) catch Trouble(trouble) {
     fail Stop(:undecided, trouble.reason)
   }
 
@@ -80,7 +95,7 @@ pub fn status(folder: Folder, packages: Index, server: Docs) -> Bool {
     fail Stop(:can_finish, "the documentation doesn't match yet")
   }
 
-  draft.keeps_other_docs()
+  draft.documentation()
 }
 
 // Marks the release's documentation, and returns the site as it was left.
@@ -99,6 +114,8 @@ pub fn withdraw(target: Target, packages: Index, server: Docs) -> Site {
   })
 }
 
+// ## Drafts
+
 // A site as it was read, and as it should be after a change.
 data Draft { seen: Snapshot, listing: List<Listed>, target: Target, change: Change, wanted: Site }
 
@@ -116,6 +133,10 @@ fn Draft.is_done(self) -> Bool { @wanted == @seen.site }
 
 fn Draft.keeps_other_docs(self) -> Bool { @seen.site.keeps_other_docs(@target.version, @change) }
 
+fn Draft.documentation(self) -> Documentation {
+  if @keeps_other_docs() { :other } else { :ours }
+}
+
 // A server may take a save and store nothing, so this returns a new draft, from reading it again.
 fn Draft.save(take self, server: Docs) -> Draft {
   if @is_done() { return self }
@@ -129,14 +150,58 @@ fn Draft.confirm(self) {
   }
 }
 
-fn draft_for(origin: Origin, packages: Index, server: Docs) -> Draft {
-  target = origin.target()
+// ## Putting up documentation
+
+// A folder, and what its docs.zip is to do on the site.
+data Job { origin: Origin, change: Change }
+
+fn Job.adding(folder: Folder) -> Job {
+  Job { origin: :full(folder), change: :add(folder.docs.sha256) }
+}
+
+// Storing docs.zip can take minutes, so the servers are read again after it.
+fn Job.put_up(self, packages: Index, server: Docs) -> Draft {
+  patiently(() => server.store_bundle(@origin))
+  patiently(() => @finish(@draft(packages, server), server))
+}
+
+// Moves the stable link beside other documentation. docs.zip isn't stored, so if that documentation
+// goes, a save would name a bundle that the server doesn't have.
+fn Job.move_link(self, packages: Index, server: Docs) -> Draft {
+  patiently(() => {
+    draft = @draft(packages, server)
+    if not draft.keeps_other_docs() {
+      reason = "the site's documentation of {@origin.target()} has changed"
+      fail Trouble { reason, may_pass: false }
+    }
+
+    @finish(draft, server)
+  })
+}
+
+fn Job.draft(self, packages: Index, server: Docs) -> Draft {
+  target = @origin.target()
   (seen, listing) = read_both(target.project, packages, server)
+  @check_reading(seen, listing)
+  Draft(seen, listing, target, @change)
+}
+
+// Saves the draft, and succeeds only if the site then shows it.
+fn Job.finish(self, take draft: Draft, server: Docs) -> Draft {
+  saved = draft.save(server)
+  @check_reading(saved.seen, saved.listing)
+  saved.confirm()
+  saved
+}
+
+// Every reading of the site has to pass this, before a save and after it.
+fn Job.check_reading(self, seen: Snapshot, listing: [Listed]) {
+  target = @origin.target()
   if seen.site.has_mark(target.version) and not verdicts.is_withdrawn(target.version, listing) {
     fail Stop(:half_withdrawn, marked_on_site(target))
   }
 
-  missing: Text? = match origin {
+  missing: Text? = match @origin {
     :full(folder) => publishing.missing_files(folder.release, listing).first()?.name
     :without_dist(folder) => gaps(folder, listing).first()
   }
@@ -145,9 +210,9 @@ fn draft_for(origin: Origin, packages: Index, server: Docs) -> Draft {
     fail Trouble { reason: "the index has stopped listing {file}", may_pass: true }
   }
 
-  seen.check_etag()  // This comes last, since a mark counts whatever the ETag.
-  bundle = origin.docs().sha256
-  Draft(seen, listing, target, if origin is :full(_) { :add(bundle) } else { :replace(bundle) })
+  // Without a strong ETag, docs.zip isn't sent and nothing counts as done. This comes last, since a
+  // mark counts whatever the ETag.
+  seen.check_etag()
 }
 
 // Names what the index lacks of the release. It fails if the index has the release marked.

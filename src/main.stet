@@ -252,16 +252,16 @@ fn publish(path: Path, is_dry_run: Bool) {
   (packages, uploader, server) = connecting.with_uploader()
   folder = folders.read(path)
   starting.begin_release(folder.release, packages, server, is_dry_run)
-  has_other_docs = if is_dry_run {
+  documentation = if is_dry_run {
     publishing.status(folder.release, packages)
     documenting.status(folder, packages, server)
   } else {
     publishing.upload_all(folder, packages, uploader)
-    documenting.publish(:full(folder), packages, server)
+    documenting.add(folder, packages, server)
   }
 
   Console.print("{folder.release.target} is published.")
-  if has_other_docs {
+  if documentation is :other {
     Console.print("The site has other documentation for it. To replace that, run docs.")
   }
 }
@@ -276,7 +276,7 @@ fn document(folder: DocsFolder) {
 
   (packages, server) = connecting.without_uploader()
   starting.begin_docs(folder, packages, server)
-  _ = documenting.publish(:without_dist(folder), packages, server)
+  documenting.replace(folder, packages, server)
   Console.print("{folder.target} is documented.")
 }
 
