@@ -197,13 +197,13 @@ fn Job.finish(self, take draft: Draft, server: Docs) -> Draft {
 // Every reading of the site has to pass this, before a save and after it.
 fn Job.check_reading(self, seen: Snapshot, listing: [Listed]) {
   target = @origin.target()
-  if seen.site.has_mark(target.version) and not verdicts.is_withdrawn(target.version, listing) {
+  if seen.site.has_mark(target.version) and not verdicts.has_marked_file(target.version, listing) {
     fail Stop(:half_withdrawn, marked_on_site(target))
   }
 
   missing: Text? = match @origin {
-    :full(folder) => publishing.missing_files(folder.release, listing).first()?.name
-    :without_dist(folder) => gaps(folder, listing).first()
+    :full(folder) => publishing.missing_files_or_stop(folder.release, listing).first()?.name
+    :without_dist(folder) => gaps_or_stop(folder, listing).first()
   }
 
   if missing is some(file) {
@@ -215,9 +215,9 @@ fn Job.check_reading(self, seen: Snapshot, listing: [Listed]) {
   seen.check_etag()
 }
 
-// Names what the index lacks of the release. It fails if the index has the release marked.
-pub fn gaps(folder: DocsFolder, listing: [Listed]) -> List<Text> {
-  if verdicts.is_withdrawn(folder.target.version, listing) {
+// Names what the index lacks of the release, or stops the run if it has a file marked.
+pub fn gaps_or_stop(folder: DocsFolder, listing: [Listed]) -> List<Text> {
+  if verdicts.has_marked_file(folder.target.version, listing) {
     fail Stop(:half_withdrawn, publishing.marked_on_index(folder.target))
   }
 

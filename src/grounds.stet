@@ -24,8 +24,9 @@ pub spec fn change_from(origin: Origin) -> Change {
   }
 }
 
-pub spec fn is_withdrawn(target: Target) -> Bool {
-  index_has_withdrawn(target) and site_shows(target, :withdraw)
+// Every file on the index is marked, and so is the site.
+pub spec fn is_fully_withdrawn(target: Target) -> Bool {
+  index_has_all_marked(target) and site_shows(target, :withdraw)
 }
 
 pub spec fn index_has_finished(release: Release) -> Bool {
@@ -41,19 +42,19 @@ pub spec fn index_has_all(origin: Origin) -> Bool {
     :without_dist(folder) => last Index.list(_, project) returned listing
       and project == folder.target.project
       and verdicts.is_whole(folder.target, folder.promised, listing)
-      and not has_yank(folder.target, listing)
+      and not has_marked_file(folder.target, listing)
   }
 }
 
-spec fn has_yank(target: Target, listing: [Listed]) -> Bool {
-  any listed in listing { listed.version == target.version and listed.is_withdrawn }
+spec fn has_marked_file(target: Target, listing: [Listed]) -> Bool {
+  any listed in listing { listed.version == target.version and listed.is_marked }
 }
 
-spec fn index_has_withdrawn(target: Target) -> Bool {
+spec fn index_has_all_marked(target: Target) -> Bool {
   last Index.list(_, project) returned listing
     and project == target.project
     and (any listed in listing { listed.version == target.version })
-    and every listed in listing { listed.is_withdrawn or listed.version != target.version }
+    and every listed in listing { listed.is_marked or listed.version != target.version }
 }
 
 // The site had the change when it was last read. That its server took a save shows nothing.
@@ -87,7 +88,7 @@ pub spec fn warrant(outcome: Outcome, release: Release) -> Bool {
 
 spec fn fits_listing(outcome: Outcome, release: Release, listing: [Listed]) -> Bool {
   version = release.target.version
-  is_yanked = has_yank(release.target, listing)
+  is_yanked = has_marked_file(release.target, listing)
   is_spoiled = verdicts.is_spoiled(release, listing)
   is_whole = verdicts.is_whole(release.target, release.promised, listing)
   may_be_out = verdicts.may_be_out(version, listing)
@@ -95,9 +96,9 @@ spec fn fits_listing(outcome: Outcome, release: Release, listing: [Listed]) -> B
     :can_finish => verdicts.is_sound(release, listing)
     :must_withdraw => not is_yanked
       and if is_spoiled { not may_be_out } else { Uploader.upload returned :name_spent(_) }
-    :other_files => not is_yanked and is_spoiled and may_be_out and is_whole
+    :already_whole => not is_yanked and is_spoiled and may_be_out and is_whole
     :fewer_platforms => not is_yanked and is_spoiled and may_be_out and not is_whole
-    :withdrawn => is_withdrawn(release.target)
+    :withdrawn => is_fully_withdrawn(release.target)
     :undecided => not is_yanked and not is_spoiled
     :half_withdrawn =>
       is_yanked or (last Docs.read returned seen and sites.is_marked(version, seen.site))
@@ -111,7 +112,7 @@ pub spec fn docs_warrant(outcome: Outcome, folder: DocsFolder) -> Bool {
   mark_warrant(outcome, target)
     or (last Index.list(_, project) returned listing
       and project == target.project
-      and not has_yank(target, listing)
+      and not has_marked_file(target, listing)
       and (outcome is :can_finish
         or (outcome is :not_found and not verdicts.is_whole(target, folder.promised, listing))))
 }
@@ -119,10 +120,10 @@ pub spec fn docs_warrant(outcome: Outcome, folder: DocsFolder) -> Bool {
 // One of the servers has the release marked, or else the index didn't answer.
 pub spec fn mark_warrant(outcome: Outcome, target: Target) -> Bool {
   match outcome {
-    :withdrawn => is_withdrawn(target)
+    :withdrawn => is_fully_withdrawn(target)
     :half_withdrawn => last Index.list(_, project) returned listing
       and project == target.project
-      and (has_yank(target, listing)
+      and (has_marked_file(target, listing)
         or (last Docs.read returned seen and sites.is_marked(target.version, seen.site)))
     :undecided => not last Index.list returned _
     else => false

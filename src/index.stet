@@ -59,7 +59,7 @@ fn PageFile.listed(self, project: Str) -> Listed? {
     version: says.version,
     kind: says.kind,
     sha256: @hashes.valid_sha256(),
-    is_withdrawn: @yanked is some(mark) and is_truthy(mark),
+    is_marked: @yanked is some(mark) and is_truthy(mark),
   }
 }
 

@@ -171,7 +171,7 @@ fn run(command: Command) {
   }
 
   claim if succeeds and command is :withdraw(_, _, _) {
-    last parse_target returned target and grounds.is_withdrawn(target)
+    last parse_target returned target and grounds.is_fully_withdrawn(target)
   }
 
   // The reading of the site that a success rests on is newer than any save.
@@ -200,7 +200,7 @@ fn run(command: Command) {
 
   // `docs` condemns no release, and has grounds for whatever else it says.
   claim if fails Stop(stop) and command is :docs(_) {
-    stop.outcome is not (:must_withdraw | :other_files | :fewer_platforms)
+    stop.outcome is not (:must_withdraw | :already_whole | :fewer_platforms)
       and (stop.outcome is :not_ready | :bad_setting
         or (last folders.read_without_dist returned folder
           and grounds.docs_warrant(stop.outcome, folder)))

@@ -9,7 +9,7 @@ import ./verdicts { Listed }
 
 // Succeeds only if there's nothing left to do. It changes nothing.
 pub fn status(release: Release, packages: Index) {
-  missing = missing_files(release, packages.list(release.target.project))
+  missing = missing_files_or_stop(release, packages.list(release.target.project))
   if not missing.is_empty() {
     reasons = missing.map(file => "{file.name} isn't on the index yet")
     fail Stop { outcome: :can_finish, reasons }
@@ -47,7 +47,7 @@ pub fn upload_all(folder: Folder, packages: Index, uploader: Uploader) {
         and (answer is not :name_spent(_) or uploads.spent.has(file.name))
     }
 
-    missing = missing_files(
+    missing = missing_files_or_stop(
       folder.release,
       packages.list(folder.release.target.project),
     ) catch Stop(stop) {
@@ -158,8 +158,8 @@ fn Uploads.with_refusals(self, take stop: Stop, missing: [File]) -> Stop {
   stop
 }
 
-// Fails unless the release is finished or can be.
-pub fn missing_files(release: Release, listing: [Listed]) -> List<File> {
+// Returns the files that are left to upload, or stops the run if the listing rules that out.
+pub fn missing_files_or_stop(release: Release, listing: [Listed]) -> List<File> {
   match verdicts.decide(release, listing) {
     :finished => []
     :can_finish(missing) => missing
@@ -171,15 +171,15 @@ pub fn missing_files(release: Release, listing: [Listed]) -> List<File> {
       outcome: :must_withdraw,
       reasons: files.map(listed => describe_conflict(listed, release)),
     }
-    :other_files(files) => {
+    :leave_alone(files) => {
       gaps = verdicts.gaps(release.target, release.promised, listing)
       fail Stop {
-        outcome: if gaps.is_empty() { :other_files } else { :fewer_platforms },
+        outcome: if gaps.is_empty() { :already_whole } else { :fewer_platforms },
         reasons: files.map(listed => describe_conflict(listed, release))
           + gaps.map(file => "the index doesn't list {file}"),
       }
     }
-    :withdrawn => fail Stop(:half_withdrawn, marked_on_index(release.target))
+    :marked => fail Stop(:half_withdrawn, marked_on_index(release.target))
   }
 }
 

@@ -32,7 +32,7 @@ pub fn listed(name: Str) -> Listed {
     version: ours.says.version,
     kind: ours.says.kind,
     sha256: ours.sha256,
-    is_withdrawn: false,
+    is_marked: false,
   }
 }
 

@@ -69,7 +69,7 @@ spec fn is_needlessly_withdrawn(site: Site, listing: [Listed]) -> Bool {
   site.stable is some(label)
     and label.number is some(current)
     and (is_marked(current, site)
-      or any listed in listing { listed.version == current and listed.is_withdrawn })
+      or any listed in listing { listed.version == current and listed.is_marked })
     and has_place_in(current.series, site, listing)
 }
 
@@ -87,7 +87,7 @@ spec fn is_recommended(version: Version, site: Site, listing: [Listed]) -> Bool 
   version.pre is none
     and version.dev is none
     and (any listed in listing { listed.version == version and listed.kind is :source })
-    and (every listed in listing { not (listed.version == version and listed.is_withdrawn) })
+    and (every listed in listing { not (listed.version == version and listed.is_marked) })
     and not is_marked(version, site)
 }
 
@@ -226,7 +226,7 @@ fn Site.newest_series(self, listing: [Listed]) -> Series? {
   }
 
   // Searching the whole listing for each release would take seconds in an old project.
-  yanked = listing.filter(listed => listed.is_withdrawn)
+  yanked = listing.filter(listed => listed.is_marked)
   good = listing.filter(listed => @is_good(listed, yanked)).map(listed => listed.version.series)
   good.max_by(series => (series.epoch, series.major, series.minor))
 }
@@ -259,7 +259,9 @@ fn Site.may_move_to(self, version: Version, listing: [Listed]) -> Bool {
   label = @stable else return true
   current = label.number else return false  // Someone has set it by hand.
   if version.series.is_older_than(current.series) { return false }
-  current.is_older_than(version) or current.is_preview() or @is_withdrawn(current, listing)
+  current.is_older_than(version)
+    or current.is_preview()
+    or @has_mark_on_either_server(current, listing)
 }
 
 fn Site.documented(self, version: Version) -> Label? {
@@ -272,11 +274,11 @@ fn Site.documented(self, version: Version) -> Label? {
 fn Site.is_good(self, listed: Listed, listing: [Listed]) -> Bool {
   listed.is_source()
     and not listed.version.is_preview()
-    and not @is_withdrawn(listed.version, listing)
+    and not @has_mark_on_either_server(listed.version, listing)
 }
 
-fn Site.is_withdrawn(self, version: Version, listing: [Listed]) -> Bool {
-  verdicts.is_withdrawn(version, listing) or @has_mark(version)
+fn Site.has_mark_on_either_server(self, version: Version, listing: [Listed]) -> Bool {
+  verdicts.has_marked_file(version, listing) or @has_mark(version)
 }
 
 pub fn Site.has_mark(self, version: Version) -> Bool {

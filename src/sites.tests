@@ -9,7 +9,7 @@ fn World.upload(edit self, version: Str) {
 
 fn World.yank(edit self, version: Str) {
   for edit listed in @listing {
-    if listed.version == samples.version(version) { listed.is_withdrawn = true }
+    if listed.version == samples.version(version) { listed.is_marked = true }
   }
 }
 

@@ -18,7 +18,7 @@ import ./withdrawing
 // Succeeds if the site was read and has no mark. The command's next step then sees to 2 and 3.
 pub fn begin_release(release: Release, packages: Index, server: Docs, is_dry_run: Bool) {
   outage = stop_if_site_has_mark(release.target, packages, server) else return
-  missing = publishing.missing_files(release, packages.list(release.target.project))
+  missing = publishing.missing_files_or_stop(release, packages.list(release.target.project))
 
   // Uploads have to wait for the site. With none left, `publish` has failed only at its last step.
   can_finish = missing.is_empty() and not is_dry_run
@@ -34,7 +34,7 @@ pub fn begin_docs(folder: DocsFolder, packages: Index, server: Docs) {
   }
 
   outage = stop_if_site_has_mark(target, packages, server)
-  reasons = documenting.gaps(folder, listing).map(file => "the index doesn't list {file}")
+  reasons = documenting.gaps_or_stop(folder, listing).map(file => "the index doesn't list {file}")
   if not reasons.is_empty() { fail Stop { outcome: :not_found, reasons } }
   if outage is some(trouble) { fail Stop(:can_finish, trouble.reason) }
 }

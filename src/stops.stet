@@ -9,13 +9,13 @@ pub table Outcome | exit_code: u8 | advice: Str {
   withdrawn       | 5             | "A withdrawn release can't be finished. Use a new version."
   undecided       | 6             | "It isn't known how the release stands. Withdraw nothing yet, and try again."
   half_withdrawn  | 7             | "A withdrawal has begun, and isn't known to be finished. Run withdraw."
-  other_files     | 8             | "The index already has a whole release from other files. Don't withdraw it for this."
+  already_whole   | 8             | "The index already has a whole release from other files. Don't withdraw it for this."
   fewer_platforms | 8             | "Don't withdraw it for this. Add those platforms beside the index's own files, or in a new version."
 }
 
 // A mark on the site rules these out.
 pub spec fn Outcome.presumes_no_mark(self) -> Bool {
-  self is :can_finish | :must_withdraw | :other_files | :fewer_platforms
+  self is :can_finish | :must_withdraw | :already_whole | :fewer_platforms
 }
 
 // Whoever runs `docs` may have neither the builds nor the upload token.
@@ -25,7 +25,7 @@ pub table docs_advice(outcome: Outcome) -> Str {
   :withdrawn      => "A withdrawn release's documentation can't be changed."
   :undecided      => "It isn't known how the release stands. Wait for the index, and run docs again."
   :half_withdrawn => "A withdrawal has begun, and isn't known to be finished. Tell whoever began it."
-  :not_ready or :bad_setting or :must_withdraw or :other_files or :fewer_platforms => outcome.advice
+  :not_ready or :bad_setting or :must_withdraw or :already_whole or :fewer_platforms => outcome.advice
 }
 
 // `reasons` has a line for each thing that went wrong.

@@ -4,8 +4,9 @@ import ./names { Kind, Platform }
 import ./releases { File, Release, Target }
 import ./versions { Version }
 
-// A file that the index lists. `sha256` is in lower-case hex, if the index gives it.
-pub data Listed { name: Text, version: Version, kind: Kind, sha256: Text?, is_withdrawn: Bool }
+// A file that the index lists. `sha256` is in lower-case hex, if the index gives it. `is_marked`
+// says that this file is marked as withdrawn, whatever the rest of its release is.
+pub data Listed { name: Text, version: Version, kind: Kind, sha256: Text?, is_marked: Bool }
 
 pub fn Listed.is_source(self) -> Bool { @kind is :source }
 
@@ -14,8 +15,8 @@ pub type Verdict =
   | can_finish(missing: List<File>)
   | unverified(List<Listed>)     // these have no hash to compare
   | must_withdraw(List<Listed>)  // these aren't ours, and can never be replaced
-  | other_files(List<Listed>)    // these aren't ours, but the release may be out
-  | withdrawn
+  | leave_alone(List<Listed>)    // these aren't ours, but the release may be out
+  | marked                       // a withdrawal has reached at least one file
 
 // ## The rules
 
@@ -31,7 +32,7 @@ pub spec fn is_done(file: File, release: Release, listing: [Listed]) -> Bool {
 pub spec fn is_sound(release: Release, listing: [Listed]) -> Bool {
   every listed in listing {
     if listed.version == release.target.version {
-      not listed.is_withdrawn
+      not listed.is_marked
         and any file in release.files { file.name == listed.name and listed.sha256 == file.sha256 }
     }
   }
@@ -83,13 +84,13 @@ pub spec fn may_be_out(version: Version, listing: [Listed]) -> Bool {
 // ## The decision
 
 pub fn decide(release: Release, listing: [Listed]) -> Verdict {
-  claim (result is :withdrawn) == is_withdrawn(release.target.version, listing)
-  claim if result is not :withdrawn {
-    (result is :must_withdraw(_) | :other_files(_)) == is_spoiled(release, listing)
+  claim (result is :marked) == has_marked_file(release.target.version, listing)
+  claim if result is not :marked {
+    (result is :must_withdraw(_) | :leave_alone(_)) == is_spoiled(release, listing)
   }
 
   claim if result is :must_withdraw(_) { not may_be_out(release.target.version, listing) }
-  claim if result is :other_files(_) { may_be_out(release.target.version, listing) }
+  claim if result is :leave_alone(_) { may_be_out(release.target.version, listing) }
 
   claim (result is :finished) == is_finished(release, listing)
   claim (result is :finished | :can_finish(_)) == is_sound(release, listing)
@@ -99,14 +100,14 @@ pub fn decide(release: Release, listing: [Listed]) -> Verdict {
     }) and every file in release.files { is_done(file, release, listing) or missing.has(file) }
   }
 
-  if is_withdrawn(release.target.version, listing) { return :withdrawn }
+  if has_marked_file(release.target.version, listing) { return :marked }
 
   present = listing.filter(listed => listed.version == release.target.version)
   foreign = present.filter(listed => not release.files.any(file => listed.may_be(file)))
   if not foreign.is_empty() {
     has_source = present.any(listed => listed.is_source())
     has_build = present.any(listed => not listed.is_source())
-    return if has_source and has_build { :other_files(foreign) } else { :must_withdraw(foreign) }
+    return if has_source and has_build { :leave_alone(foreign) } else { :must_withdraw(foreign) }
   }
 
   unhashed = present.filter(listed => listed.sha256 is none)
@@ -129,10 +130,10 @@ pub fn gaps(target: Target, promised: [Platform], listing: [Listed]) -> List<Tex
 }
 
 // An index marks each file, and one marked file is enough to distrust the release.
-pub fn is_withdrawn(version: Version, listing: [Listed]) -> Bool {
-  claim result == any listed in listing { listed.version == version and listed.is_withdrawn }
+pub fn has_marked_file(version: Version, listing: [Listed]) -> Bool {
+  claim result == any listed in listing { listed.version == version and listed.is_marked }
 
-  listing.any(listed => listed.version == version and listed.is_withdrawn)
+  listing.any(listed => listed.version == version and listed.is_marked)
 }
 
 fn Listed.matches(self, file: File) -> Bool { @name == file.name and @sha256 == file.sha256 }

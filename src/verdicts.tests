@@ -9,15 +9,15 @@ expect verdict([listed(windows)]) == :can_finish([file(linux), file(source)])
 expect verdict([listed(source), listed(linux), listed(windows)]) == :finished
 
 test "other versions don't matter" {
-  other = Listed { ..listed("numlib-2.1.0rc1.tar.gz"), sha256: none, is_withdrawn: true }
+  other = Listed { ..listed("numlib-2.1.0rc1.tar.gz"), sha256: none, is_marked: true }
   expect verdict([other]) == verdict([])
 }
 
 test "the right name with other bytes can never be finished" {
   rebuilt = Listed { ..listed(windows), sha256: "another hash" }
   expect verdict([listed(linux), rebuilt]) == :must_withdraw([rebuilt])
-  expect verdict([listed(linux), rebuilt, listed(source)]) == :other_files([rebuilt])
-  expect verdict([rebuilt, listed(source)]) == :other_files([rebuilt])
+  expect verdict([listed(linux), rebuilt, listed(source)]) == :leave_alone([rebuilt])
+  expect verdict([rebuilt, listed(source)]) == :leave_alone([rebuilt])
 }
 
 test "a file that the folder doesn't have spoils the release, however its version is spelled" {
@@ -31,7 +31,7 @@ test "a file with no hash is neither done nor a reason to withdraw" {
 }
 
 test "one withdrawn file withdraws the release" {
-  expect verdict([listed(linux), Listed { ..listed(windows), is_withdrawn: true }]) == :withdrawn
+  expect verdict([listed(linux), Listed { ..listed(windows), is_marked: true }]) == :marked
 }
 
 test "a release's gaps are named, and only its own version's files fill them" {

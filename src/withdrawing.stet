@@ -17,7 +17,7 @@ pub fn withdraw(
   uploader: Uploader,
   server: Docs,
 ) -> Site {
-  claim if succeeds { grounds.is_withdrawn(target) }
+  claim if succeeds { grounds.is_fully_withdrawn(target) }
 
   files = files_of(target, list(target, packages))
   if files.is_empty() { fail Stop(:not_found, "the index lists no file of {target}") }
@@ -25,7 +25,7 @@ pub fn withdraw(
   // The site goes first, so that a publish that's under way can't move the stable link here after
   // the index has changed. But the index matters more, so trouble with the site doesn't hold it up.
   marked: Site? = documenting.withdraw(target, packages, server) catch _ { none }
-  if not files.all(listed => listed.is_withdrawn) { uploader.withdraw(target, reason) }
+  if not files.all(listed => listed.is_marked) { uploader.withdraw(target, reason) }
   wait_for_marks(target, packages)
   if marked is some(site) { return site }
 
@@ -55,7 +55,7 @@ fn wait_for_marks(target: Target, packages: Index) {
 // Says what's left to mark, or returns none if the listing has the whole release as withdrawn.
 pub fn lacking_mark(target: Target, listing: [Listed]) -> Text? {
   files = files_of(target, listing)
-  unmarked = files.first_where(listed => not listed.is_withdrawn)
+  unmarked = files.first_where(listed => not listed.is_marked)
   if unmarked is none and not files.is_empty() { return none }
 
   name = unmarked?.name else "{target}"
