@@ -2,7 +2,7 @@
 import backoff { Backoff }
 import ./folders { Folder }
 import ./grounds
-import ./index { Index, Uploader }
+import ./index { Answer, Index, Uploader }
 import ./releases { File, Release, Target }
 import ./stops { Stop }
 import ./verdicts { Listed }
@@ -40,11 +40,14 @@ pub fn upload_all(folder: Folder, packages: Index, uploader: Uploader) {
   var uploads = Uploads { fewest_missing: folder.release.files.size }
   var missing = folder.release.files
   loop {
-    invariant uploads.spent.is_empty() or Uploader.upload returned :name_spent(_)
+    invariant every name: Text {
+      uploads.answers.get(name) is not some(:name_spent(_))
+        or Uploader.upload returned :name_spent(_)
+    }
+
     invariant every Uploader.upload(_, _, file) returned answer {
       folder.release.files.has(file)
-        and (answer is not :name_taken(_) or uploads.taken.has(file.name))
-        and (answer is not :name_spent(_) or uploads.spent.has(file.name))
+        and (answer is not (:name_taken(_) | :name_spent(_)) or uploads.is_name_in_use(file))
     }
 
     missing = missing_files_or_stop(
@@ -55,11 +58,11 @@ pub fn upload_all(folder: Folder, packages: Index, uploader: Uploader) {
     }
 
     if missing.is_empty() { return }
-    if uploads.stop(missing) is some(stop) { fail uploads.with_refusals(stop, missing) }
+    if uploads.stop(missing) is some(stop) { fail stop }
 
     uploads.note_progress(missing.size)
-    match next_upload(folder.release, missing, uploads.accepted) {
-      some(file) if uploads.taken.has(file.name) or uploads.spent.has(file.name) =>
+    match next_upload(folder.release, missing, uploads.answers) {
+      some(file) if uploads.is_name_in_use(file) =>
         uploads.wait("the index was slow to list {file.name}")
       some(file) => uploads.note_answer(file, uploader.upload(folder, file))
       none => uploads.wait("the index accepted {missing[0].name}, but doesn't list it yet")
@@ -68,28 +71,26 @@ pub fn upload_all(folder: Folder, packages: Index, uploader: Uploader) {
 }
 
 pub fn first_upload(release: Release) -> File {
-  next_upload(release, release.files, Set()) else panic("a release has a build")
+  next_upload(release, release.files, Map()) else panic("a release has a build")
 }
 
 // Returns none if the listing has to catch up first.
-fn next_upload(release: Release, missing: [File], accepted: Set<Text>) -> File? {
+fn next_upload(release: Release, missing: [File], answers: Map<Text, Answer>) -> File? {
   // Until the first file shows up, the listing may be stale, or another index's altogether.
-  if missing.size == release.files.size and not accepted.is_empty() { return none }
+  is_any_accepted = answers.any((_, answer) => answer is :accepted)
+  if missing.size == release.files.size and is_any_accepted { return none }
 
   // An installer that finds no build for its platform compiles the source bundle, so that has to
   // wait until every build is listed. The other builds needn't wait for each other.
   has_every_build = missing.all(file => file.is_source())
-  missing.first_where(
-    file => not accepted.has(file.name) and (has_every_build or not file.is_source())
-  )
+  missing.first_where(file => {
+    answers.get(file.name) is not some(:accepted) and (has_every_build or not file.is_source())
+  })
 }
 
 // What this run knows and the listing may not show yet.
 type Uploads {
-  accepted: Set<Text> = Set(),
-  taken: Set<Text> = Set(),
-  spent: Set<Text> = Set(),
-  refusals: Map<Text, Text> = Map(),  // the index's words, by the name of the file
+  answers: Map<Text, Answer> = Map(),  // the index's latest, by the name of the file
   fewest_missing: Size,
   patience: Backoff = Backoff.new(max_attempts: 12, first_delay: 1s, max_delay: 1m),
   obstacle: Text? = none,  // why to give up, unless the next listing says otherwise
@@ -102,26 +103,18 @@ fn Uploads.note_progress(edit self, missing: Size) {
   }
 }
 
-fn Uploads.note_answer(edit self, file: File, answer: index.Answer) {
-  claim answer is :name_spent(_) or identical(@spent, old @spent)
-  claim every name in old @taken { @taken.has(name) }
-  claim every name in old @spent { @spent.has(name) }
-  claim if answer is :name_taken(_) { @taken.has(file.name) }
-  claim if answer is :name_spent(_) { @spent.has(file.name) }
+fn Uploads.is_name_in_use(self, file: File) -> Bool {
+  @answers.get(file.name) is some(:name_taken(_) | :name_spent(_))
+}
+
+fn Uploads.note_answer(edit self, file: File, answer: Answer) {
+  @answers[file.name] = answer
 
   // The index may have our file now, so the listing gets its full time.
   if answer is :accepted | :name_taken(_) | :name_spent(_) { @patience.reset() }
-  if answer is :name_taken(words) | :name_spent(words) | :refused(words) {
-    @refusals[file.name] = words
-  }
-
   match answer {
-    :accepted => {
-      Console.print("Uploaded {file.name}")
-      @accepted.add(file.name)
-    }
-    :name_taken(_) => @taken.add(file.name)
-    :name_spent(_) => @spent.add(file.name)
+    :accepted => Console.print("Uploaded {file.name}")
+    :name_taken(_) | :name_spent(_) => {}
     :refused(reason) => @obstacle = cant_upload(file, reason)
     :failed(reason, delay) => @wait(cant_upload(file, reason), delay)
   }
@@ -136,22 +129,25 @@ fn Uploads.wait(edit self, take otherwise: Text, at_least: Duration = 0s) {
 // Returns none if there's still something to try.
 fn Uploads.stop(self, missing: [File]) -> Stop? {
   reason = try @obstacle
-  if missing.first_where(file => @spent.has(file.name)) is some(file) {
-    return Stop(:must_withdraw, "{file.name} was deleted from the index, and can't come back")
+  spent = missing.first_where(file => @answers.get(file.name) is some(:name_spent(_)))
+  taken = missing.first_where(file => @answers.get(file.name) is some(:name_taken(_)))
+  stop = if spent is some(file) {
+    Stop(:must_withdraw, "{file.name} was deleted from the index, and can't come back")
+  } else if taken is some(file) {
+    Stop(:undecided, "the index says that it has {file.name}, but doesn't list it")
+  } else {
+    // Any other refusal ends the uploads at once, so it's the obstacle, and there's none to add.
+    return Stop(:can_finish, reason)
   }
 
-  if missing.first_where(file => @taken.has(file.name)) is some(file) {
-    return Stop(:undecided, "the index says that it has {file.name}, but doesn't list it")
-  }
-
-  Stop(:can_finish, reason)
+  @with_refusals(stop, missing)
 }
 
-// Whatever ends the run, it shows what the index said of each file that's still missing.
+// Adds the index's words for each file that it refused, and that's still missing.
 fn Uploads.with_refusals(self, take stop: Stop, missing: [File]) -> Stop {
   for file in missing {
-    if @refusals.get(file.name) is some(words) {
-      stop.reasons.push_unique(cant_upload(file, words))
+    if @answers.get(file.name) is some(:name_taken(words) | :name_spent(words) | :refused(words)) {
+      stop.reasons.push(cant_upload(file, words))
     }
   }
 
