@@ -20,9 +20,7 @@ pub fn add(folder: Folder, packages: Index, server: Docs) -> Documentation {
   claim before Docs.save(_, seen, site) { may_document(:full(folder), seen, site) }
   claim if succeeds { grounds.is_published(folder) }
   claim if fails Stop(stop) { may_stop(stop.outcome, :full(folder)) }
-  claim if fails Stop(stop) and stop.outcome.presumes_no_mark() {
-    not grounds.site_has_shown_mark(folder.release.target)
-  }
+  claim if fails Stop(stop) { heeds_marks(stop.outcome, folder.release.target) }
 
   job = Job.adding(folder)
   {
@@ -48,9 +46,7 @@ pub fn replace(folder: DocsFolder, packages: Index, server: Docs) {
   claim before Docs.save(_, seen, site) { may_document(:without_dist(folder), seen, site) }
   claim if succeeds { grounds.is_documented(:without_dist(folder)) }
   claim if fails Stop(stop) { may_stop(stop.outcome, :without_dist(folder)) }
-  claim if fails Stop(stop) and stop.outcome.presumes_no_mark() {
-    not grounds.site_has_shown_mark(folder.target)
-  }
+  claim if fails Stop(stop) { heeds_marks(stop.outcome, folder.target) }
 
   job = Job { origin: :without_dist(folder), change: :replace(folder.docs.sha256) }
   {
@@ -61,30 +57,12 @@ pub fn replace(folder: DocsFolder, packages: Index, server: Docs) {
   }
 }
 
-pub spec fn may_document(origin: Origin, seen: Snapshot, site: Site) -> Bool {
-  target = origin.target()
-  grounds.index_has_all(origin)
-    and (Docs.store_bundle(_, origin) returned _ or identical(site.versions, seen.site.versions))
-    and seen.project == target.project
-    and sites.changes_only(seen.site, site, target.version, grounds.change_from(origin))
-}
-
-// If the index wasn't asked again, then its caller's listing is the last one.
-spec fn may_stop(outcome: Outcome, origin: Origin) -> Bool {
-  (match origin {
-    :full(folder) => grounds.warrant(outcome, folder.release)
-    :without_dist(folder) => outcome is not :not_found and grounds.docs_warrant(outcome, folder)
-  }) or (Index.list never called and outcome is :can_finish | :undecided)
-}
-
 // Succeeds only if `add` would have nothing to do, and returns what it would. It changes
 // nothing.
 pub fn status(folder: Folder, packages: Index, server: Docs) -> Documentation {
   claim if succeeds { grounds.is_published(folder) }
   claim if fails Stop(stop) { may_stop(stop.outcome, :full(folder)) }
-  claim if fails Stop(stop) and stop.outcome.presumes_no_mark() {
-    not grounds.site_has_shown_mark(folder.release.target)
-  }
+  claim if fails Stop(stop) { heeds_marks(stop.outcome, folder.release.target) }
 
   job = Job.adding(folder)
   draft = patiently(() => job.draft(packages, server)) catch Trouble(trouble) {
@@ -112,6 +90,29 @@ pub fn withdraw(target: Target, packages: Index, server: Docs) -> Site {
     saved.confirm()
     saved.seen.site
   })
+}
+
+// ## Terms for the claims
+
+pub spec fn may_document(origin: Origin, seen: Snapshot, site: Site) -> Bool {
+  target = origin.target()
+  grounds.index_has_all(origin)
+    and (Docs.store_bundle(_, origin) returned _ or identical(site.versions, seen.site.versions))
+    and seen.project == target.project
+    and sites.changes_only(seen.site, site, target.version, grounds.change_from(origin))
+}
+
+// If the index wasn't asked again, then its caller's listing is the last one.
+spec fn may_stop(outcome: Outcome, origin: Origin) -> Bool {
+  (match origin {
+    :full(folder) => grounds.warrant(outcome, folder.release)
+    :without_dist(folder) => outcome is not :not_found and grounds.docs_warrant(outcome, folder)
+  }) or (Index.list never called and outcome is :can_finish | :undecided)
+}
+
+// Once the site has shown a mark, no outcome is given that a mark rules out.
+spec fn heeds_marks(outcome: Outcome, target: Target) -> Bool {
+  not (outcome.presumes_no_mark() and grounds.site_has_shown_mark(target))
 }
 
 // ## Drafts
@@ -153,7 +154,8 @@ fn Draft.confirm(self) {
 // ## Putting up documentation
 
 // A folder, and what its docs.zip is to do on the site.
-data Job { origin: Origin, change: Change }
+type Job { origin: Origin, change: Change }
+  claim @change == grounds.change_from(@origin)
 
 fn Job.adding(folder: Folder) -> Job {
   Job { origin: :full(folder), change: :add(folder.docs.sha256) }
@@ -161,6 +163,12 @@ fn Job.adding(folder: Folder) -> Job {
 
 // Storing docs.zip can take minutes, so the servers are read again after it.
 fn Job.put_up(self, packages: Index, server: Docs) -> Draft {
+  claim if succeeds { grounds.is_documented(@origin) }
+  claim if fails Stop(stop) { may_stop(stop.outcome, @origin) }
+  claim if fails Stop(stop) { heeds_marks(stop.outcome, @origin.target()) }
+  claim if fails Trouble(_) { Index.list never called or grounds.index_allows(@origin) }
+  claim if fails Trouble(_) { not grounds.site_has_shown_mark(@origin.target()) }
+
   patiently(() => server.store_bundle(@origin))
   patiently(() => @finish(@draft(packages, server), server))
 }
@@ -168,6 +176,12 @@ fn Job.put_up(self, packages: Index, server: Docs) -> Draft {
 // Moves the stable link beside other documentation. docs.zip isn't stored, so if that documentation
 // goes, a save would name a bundle that the server doesn't have.
 fn Job.move_link(self, packages: Index, server: Docs) -> Draft {
+  claim if succeeds { grounds.is_documented(@origin) }
+  claim if fails Stop(stop) { may_stop(stop.outcome, @origin) }
+  claim if fails Stop(stop) { heeds_marks(stop.outcome, @origin.target()) }
+  claim if fails Trouble(_) { Index.list never called or grounds.index_allows(@origin) }
+  claim if fails Trouble(_) { not grounds.site_has_shown_mark(@origin.target()) }
+
   patiently(() => {
     draft = @draft(packages, server)
     if not draft.keeps_other_docs() {
@@ -180,6 +194,8 @@ fn Job.move_link(self, packages: Index, server: Docs) -> Draft {
 }
 
 fn Job.draft(self, packages: Index, server: Docs) -> Draft {
+  claim fails Stop(_) or Index.list never called or grounds.index_allows(@origin)
+
   target = @origin.target()
   (seen, listing) = read_both(target.project, packages, server)
   @check_reading(seen, listing)

@@ -46,6 +46,16 @@ pub spec fn index_has_all(origin: Origin) -> Bool {
   }
 }
 
+// Files may be missing, but the index has none that rules the release out.
+pub spec fn index_allows(origin: Origin) -> Bool {
+  last Index.list(_, project) returned listing
+    and project == origin.target().project
+    and match origin {
+      :full(folder) => verdicts.is_sound(folder.release, listing)
+      :without_dist(folder) => not has_marked_file(folder.target, listing)
+    }
+}
+
 spec fn has_marked_file(target: Target, listing: [Listed]) -> Bool {
   any listed in listing { listed.version == target.version and listed.is_marked }
 }

@@ -108,6 +108,11 @@ fn Uploads.is_name_in_use(self, file: File) -> Bool {
 }
 
 fn Uploads.note_answer(edit self, file: File, answer: Answer) {
+  claim @answers.get(file.name) == answer
+  claim every name: Text {
+    name == file.name or @answers.get(name) == (old @answers).get(name)
+  }
+
   @answers[file.name] = answer
 
   // The index may have our file now, so the listing gets its full time.
