@@ -104,6 +104,8 @@ spec fn fits_listing(outcome: Outcome, release: Release, listing: [Listed]) -> B
   may_be_out = verdicts.may_be_out(version, listing)
   match outcome {
     :can_finish => verdicts.is_sound(release, listing)
+    // Only the index's own word can condemn a release, so an outage can't. Nor can other files, if
+    // the release may be out.
     :must_withdraw => not is_yanked
       and if is_spoiled { not may_be_out } else { Uploader.upload returned :name_spent(_) }
     :already_whole => not is_yanked and is_spoiled and may_be_out and is_whole

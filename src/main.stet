@@ -11,6 +11,7 @@ import ./index { Index, Reason, Uploader }
 import ./names
 import ./publishing
 import ./releases { File, Release, Target }
+import ./rules
 import ./sites
 import ./starting
 import ./stops { Stop }
@@ -113,113 +114,41 @@ data Withdrawal {
 
 Withdrawal is cli.Cli { reason as "--reason TEXT" }
 
-spec fn added_nothing() -> Bool {
-  Uploader.upload never called and Docs.store_bundle never called and Docs.save never called
-}
-
 fn run(command: Command) {
-  claim if succeeds and command is :status(_) | :publish(_) {
-    last folders.read returned folder and grounds.is_published(folder)
-  }
+  // Every command:
+  claim if succeeds { rules.reads_site_after_saving() }
+  claim if fails Stop(stop) { rules.nothing_sent_is_true(stop.outcome) }
+  claim if fails Stop(stop) { rules.mark_comes_first(stop.outcome) }
 
-  claim if fails Stop(stop) and stop.outcome is :must_withdraw {
-    Uploader.upload returned :name_spent(_)
-      or (last folders.read returned folder
-        and last Index.list returned listing
-        and verdicts.is_spoiled(folder.release, listing))
-  }
-
-  // Whatever a folder holds or promises, that can't condemn a release that may be out.
-  claim if fails Stop(stop) and stop.outcome is :must_withdraw {
-    Uploader.upload returned :name_spent(_)
-      or (last folders.read returned folder
-        and last Index.list returned listing
-        and not verdicts.may_be_out(folder.release.target.version, listing))
-  }
-
-  // Whatever else a release is told, the servers have given grounds for it.
-  claim if fails Stop(stop) and command is :status(_) | :publish(_) {
-    stop.outcome is :not_ready | :bad_setting
-      or (last folders.read returned folder and grounds.warrant(stop.outcome, folder.release))
-  }
-
-  // A mark on the site comes before what the index's files show.
-  claim if fails Stop(stop) and stop.outcome.presumes_no_mark() {
-    (last folders.read returned folder and grounds.site_allows(folder.release.target))
-      or (last folders.read_without_dist returned folder and grounds.site_allows(folder.target))
-  }
-
-  // Nobody is sent off to upload files while the site may have a mark that wasn't read.
-  claim if fails Stop(stop) and stop.outcome is :can_finish and command is not :docs(_) {
-    last folders.read returned folder
-      and (grounds.site_is_clear(folder.release.target)
-        or grounds.index_has_finished(folder.release))
-  }
-
-  claim if fails Stop(stop) and command is :withdraw(_, _, _) {
-    stop.outcome is :half_withdrawn | :bad_setting
-      or (stop.outcome is :not_found
-        and last parse_target returned target
-        and last Index.list(_, project) returned listing
-        and project == target.project
-        and every listed in listing { listed.version != target.version })
-  }
-
-  // "Nothing was sent" is true.
-  claim if fails Stop(stop) and stop.outcome is :not_ready | :bad_setting | :not_found {
-    added_nothing() and Uploader.withdraw never called
-  }
-
-  claim if succeeds and command is :withdraw(_, _, _) {
-    last parse_target returned target and grounds.is_fully_withdrawn(target)
-  }
-
-  // The reading of the site that a success rests on is newer than any save.
-  claim if succeeds {
-    after Docs.save returned _ { Docs.read called }
-  }
-
-  // Only a person decides to withdraw.
-  claim if command is not :withdraw(_, _, _) {
-    Uploader.withdraw never called
-      and documenting.withdraw never called
-      and parse_target never called
-  }
-
-  // With no folder, the rules at the top leave a save nothing to do but mark the release.
-  claim if command is :withdraw(_, _, _) {
-    folders.read never called
-      and folders.read_without_dist never called
-      and Uploader.upload never called
-      and Docs.store_bundle never called
-  }
-
-  claim if succeeds and command is :docs(_) {
-    last folders.read_without_dist returned folder and grounds.is_documented(:without_dist(folder))
-  }
-
-  // `docs` condemns no release, and has grounds for whatever else it says.
-  claim if fails Stop(stop) and command is :docs(_) {
-    stop.outcome is not (:must_withdraw | :already_whole | :fewer_platforms)
-      and (stop.outcome is :not_ready | :bad_setting
-        or (last folders.read_without_dist returned folder
-          and grounds.docs_warrant(stop.outcome, folder)))
-  }
-
-  claim if command is :docs(_) {
-    Uploader.upload never called and Uploader.withdraw never called
-  }
-
-  // Only `docs` does without dist/, and it does without the upload token too.
-  claim if command is :docs(_) {
-    folders.read never called and connecting.with_uploader never called
-  } else {
-    folders.read_without_dist never called
-  }
-
-  claim if command is :check(_) | :describe(_, _) | :status(_) { added_nothing() }
+  // `check` and `describe`:
   claim if command is :check(_) | :describe(_, _) {
-    connecting.with_uploader never called and Index.list never called and Docs.read never called
+    rules.calls_no_server() and rules.adds_nothing()
+  }
+
+  // `status` and `publish`:
+  claim if command is :status(_) { rules.adds_nothing() }
+  claim if command is :status(_) | :publish(_) and succeeds { rules.folder_is_published() }
+  claim if command is :status(_) | :publish(_) and fails Stop(stop) {
+    rules.publish_has_grounds(stop.outcome)
+  }
+
+  claim if command is not :docs(_) and fails Stop(stop) {
+    rules.finishing_waits_for_site(stop.outcome)
+  }
+
+  // `docs`, which alone does without dist/:
+  claim if command is :docs(_) { rules.leaves_index_alone() }
+  claim if command is :docs(_) { rules.needs_no_dist_or_upload_token() }
+  claim if command is not :docs(_) { folders.read_without_dist never called }
+  claim if command is :docs(_) and succeeds { rules.folder_is_documented() }
+  claim if command is :docs(_) and fails Stop(stop) { rules.judges_no_files(stop.outcome) }
+  claim if command is :docs(_) and fails Stop(stop) { rules.docs_has_grounds(stop.outcome) }
+
+  // `withdraw`, which only a person decides on:
+  claim if command is :withdraw(_, _, _) { rules.only_marks() } else { rules.withdraws_nothing() }
+  claim if command is :withdraw(_, _, _) and succeeds { rules.target_is_fully_withdrawn() }
+  claim if command is :withdraw(_, _, _) and fails Stop(stop) {
+    rules.withdraw_has_grounds(stop.outcome)
   }
 
   match command {

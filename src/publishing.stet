@@ -22,12 +22,6 @@ pub fn upload_all(folder: Folder, packages: Index, uploader: Uploader) {
   claim if succeeds { grounds.index_has_finished(folder.release) }
   claim if fails Stop(stop) { grounds.warrant(stop.outcome, folder.release) }
 
-  // Only the index's own word can condemn a release. An outage can't.
-  claim if fails Stop(stop) and stop.outcome is :must_withdraw {
-    Uploader.upload returned :name_spent(_)
-      or (last Index.list returned listing and verdicts.is_spoiled(folder.release, listing))
-  }
-
   // It can't be called finishable while a name is in use, and may hold someone else's bytes.
   claim if fails Stop(stop) and stop.outcome is :can_finish {
     last Index.list returned listing
