@@ -1,8 +1,47 @@
 # release
 
-Publishes a Python library's wheels to an index that takes each file name once, forever, and then
-updates its documentation site. It keeps no state of its own, so after a failure, anyone with the
-same files can run it again. Build it with `stet release -o out/release`, and ship that folder.
+`release` is for the volunteers who publish a Python library as dozens of wheels, one for each
+platform. A package index takes each file name once, forever, and a bad release can only be marked
+as withdrawn. So this command checks the files first, uploads the wheels and then the source bundle,
+and updates the library's documentation site. After a failure, it tells you whether the release can
+be finished or must be withdrawn. It keeps no state of its own, so anyone with the same files can
+run it again.
+
+## Try it
+
+You need `stet` and Python 3. From the top of this checkout, build the command:
+
+```sh
+stet build -o tmp/release
+```
+
+Then make a small sample release, check it, and see the metadata that would go with its first wheel.
+These steps call no server.
+
+```console
+$ python3 example/make_folder.py tmp/numlib-2.1.0
+$ tmp/release check tmp/numlib-2.1.0
+numlib 2.1.0 is ready, with 3 files.
+$ tmp/release describe tmp/numlib-2.1.0
+numlib-2.1.0-cp313-cp313-manylinux_2_28_x86_64.whl
+metadata_version: 2.4
+name: numlib
+version: 2.1.0
+requires_python: >=3.13
+```
+
+**The next step needs real servers,** so put in your own addresses and tokens. An upload can't be
+undone, so send the sample only to an index that's meant for tests.
+
+```sh
+export INDEX_URL=https://index.example/simple/
+export UPLOAD_URL=https://index.example/legacy/ UPLOAD_TOKEN=your-index-token
+export DOCS_URL=https://docs.example DOCS_TOKEN=your-docs-token
+tmp/release publish tmp/numlib-2.1.0
+```
+
+If it stops, its last line says what to do next. To build the command for others, run
+`stet release -o out/release`, and ship the whole of out/.
 
 ## A release's folder
 
@@ -31,13 +70,14 @@ wheel those `requires_dist`, if any are listed.
 
 ## Commands
 
-    release check numlib-2.1.0      # checks the folder, and calls no server
-    release describe numlib-2.1.0   # checks it, and shows the first build's metadata
-    release describe numlib-2.1.0 --file numlib-2.1.0.tar.gz
-    release status numlib-2.1.0     # says whether it can be finished, and changes nothing
-    release publish numlib-2.1.0    # uploads what's missing, then updates the documentation
-    release docs numlib-2.1.0       # updates only the documentation, and needs no dist/
-    release withdraw numlib 2.1.0 --reason "wrong sums on ARM"
+| Command | What it does | Needs servers |
+|-|-|-|
+| `check FOLDER` | Checks the folder | No |
+| `describe FOLDER [--file NAME]` | Checks it, and shows the metadata of the first build, or of that file | No |
+| `status FOLDER` | Says whether the release can be finished, and changes nothing | Yes |
+| `publish FOLDER` | Uploads what's missing, and then updates the documentation | Yes |
+| `docs FOLDER` | Updates only the documentation, and needs no dist/ | Yes |
+| `withdraw PROJECT VERSION --reason TEXT` | Marks the release as withdrawn on both servers | Yes |
 
 Only `docs` replaces documentation. `publish` adds it where there's none, and still updates the
 stable link. If the only difference is that the site has other documentation for that version,
