@@ -145,127 +145,64 @@ The documentation server takes a bearer token, and these calls:
 
 ## What's proved
 
-"The index" here means the last listing that the command read, and "the site" the versions.json that
-it last read. A release is "whole" if the index lists a source bundle and a build for every promised
-platform, whoever uploaded them. A "mark" says that a release is withdrawn.
+These promises are proved for every run. They're about the servers as the command last read them,
+and they say what it may do, not that it ever finishes.
 
-Uploads
-- Nothing is uploaded unless every promised platform has exactly one build, there's one source
-  bundle, all are of this project and version, and there's no other file. A file's project, version
-  and platforms are those that were read from its name.
-- Nothing is uploaded, and docs.zip isn't stored, unless every archive in the folder was put through
-  its check and passed. For `docs`, that's docs.zip alone. The checks themselves are only tested.
-- Nothing is uploaded unless every file's metadata has one Metadata-Version, one Name and one
-  Version, which are this release's, and at most one Requires-Python, on which all the files agree.
-  Which spellings count as equal is only tested.
-- A file's metadata is what was read when that file was unpacked. The form that's built for it has
-  five fields of its own, and then exactly the file's fields, in order, and its description. Finding
-  and reading the metadata, and encoding the form, are only tested.
-- Whatever the metadata says, that form has the file's own name and size, and no field that gives
-  another hash, another file type or other contents.
-- No file is uploaded if the index has any of that version withdrawn, or not the same as yours by
-  name and hash. The source bundle goes only once the index has every build with your hash.
-- Nothing is uploaded until the site has been read and understood. Once such a reading has shown the
-  release as withdrawn, nothing more is uploaded, and you're never told that it can be finished, must
-  be withdrawn, or is there from other files. That a mark is read whatever the ETag is only tested.
-- `check` and `describe` call no server, and `status` sends no change. Only `withdraw` marks a
-  release, and it uploads nothing. `docs` sends no change to the index.
+- **Nothing is uploaded from a folder that isn't ready.** Every promised platform must have exactly
+  one build, and there must be one source bundle. Their names and metadata must be of this release,
+  and every archive must have passed its check. Those checks, and reading the names and the
+  metadata, are only tested.
+- **A file on the index counts as done only if it has your file's hash.** Nothing is uploaded while
+  the index lists a file of that version that isn't yours. The source bundle goes up only once every
+  build is listed.
+- **Nothing is uploaded to a release that's seen to be withdrawn.** Both servers must have been read
+  first, and neither may show it as withdrawn.
+- **An outage never tells you to withdraw.** Exit code 4 needs an answer that was read as "this name
+  is used up", or else a file on the index that isn't yours. Such a file isn't enough if the index
+  already has a source bundle and a build.
+- **The stable link never moves to a preview, a withdrawn release or an older series.**
+- **No change to the site removes documentation or clears a withdrawn mark.** Only `docs` replaces
+  documentation, and only its own version's.
+- **A release is called published, documented or withdrawn only once both servers show it so.** After
+  a change to the site, that takes a new reading of it.
+- **Each command keeps to its job.** `check` and `describe` call no server, `status` changes nothing,
+  `docs` changes nothing on the index, and only `withdraw` marks a release.
 
-The documentation
-- No save clears a withdrawn mark, removes an entry or its documentation, or changes a field that
-  this command doesn't know.
-- `withdraw` marks only its own version, and adds or replaces no documentation. `publish` sets only
-  its own version's, once the index has every file with your hash and the server has taken docs.zip.
-- No command but `docs` replaces documentation that the site has.
-- `docs` sets only its own version's, once the server has taken docs.zip and the index has the
-  release whole, with no file withdrawn.
-- The stable link moves only to a good release that has documentation. A good one has a source
-  bundle on the index, and is neither a preview nor withdrawn on either server. The index is read
-  after the site for this.
-- The link never moves to an older series. It enters only the newest series that has a good release.
-  While no good release there has documentation, it may move within its own.
-- Each new versions.json is worked out with the link off a withdrawn release, if that series has a
-  good one with documentation. That the link then moves on the site is only tested.
-
-What you're told
-- `publish` and `status` succeed only if the index has every file with your hash, and the site has
-  documentation for that version and no withdrawn mark. That they say when it isn't yours is only
-  tested.
-- `docs` succeeds only if the index has the release whole with no file withdrawn, and the site has
-  your docs.zip's hash for that version and no withdrawn mark.
-- `docs` never gives "must be withdrawn" or "there from other files". It says that the release isn't
-  all on the index only if it isn't, and that a withdrawal has begun only if a server has a mark.
-- `withdraw` succeeds, and the others say "already withdrawn", only if the index lists the release
-  with every file withdrawn, and the site has it marked.
-- A command that succeeds has read the site again since its last accepted save.
-- "Can be finished", from `publish` or `status`, needs an index that has nothing of that version but
-  your files, with your hashes and none withdrawn. If an upload was told that its name is taken, the
-  index also has to have listed that file with your hash. While any file is left to upload, the site
-  has to have been read.
-- "Must be withdrawn" needs a file on the index that isn't yours, or an answer to an upload that was
-  read as "this name is used up". Which answers are read that way is only tested.
-- If the index has a file of that version marked, `publish` and `status` exit with 5 or 7, and they
-  do so only if one of the servers has a mark.
-- With no mark, a file that isn't yours always makes `publish` and `status` exit with 8 if the
-  index has a source bundle and a build of that version, and say "must be withdrawn" if it hasn't.
-  Nothing else gives 8, and the release is called whole only if it is. Which platforms are named is
-  only tested.
-- A run that says its folder or a setting is wrong, or that the index lacks the release to withdraw
-  or document, has sent no change.
-- The exit code always goes with the result, and a command that fails never exits with 0.
-
-Names and versions
-- Releases that aren't previews are ordered as PEP 440 says, by the numbers that were read.
-- No file's name or version, and no text of a metadata file, makes its reader panic or hang.
-
-## Where the proofs stop
-
-- A listing may be minutes behind, and either server may have changed since it was read. So you can
-  be told to withdraw a release that someone else is finishing or has just finished, and the stable
-  link can move to one that was just yanked by hand.
-- A 404 counts as a project with no files or no documentation, even if the address is wrong.
-- If the site is marked after it was first read, uploads go ahead.
-- The stable link stays on a withdrawn release while it has nowhere to go.
-- A file on the index is judged by its name and hash, so a release that's whole there may not work.
-- Only a file's Name and Version, and a wheel's .dist-info folder and `Tag:` lines, are compared with
-  its name. Whether the index will take the values of its other fields isn't checked.
-- The proofs say what may happen, and not that it does. A command that always gave up would meet
-  most.
-- docs.zip counts as stored once the server has accepted it. It isn't read back.
-- "Can be finished" doesn't look at a deleted name that this run hasn't tried. Once every file is
-  uploaded, it doesn't wait for a site that can't be read.
+`stet prove --list-claims` lists the exact claims, along with smaller ones about versions, metadata
+and the upload form.
 
 ## What's only tested
 
-- That names and versions are read correctly, on generated names and spellings.
-- That a file that's cut short is refused, at every length of a small one.
-- That a zip passes only if every entry unpacks, on generated zips, and against Python's zipfile with
-  each byte of a small one damaged.
-- That a wheel passes only if its .dist-info folder and `Tag:` lines match its name.
-- That the right METADATA or PKG-INFO is found, and its fields are read and named correctly, on
-  generated tars and fields, and against Python's tarfile on damaged tars.
-- That `describe` shows what's sent, and that the files are held to release.json's promise.
-- Reading the command line, folders and the servers' answers, hashing, writing the requests, the
-  messages and the numbers of the exit codes.
-- That a release does get finished or withdrawn, and that the link does move to the newest release,
-  which is compared with a model.
-- That `docs` ignores dist/ and the upload's variables, names the first variable at fault, sends
-  nothing to a site that already matches, and retries and exits as `publish` does.
-- That a file counts as withdrawn just when installers would skip it, on each kind of JSON value, and
-  that a blank reason is refused.
-- That only the phrases above make a name used up or taken, with each of their words left out in
-  turn, and that a refusal's words are shown.
-- That `publish` adds documentation where there's none, and moves the link beside other documentation.
-- That a finished withdrawal is reported as one, and that a used-up name is believed only after a
-  wait for the listing.
-- Kills, lost and late calls, saves that are taken and not stored, a listing that lags, and
-  several volunteers at once.
-- All of it against fake servers, and never a real index. The largest run has 60 wheels, one of them
-  100 MB, two files with 10 MB of metadata, a docs.zip of 100 MB, and 300 earlier releases. Every
-  file's metadata is held in memory, which takes its own size and about 100 bytes more for each field.
+The proofs don't cover reading the arguments, the files or the servers' answers, nor hashing,
+encoding the requests, the messages or the numbers of the exit codes. Tests cover those, and compare
+the zip and tar readers with Python's. It's also only tested that a release does get finished or
+withdrawn, and that the stable link does move. Those tests include kills, lost and late calls, a
+listing that lags, and several volunteers at once.
 
-## What's checked as it runs
+Every test uses fake servers, so the command has never been tried on a real index. The largest test
+has 60 wheels, one of them of 100 MB, and 300 earlier releases.
 
-- A file is refused if its size or time changes while it's being checked.
-- A file's hash is checked again on every upload, so one that has changed never arrives whole.
-- The documentation server is asked to refuse a save if the site has changed since it was read.
+Three things are checked on every run instead. A file is refused if it changes while it's being
+checked. Its hash is checked again as it's sent, so one that has changed never arrives whole. And
+the documentation server is asked to refuse a save if the site has changed since it was read.
+
+## Limits
+
+What the command reads may be out of date.
+- The index's listing may be minutes behind, and other files in it give exit code 4 at once. So you
+  can be told to withdraw a release that someone else is finishing, or has just finished.
+- For the same reason, the stable link can move to a release that was just yanked by hand.
+- If the site is marked after it was first read, the uploads go ahead.
+- The listing doesn't show deleted names, so "can be finished" may miss one that's used up.
+
+It believes the addresses that you give it.
+- A 404 counts as a project with no files or no documentation, even if the address is wrong.
+
+A folder that passes `check` may still be a bad release.
+- Nothing checks that a build works, or that the index will take the values in its metadata.
+
+The site isn't always put right.
+- The stable link stays on a withdrawn release while it has nowhere to go.
+- docs.zip isn't read back once the server has accepted it.
+
+Every file's metadata is held in memory, which takes its own size and about 100 bytes for each field.
