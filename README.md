@@ -196,13 +196,30 @@ What the command reads may be out of date.
 - The listing doesn't show deleted names, so "can be finished" may miss one that's used up.
 
 It believes the addresses that you give it.
-- A 404 counts as a project with no files or no documentation, even if the address is wrong.
+- "Is published" rests on `INDEX_URL` alone. If that still names the test index from a rehearsal,
+  `publish` uploads nothing, puts up the documentation, moves the stable link and succeeds.
+- A 404 counts as a project with no files or no documentation, even if the address is wrong. So does
+  a 410 from the index, or an empty listing that's quarantined or of a newer `api-version`. `status`
+  then says that the release can be finished, and `withdraw` that there's nothing to withdraw.
+- `HTTPS_PROXY` is ignored, so the command can't reach the servers from behind a proxy.
+
+An outage can hold up a withdrawal.
+- If the site takes calls and never answers, `withdraw` marks the index only after some six minutes.
+- If the listing is down, `withdraw` marks nothing. It still exits with 7, and says that a withdrawal
+  has begun.
 
 A folder that passes `check` may still be a bad release.
 - Nothing checks that a build works, or that the index will take the values in its metadata.
+- A wheel that pip can't install may pass, such as one with no RECORD, no Wheel-Version or an entry
+  `../x.py`. So may metadata with a lone CR, which pip reads as the start of another field.
+- A tar needs no end mark. So one that was cut between two entries before it was compressed, or that
+  has a zeroed header, passes without its later files.
+- Any zip that unpacks will do as docs.zip, even an empty one. The site has to guard against entries
+  such as `../2.0.0/index.html` and `/etc/x`.
 
 The site isn't always put right.
 - The stable link stays on a withdrawn release while it has nowhere to go.
-- docs.zip isn't read back once the server has accepted it.
+- docs.zip is never read back. If the site has lost it and versions.json still has its hash, `docs`
+  sends nothing and says that the release is documented.
 
 Every file's metadata is held in memory, which takes its own size and about 100 bytes for each field.
