@@ -40,8 +40,8 @@ export DOCS_URL=https://docs.example DOCS_TOKEN=your-docs-token
 tmp/release publish tmp/numlib-2.1.0
 ```
 
-If it stops, its last line says what to do next. To build the command for others, run
-`stet release -o out/release`, and ship the whole of out/.
+If it stops, it says why, and its exit code (see below) says what to do next. To build the command
+for others, run `stet release -o out/release`, and ship the whole of out/.
 
 ## A release's folder
 
@@ -153,14 +153,15 @@ and they say what it may do, not that it ever finishes.
   and every archive must have passed its check. Those checks, and reading the names and the
   metadata, are only tested.
 - **A file on the index counts as done only if it has your file's hash.** Nothing is uploaded while
-  the index lists a file of that version that isn't yours. The source bundle goes up only once every
-  build is listed.
+  the index lists a wheel or a source bundle of that version that isn't yours. Your source bundle
+  goes up only once every build is listed.
 - **Nothing is uploaded to a release that's seen to be withdrawn.** Both servers must have been read
   first, and neither may show it as withdrawn.
 - **An outage never tells you to withdraw.** Exit code 4 needs an answer that was read as "this name
   is used up", or else a file on the index that isn't yours. Such a file isn't enough if the index
   already has a source bundle and a build.
-- **The stable link never moves to a preview, a withdrawn release or an older series.**
+- **The stable link never moves to a preview, a withdrawn release or an older series.** Reading a
+  version's number is only tested.
 - **No change to the site removes documentation or clears a withdrawn mark.** Only `docs` replaces
   documentation, and only its own version's.
 - **A release is called published, documented or withdrawn only once both servers show it so.** After

@@ -57,8 +57,7 @@ pub fn replace(folder: DocsFolder, packages: Index, server: Docs) {
   }
 }
 
-// Succeeds only if `add` would have nothing to do, and returns what it would. It changes
-// nothing.
+// Succeeds only if `add` would have nothing to do, and returns what it would. It changes nothing.
 pub fn status(folder: Folder, packages: Index, server: Docs) -> Documentation {
   claim if succeeds { grounds.is_published(folder) }
   claim if fails Stop(stop) { may_stop(stop.outcome, :full(folder)) }

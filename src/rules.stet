@@ -32,8 +32,7 @@ pub spec fn needs_no_dist_or_upload_token() -> Bool {
   folders.read never called and connecting.with_uploader never called
 }
 
-// With no folder, the rules at the top of main.stet leave a save nothing to do but mark the
-// release.
+// With no folder, main.stet's rules leave a save nothing to do but mark the release.
 pub spec fn only_marks() -> Bool {
   folders.read never called
     and folders.read_without_dist never called
